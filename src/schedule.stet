@@ -1,0 +1,86 @@
+// Decides which jobs run. It uses no ports, so its rules can be proved.
+import ./job { Job, Outcome, UserId }
+import ./sizes { Allowance, Kilobytes }
+
+// Jobs are numbered from 1, in the order that they were submitted.
+pub type JobId = Int
+
+pub type Refusal = over_budget
+
+// Why a waiting job hasn't started.
+pub type Obstacle = behind(first: JobId) | too_little_free(free: Kilobytes)
+
+pub type Schedule { pub readonly budget: Allowance, pub readonly jobs: List<Job> = [] }
+  // The grants of the running jobs never add up to more than the budget.
+  claim @jobs.sum(each => each.held()) <= @budget
+  // No job waits for more memory than there can ever be.
+  claim every each in @jobs { each.grant <= @budget }
+
+pub fn Schedule.new(budget: Allowance) -> Schedule { Schedule { budget } }
+
+pub fn Schedule.has(self, id: JobId) -> Bool { 1 <= id <= @jobs.size }
+
+pub fn Schedule.job(self, id: JobId) -> read Job {
+  require @has(id)
+
+  @jobs[id - 1]
+}
+
+// The part of the budget that isn't granted to a running job.
+pub fn Schedule.free(self) -> Kilobytes { @budget - @jobs.sum(each => each.held()) }
+
+pub fn Schedule.submit(edit self, owner: UserId, title: Str, grant: Allowance) -> JobId {
+  claim fails == (grant > @budget)
+  claim if succeeds {
+    @jobs == old @jobs + [Job.new(owner, title, grant)] and result == @jobs.size
+  }
+
+  if grant > @budget { fail Refusal.over_budget }
+  @jobs.push(Job.new(owner, title, grant))
+  @jobs.size
+}
+
+fn Schedule.first_waiting(self) -> JobId? {
+  (try @jobs.find_where(each => each.state is :waiting)) + 1
+}
+
+// Returns none if the job can start now. Jobs start strictly in order, since a stream of small ones
+// could otherwise keep a large one waiting forever.
+pub fn Schedule.obstacle(self, id: JobId) -> Obstacle? {
+  require @has(id) and @job(id).state is :waiting
+
+  if @first_waiting() is some(first) and first != id { return :behind(first) }
+  if @job(id).grant > @free() { return :too_little_free(@free()) }
+  none
+}
+
+// Marks the next job as running and returns it, if its grant fits.
+pub fn Schedule.start_next(edit self) -> JobId? {
+  // It's the oldest waiting job, and it now counts as running.
+  claim if result is some(id) {
+    @has(id)
+      and (old self).job(id).state is :waiting
+      and @job(id).state is :running
+      and every earlier in @jobs[..id - 1] { earlier.state is not :waiting }
+  }
+
+  // The oldest waiting job is only held back if its grant doesn't fit.
+  claim if result is none and @jobs.first_where(each => each.state is :waiting) is some(next) {
+    @jobs.sum(each => each.held()) + next.grant > @budget
+  }
+
+  // The queue is never stuck: nothing waits on an idle machine.
+  claim if @jobs.any(each => each.state is :waiting) { @jobs.any(each => each.is_active()) }
+
+  id = try @first_waiting()
+  if @obstacle(id) is not none { return none }
+  @jobs[id - 1].start()
+  id
+}
+
+// Ends a job's attempt and frees its grant. Call it only once all its processes have exited.
+pub fn Schedule.finish(edit self, id: JobId, outcome: Outcome) {
+  require @has(id) and @job(id).is_active()
+
+  @jobs[id - 1].finish(outcome)
+}
