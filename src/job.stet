@@ -1,21 +1,45 @@
 // One job's life, from waiting to its end. It knows nothing of processes or of other jobs.
 import ./sizes { Allowance, Kilobytes }
 
+pub const max_retries = 2
+
 pub type UserId = Int
 
-pub type Outcome = exited(code: Int) | killed(signal: Int) | not_started(why: Text)
-pub type State = waiting | running | ended(Outcome)
+// How an attempt's command ended.
+pub type Exit = exited(code: Int) | killed(signal: Int) | not_started(why: Text)
+
+// Why a job that overran isn't retried.
+pub type GivenUp = no_retries_left | double_is_over_budget
+
+pub type Outcome = finished(Exit) | failed(GivenUp)
+
+// A job that's stopping keeps its grant, since its processes may still hold that memory.
+pub type Stop = overrun
+pub type State = waiting | running | stopping(Stop) | ended(Outcome)
 
 pub type Job {
   pub readonly owner: UserId,
   pub readonly title: Text,
+  pub readonly declared: Allowance,
   pub readonly grant: Allowance,
+  pub readonly retries: Size = 0,
+  pub readonly starts: Size = 0,
+  pub readonly peak: Kilobytes = 0,  // The largest size that was seen in any attempt.
   pub readonly state: State = :waiting,
 }
+  // No job is retried more than twice, so no command is started more than three times.
+  claim @retries <= 2 and @starts <= 3
+  claim @starts <= @retries + (if @state is :waiting { 0 } else { 1 })
+  // Each retry has doubled the grant, and nothing else has changed it.
+  claim @grant == @declared * [1, 2, 4][@retries]
+  // A job only fails for memory if it was seen over its grant.
+  claim if @state is :stopping(:overrun) | :ended(:failed(_)) { @peak > @grant }
 
-pub fn Job.new(owner: UserId, title: Str, grant: Allowance) -> Job { Job { owner, title, grant } }
+pub fn Job.new(owner: UserId, title: Str, grant: Allowance) -> Job {
+  Job { owner, title, declared: grant, grant }
+}
 
-pub fn Job.is_active(self) -> Bool { @state is :running }
+pub fn Job.is_active(self) -> Bool { @state is :running | :stopping(_) }
 
 // How much of the budget the job takes up now.
 pub fn Job.held(self) -> Kilobytes {
@@ -25,12 +49,48 @@ pub fn Job.held(self) -> Kilobytes {
 pub fn Job.start(edit self) {
   require @state is :waiting
 
+  @starts += 1
   @state = :running
 }
 
-// Ends the current attempt. Call it only once all of the attempt's processes have exited.
-pub fn Job.finish(edit self, outcome: Outcome) {
+// Records the job's resident size. Returns true if that's over its grant, so it has to be killed.
+pub fn Job.observe(edit self, size: Kilobytes) -> Bool {
   require @is_active()
 
-  @state = :ended(outcome)
+  claim result == (size > @grant)
+  claim @peak == max(old @peak, size) and @grant == old @grant
+  claim @state == if result and old @state is :running { :stopping(:overrun) } else { old @state }
+
+  @peak = max(@peak, size)
+  is_over = size > @grant
+  if is_over and @state is :running { @state = :stopping(:overrun) }
+  is_over
+}
+
+// Ends the current attempt. Call it only once all of the attempt's processes have exited.
+pub fn Job.finish(edit self, exit: Exit, budget: Allowance) {
+  require @is_active()
+
+  // A job is requeued exactly when it overran, has a retry left and could run with twice the grant.
+  claim (@state is :waiting)
+    == old (@state is :stopping(:overrun) and @retries < 2 and 2 * @grant <= budget)
+  claim @grant == if @state is :waiting { 2 * old @grant } else { old @grant }
+  claim if old @state is :stopping(:overrun) { @state is :waiting | :ended(:failed(_)) }
+  claim @peak == old @peak
+
+  if @state is :running { @state = :ended(:finished(exit)) } else { @retry_or_fail(budget) }
+}
+
+fn Job.retry_or_fail(edit self, budget: Allowance) {
+  require @state is :stopping(:overrun)
+
+  if @retries == max_retries {
+    @state = :ended(:failed(:no_retries_left))
+  } else if @grant > budget / 2 {
+    @state = :ended(:failed(:double_is_over_budget))
+  } else {
+    @retries += 1
+    @grant *= 2
+    @state = :waiting
+  }
 }

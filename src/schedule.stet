@@ -1,5 +1,5 @@
 // Decides which jobs run. It uses no ports, so its rules can be proved.
-import ./job { Job, Outcome, UserId }
+import ./job { Exit, Job, UserId }
 import ./sizes { Allowance, Kilobytes }
 
 // Jobs are numbered from 1, in the order that they were submitted.
@@ -10,9 +10,14 @@ pub type Refusal = over_budget
 // Why a waiting job hasn't started.
 pub type Obstacle = behind(first: JobId) | too_little_free(free: Kilobytes)
 
+// The sum of the grants of the jobs that may have processes.
+spec fn granted(jobs: [Job]) -> Int {
+  jobs.sum(each => if each.state is :waiting | :ended(_) { 0 } else { each.grant })
+}
+
 pub type Schedule { pub readonly budget: Allowance, pub readonly jobs: List<Job> = [] }
   // The grants of the running jobs never add up to more than the budget.
-  claim @jobs.sum(each => each.held()) <= @budget
+  claim granted(@jobs) <= @budget
   // No job waits for more memory than there can ever be.
   claim every each in @jobs { each.grant <= @budget }
 
@@ -66,7 +71,7 @@ pub fn Schedule.start_next(edit self) -> JobId? {
 
   // The oldest waiting job is only held back if its grant doesn't fit.
   claim if result is none and @jobs.first_where(each => each.state is :waiting) is some(next) {
-    @jobs.sum(each => each.held()) + next.grant > @budget
+    granted(@jobs) + next.grant > @budget
   }
 
   // The queue is never stuck: nothing waits on an idle machine.
@@ -78,9 +83,17 @@ pub fn Schedule.start_next(edit self) -> JobId? {
   id
 }
 
-// Ends a job's attempt and frees its grant. Call it only once all its processes have exited.
-pub fn Schedule.finish(edit self, id: JobId, outcome: Outcome) {
+// Records a job's resident size. Returns true if that's over its grant, so it has to be killed.
+pub fn Schedule.observe(edit self, id: JobId, size: Kilobytes) -> Bool {
   require @has(id) and @job(id).is_active()
 
-  @jobs[id - 1].finish(outcome)
+  @jobs[id - 1].observe(size)
+}
+
+// Ends a job's attempt and frees its grant. Call it only once all its processes have exited. A job
+// that's requeued keeps its place, ahead of those that were submitted after it.
+pub fn Schedule.finish(edit self, id: JobId, exit: Exit) {
+  require @has(id) and @job(id).is_active()
+
+  @jobs[id - 1].finish(exit, @budget)
 }

@@ -38,3 +38,49 @@ test "the largest grants don't overflow" {
   var schedule = with_jobs(Int.max_value(), [Int.max_value(), Int.max_value()])
   expect schedule.start_all() == [1]
 }
+
+fn Schedule.overrun(edit self, id: JobId, size: Kilobytes) {
+  expect @observe(id, size)
+  @finish(id, :killed(9))
+}
+
+test "a job may use all of its grant" {
+  var schedule = with_jobs(100, [10])
+  expect schedule.start_all() == [1] and not schedule.observe(1, 10)
+  schedule.finish(1, :exited(3))
+  expect schedule.job(1).state == :ended(:finished(:exited(3))) and schedule.job(1).peak == 10
+}
+
+test "a job that keeps overrunning gets double twice, and then fails with its peak" {
+  var schedule = with_jobs(100, [10])
+  for (grant, size) in [(10, 11), (20, 90), (40, 41)] {
+    expect schedule.start_all() == [1] and schedule.job(1).grant == grant
+    schedule.overrun(1, size)
+  }
+
+  expect schedule.job(1).state == :ended(:failed(:no_retries_left)) and schedule.job(1).peak == 90
+  expect schedule.start_next() is none and schedule.free() == 100
+}
+
+test "a job that's stopping keeps its grant, and its retry goes ahead of later jobs" {
+  var schedule = with_jobs(100, [50, 60])
+  expect schedule.start_all() == [1] and schedule.observe(1, 51)
+  expect schedule.start_next() is none and schedule.free() == 50
+  schedule.finish(1, :killed(9))
+  expect schedule.start_all() == [1] and schedule.free() == 0
+}
+
+test "a job fails at once if double its grant is over the budget" {
+  budget = each(101, Int.max_value())
+  var schedule = with_jobs(budget, [budget / 2 + 1, 1])
+  expect schedule.start_all() == [1, 2]
+  schedule.overrun(1, budget)
+  expect schedule.job(1).state == :ended(:failed(:double_is_over_budget))
+}
+
+test "a job that something else killed isn't retried" {
+  var schedule = with_jobs(100, [10])
+  expect schedule.start_all() == [1]
+  schedule.finish(1, :killed(9))
+  expect schedule.job(1).state == :ended(:finished(:killed(9)))
+}
