@@ -1,9 +1,12 @@
 // One job's life, from waiting to its end. It knows nothing of processes or of other jobs.
+must only panic explicitly
+
 import ./sizes { Allowance, Kilobytes }
 
 pub const max_retries = 2
 
 pub type UserId = Int
+pub const root: UserId = 0
 
 // How an attempt's command ended.
 pub type Exit = exited(code: Int) | killed(signal: Int) | not_started(why: Text)
@@ -11,10 +14,10 @@ pub type Exit = exited(code: Int) | killed(signal: Int) | not_started(why: Text)
 // Why a job that overran isn't retried.
 pub type GivenUp = no_retries_left | double_is_over_budget
 
-pub type Outcome = finished(Exit) | failed(GivenUp)
+pub type Outcome = finished(Exit) | failed(GivenUp) | canceled
 
 // A job that's stopping keeps its grant, since its processes may still hold that memory.
-pub type Stop = overrun
+pub type Stop = overrun | cancel
 pub type State = waiting | running | stopping(Stop) | ended(Outcome)
 
 pub type Job {
@@ -34,6 +37,13 @@ pub type Job {
   claim @grant == @declared * [1, 2, 4][@retries]
   // A job only fails for memory if it was seen over its grant.
   claim if @state is :stopping(:overrun) | :ended(:failed(_)) { @peak > @grant }
+  // A job that has ended stays as it ended, and one that's being canceled never runs again.
+  claim every method {
+    if old @state is :ended(_) { @state == old @state }
+  }
+  claim every method {
+    if old @state is :stopping(:cancel) { @state is :stopping(:cancel) | :ended(:canceled) }
+  }
 
 pub fn Job.new(owner: UserId, title: Str, grant: Allowance) -> Job {
   Job { owner, title, declared: grant, grant }
@@ -78,7 +88,11 @@ pub fn Job.finish(edit self, exit: Exit, budget: Allowance) {
   claim if old @state is :stopping(:overrun) { @state is :waiting | :ended(:failed(_)) }
   claim @peak == old @peak
 
-  if @state is :running { @state = :ended(:finished(exit)) } else { @retry_or_fail(budget) }
+  match @state {
+    :stopping(:overrun) => @retry_or_fail(budget)
+    :stopping(:cancel) => @state = :ended(:canceled)
+    else => @state = :ended(:finished(exit))
+  }
 }
 
 fn Job.retry_or_fail(edit self, budget: Allowance) {
@@ -93,4 +107,10 @@ fn Job.retry_or_fail(edit self, budget: Allowance) {
     @grant *= 2
     @state = :waiting
   }
+}
+
+pub fn Job.cancel(edit self) {
+  require @state is not :ended(_)
+
+  @state = if @is_active() { :stopping(:cancel) } else { :ended(:canceled) }
 }

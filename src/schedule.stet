@@ -1,11 +1,13 @@
 // Decides which jobs run. It uses no ports, so its rules can be proved.
+must only panic explicitly
+
 import ./job { Exit, Job, UserId }
 import ./sizes { Allowance, Kilobytes }
 
 // Jobs are numbered from 1, in the order that they were submitted.
 pub type JobId = Int
 
-pub type Refusal = over_budget
+pub type Refusal = over_budget | no_such_job | not_yours | already_ended
 
 // Why a waiting job hasn't started.
 pub type Obstacle = behind(first: JobId) | too_little_free(free: Kilobytes)
@@ -32,7 +34,18 @@ pub fn Schedule.job(self, id: JobId) -> read Job {
 }
 
 // The part of the budget that isn't granted to a running job.
-pub fn Schedule.free(self) -> Kilobytes { @budget - @jobs.sum(each => each.held()) }
+pub fn Schedule.free(self) -> Kilobytes {
+  claim result == @budget - granted(@jobs)
+
+  var free: Kilobytes = @budget
+  for at, each in @jobs {
+    invariant free == @budget - granted(@jobs[..at])
+
+    free -= each.held()
+  }
+
+  free
+}
 
 pub fn Schedule.submit(edit self, owner: UserId, title: Str, grant: Allowance) -> JobId {
   claim fails == (grant > @budget)
@@ -96,4 +109,21 @@ pub fn Schedule.finish(edit self, id: JobId, exit: Exit) {
   require @has(id) and @job(id).is_active()
 
   @jobs[id - 1].finish(exit, @budget)
+}
+
+// Cancels a job. If it's running, it keeps its grant until `finish`.
+pub fn Schedule.cancel(edit self, id: JobId, user: UserId) {
+  // Only its owner or root can cancel a job, and they always can until it has ended.
+  claim succeeds
+    == old (@has(id) and (user == @job(id).owner or user == 0) and @job(id).state is not :ended(_))
+  claim if succeeds { @job(id).state is :stopping(:cancel) | :ended(:canceled) }
+  claim @jobs.size == old @jobs.size
+  claim every at in 0..@jobs.size {
+    if fails or at != id - 1 { @jobs[at] == (old @jobs)[at] }
+  }
+
+  if not @has(id) { fail Refusal.no_such_job }
+  if user != @job(id).owner and user != job.root { fail Refusal.not_yours }
+  if @job(id).state is :ended(_) { fail Refusal.already_ended }
+  @jobs[id - 1].cancel()
 }

@@ -1,4 +1,5 @@
 const ann = 1000
+const bob = 1001
 
 fn with_jobs(budget: Allowance, grants: [Allowance]) -> Schedule {
   var schedule = Schedule.new(budget)
@@ -83,4 +84,29 @@ test "a job that something else killed isn't retried" {
   expect schedule.start_all() == [1]
   schedule.finish(1, :killed(9))
   expect schedule.job(1).state == :ended(:finished(:killed(9)))
+}
+
+test "canceling a waiting job lets the next one start" {
+  var schedule = with_jobs(100, [60, 50, 10])
+  expect schedule.start_all() == [1]
+  schedule.cancel(2, each(ann, job.root))
+  expect schedule.start_all() == [3] and schedule.job(2).state == :ended(:canceled)
+}
+
+test "a canceled job keeps its grant until it's gone, and an overrun doesn't bring it back" {
+  var schedule = with_jobs(100, [10])
+  expect schedule.start_all() == [1]
+  if each(true, false) { expect schedule.observe(1, 11) }
+  schedule.cancel(1, ann)
+  expect schedule.observe(1, 12) and schedule.free() == 90
+  schedule.finish(1, :killed(9))
+  expect schedule.job(1).state == :ended(:canceled) and schedule.start_next() is none
+}
+
+test "a cancel is refused for a job that's missing, someone else's or over" {
+  var schedule = with_jobs(100, [10])
+  expect schedule.cancel(each(Int.min_value(), 0, 2), ann) fails :no_such_job
+  expect schedule.cancel(1, bob) fails :not_yours
+  schedule.cancel(1, ann)
+  expect schedule.cancel(1, ann) fails :already_ended
 }
