@@ -1,0 +1,83 @@
+// Works out which processes belong to one attempt of a job. That's its process group, and also
+// whatever has left the group, as `timeout` and `setsid` do, since that memory is the job's too.
+import ./procfs { Entry, Identity, Pid }
+
+// All of the machine's processes, from one pass over /proc.
+pub type Snapshot {
+  by_pid: Map<Pid, Entry>,
+  by_parent: Map<Pid, List<Entry>>,
+  by_group: Map<Pid, List<Entry>>,
+}
+
+pub fn Snapshot.new(entries: [Entry]) -> Snapshot {
+  Snapshot {
+    by_pid: Map.of(entries, entry => (entry.identity.pid, entry)),
+    by_parent: entries.group_by(entry => entry.parent),
+    by_group: entries.group_by(entry => entry.group),
+  }
+}
+
+fn Snapshot.find(self, identity: Identity) -> Entry? {
+  entry = try @by_pid.get(identity.pid)
+  if entry.identity == identity { entry } else { none }
+}
+
+fn Snapshot.children(self, pid: Pid) -> List<Entry> { @by_parent.get(pid) else [] }
+
+pub type Family {
+  daemon: Pid,
+  group: Pid,
+  leader: Identity? = none,
+  // The process between the daemon and the leader, which adopts the job's orphans.
+  tracker: Identity? = none,
+  // The processes that were alive in the last snapshot.
+  pub readonly alive: Set<Identity> = Set(),
+  // Those of them whose sizes count.
+  pub readonly counted: List<Pid> = [],
+}
+
+pub fn Family.new(daemon: Pid, group: Pid) -> Family { Family { daemon, group } }
+
+pub fn Family.update(edit self, snapshot: Snapshot) {
+  if @leader is none { @find_leader(snapshot) }
+
+  var alive = Set<Identity>(), counted = List<Pid>(), visited = Set<Pid>()
+  var pending = @roots(snapshot)
+  while pending.pop() is some(entry) {
+    if not visited.add(entry.identity.pid) { continue }
+    pending.append(snapshot.children(entry.identity.pid))
+    if entry.has_exited { continue }
+
+    alive.add(entry.identity)
+
+    // Between fork and exec, a child shows all of its parent's memory as its own. Counting it then
+    // would double the size of a job that only runs a small command.
+    if not entry.is_bare_fork or @alive.has(entry.identity) { counted.push(entry.identity.pid) }
+  }
+
+  @alive = alive
+  @counted = counted
+}
+
+fn Family.find_leader(edit self, snapshot: Snapshot) {
+  leader = snapshot.by_pid.get(@group) else return
+  @leader = leader.identity
+
+  // If the tracker has been killed, the parent may be init, whose other children aren't the job's.
+  if snapshot.by_pid.get(leader.parent) is some(parent) and parent.parent == @daemon {
+    @tracker = parent.identity
+  }
+}
+
+// The family is these processes and their descendants.
+fn Family.roots(self, snapshot: Snapshot) -> List<Entry> {
+  var roots = @alive.filter_map(member => snapshot.find(member))
+  if @tracker is some(tracker) and snapshot.find(tracker) is not none {
+    roots.append(snapshot.children(tracker.pid))
+  }
+
+  // Once a group is empty, its ID may go to a stranger.
+  is_reused = snapshot.by_pid.get(@group) is some(holder) and holder.identity != @leader
+  if not is_reused and snapshot.by_group.get(@group) is some(members) { roots.extend(members) }
+  roots
+}
