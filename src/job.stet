@@ -9,7 +9,12 @@ pub type UserId = Int
 pub const root: UserId = 0
 
 // How an attempt's command ended.
-pub type Exit = exited(code: Int) | killed(signal: Int) | not_started(why: Text)
+pub type Exit =
+  | exited(code: Int)
+  | killed(signal: Int)
+  | not_started(why: Text)
+  | needed_terminal
+  | stopped
 
 // Why a job that overran isn't retried.
 pub type GivenUp = no_retries_left | double_is_over_budget

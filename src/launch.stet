@@ -1,0 +1,48 @@
+// Starts a job's command as its submitter would have, in a process group of its own.
+import exec
+import shlex
+import system
+import ./job { Exit }
+import ./schedule { JobId }
+
+pub type Words = List<Text> where it.size > 0
+
+pub data Launch { words: Words, folder: Text, variables: List<(Text, Text)> = [] }
+
+// The shell enters the folder and opens the output file, rather than the daemon, so that both are
+// done with the job's rights, and a mount that hangs only holds up that job. It reports a failure
+// on its own standard error.
+const setup_script = `cd -- "$1" && command exec >>"$2" 2>&1 || exit 125; shift 2; exec "$@"`
+const setup_failed = 125
+
+pub fn output_name(id: JobId) -> Text { "memq-{id}.out" }
+
+pub fn Launch.title(self) -> Text { @words.map(word => shlex.quote(word)).join(" ") }
+
+pub fn Launch.start(self, id: JobId) -> exec.StartResult {
+  options = exec.Start {
+    error: :pipe,
+    // When a tree's leader exits, all that it leaves behind is killed, in its group or not.
+    group: :tree(0s),
+    settings: [exec.unset("*")],
+    env: @variables.map(((name, value)) => exec.Variable { name: system.any_setting(name), value }),
+  }
+
+  arguments: List<Text> = ["-c", setup_script, "memq", @folder, output_name(id)]
+  exec.start(exec.any_program("/bin/sh", arguments + @words), options)
+}
+
+// `complaint` is what the shell wrote before it redirected its errors.
+pub fn exit_of(status: exec.ExitStatus, complaint: [u8]) -> Exit {
+  match status {
+    :exited(code) if code == setup_failed and not complaint.is_empty() =>
+      :not_started(complaint.utf8_lossy().trim())
+    :exited(code) => :exited(code)
+    :killed(signal) => :killed(signal)
+    :canceled => :stopped
+    :needs_terminal => :needed_terminal
+    :not_runnable => :not_started("the system can't run this command line")
+    :failed(reason) => :not_started("{reason}")
+    :timed_out | :too_large => panic("a job has no limit on its time or its output")
+  }
+}

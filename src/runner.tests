@@ -1,0 +1,97 @@
+// These tests play the daemon's loop with fake commands, a fake /proc and simulated time.
+import exec { FakeChildren, FakeExec, FakeStreams, Script, Scripts }
+import io
+import system { FakeDisk, FakeLog }
+import tasks
+import unix { Children, FakeProcess }
+import ./fake_proc { FakeProcessFiles, hide, show }
+
+fn programs() -> FakeExec {
+  var fake = FakeExec.new()
+  fake.register("/bin/sh", Script { steps: [:sleep(2s)] }, ["short"])
+  fake.register("/bin/sh", Script { steps: [:sleep(1h)] }, ["long"])
+  fake
+}
+
+with Fs, Disk, FileInfo, FileControl = FakeDisk.new(),
+  Exec, Scripts = programs(),
+  Net = FakeStreams.new(),
+  Children = FakeChildren.new(),
+  Process, ProcessControl = FakeProcess.new(),
+  Log = FakeLog.new()
+
+const ann = 1000
+
+fn Runner.add(edit self, program: Str, grant: Allowance) -> JobId {
+  @submit(ann, grant, Launch { words: [program], folder: "/work" })
+}
+
+fn Runner.leader(self, id: JobId) -> Pid? { Exec.pid(try @commands.child(id)) }
+
+// Runs the queue for a while. Each command's first process has `size` for as long as it lives.
+fn Runner.run_for(edit self, time: Duration, size: Int = 1) {
+  io.make_folders("/proc")
+  for _ in 0..time.ms() / poll_interval.ms() {
+    @start_jobs()
+    leaders = @attempts.keys().filter_map(id => @leader(id))
+    tasks.limit_waits(poll_interval, () => @wait())
+    for pid in leaders {
+      if Children.is_running(pid) {
+        show(FakeProcessFiles { pid, group: pid, kilobytes: size })
+      } else {
+        hide(pid)
+      }
+    }
+
+    @poll()
+  }
+}
+
+fn Runner.state(self, id: JobId) -> job.State { @schedule.job(id).state }
+
+test "a job starts once an earlier one has exited and left room" {
+  var runner = Runner.new(100)
+  for grant in [60, 40, 60] { _ = runner.add("short", grant) }
+  runner.run_for(1s)
+  expect Exec.calls.size == 2 and runner.state(3) == :waiting
+  runner.run_for(5s)
+  expect [1, 2, 3].all(id => runner.state(id) == :ended(:finished(:exited(0))))
+  expect Log.lines.has("info: admitted job=2 grant_kb=40 peak_kb=0 retries=0 free_kb=0")
+}
+
+test "a job keeps its grant while a process that it left behind is alive" {
+  var runner = Runner.new(100)
+  for _ in 0..2 { _ = runner.add("short", 100) }
+  runner.run_for(1s)
+  show(FakeProcessFiles { pid: 77, group: runner.leader(1) else panic("it's running") })
+  runner.run_for(1m)
+  expect Exec.calls.size == 1
+  expect ProcessControl.signal_exact(77, 500, :kill) called
+  hide(77)
+  runner.run_for(1s)
+  expect Exec.calls.size == 2
+}
+
+test "a job that can't be started ends with the reason, and frees its grant" {
+  Exec.register("/bin/sh", Script { steps: [:stderr("can't cd\n")], code: 125 }, ["lost"])
+  Exec.register("/bin/sh", Script { code: 125 }, ["odd"])
+  Exec.spawn.answer_next(:failed(:busy))
+  var runner = Runner.new(100)
+  for program in ["short", "lost", "odd"] { _ = runner.add(program, 100) }
+  runner.run_for(2s)
+  expect runner.state(1) is :ended(:finished(:not_started(_)))
+  expect runner.state(2) == :ended(:finished(:not_started("can't cd")))
+  expect runner.state(3) == :ended(:finished(:exited(125)))
+}
+
+test "no grant is freed while /proc can't be read" {
+  var runner = Runner.new(100)
+  _ = runner.add("short", 100)
+  show(FakeProcessFiles { pid: 77, group: 77 })
+  io.save("/proc/77/stat", "garbage")
+  runner.run_for(5s)
+  expect runner.schedule.free() == 0
+  hide(77)
+  runner.run_for(1s)
+  expect runner.schedule.free() == 100
+}
