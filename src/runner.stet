@@ -4,11 +4,11 @@ import exec
 import logging
 import unix
 import ./family { Family, Snapshot }
-import ./job { Exit, UserId }
+import ./job { Exit, Outcome, UserId }
 import ./launch { Launch }
 import ./procfs { Pid }
 import ./schedule { JobId, Schedule }
-import ./sizes { Allowance }
+import ./sizes { Allowance, Kilobytes }
 
 pub const poll_interval = 250ms
 
@@ -22,6 +22,7 @@ type Attempt {
   family: Family?,  // This is none if the command didn't start.
   exit: Exit? = none,
   complaint: List<u8> = [],
+  has_warned: Bool = false,
 }
 
 pub type Runner {
@@ -91,8 +92,36 @@ pub fn Runner.poll(edit self) {
 
   for id in @attempts.keys() {
     if edit @attempts[id].family is some(members) { members.update(snapshot) }
-    if @attempts[id].exit is some(exit) { @finish_if_gone(id, exit) }
+    if @attempts[id].exit is some(exit) { @finish_if_gone(id, exit) } else { @check_size(id) }
   }
+}
+
+fn Runner.check_size(edit self, id: JobId) {
+  size = @measure(id)
+  was_running = @schedule.job(id).state is :running
+  if not @schedule.observe(id, size) { return }
+
+  // There's no grace period, since a job that's ballooning would use it to take more.
+  @kill(id)
+  if was_running { @log(:warn, "overrun", id, [("size_kb", size)]) }
+}
+
+// A process whose size can't be read is left out, so the total is never more than was really seen.
+fn Runner.measure(edit self, id: JobId) -> Kilobytes {
+  edit attempt = @attempts[id]
+  var total: Kilobytes = 0
+  for pid in attempt.family?.counted else [] {
+    total += procfs.resident_size(pid) catch e {
+      if not attempt.has_warned {
+        logging.log(:error, "can't measure a process", [("reason", "{e}")], [("job", id)])
+      }
+
+      attempt.has_warned = true
+      continue
+    }
+  }
+
+  total
 }
 
 // A command is reported as exited even if some of its processes couldn't be killed in time, as when
@@ -102,8 +131,20 @@ fn Runner.finish_if_gone(edit self, id: JobId, exit: Exit) {
 
   @attempts.swap_remove(id)
   @schedule.finish(id, exit)
+  match @schedule.job(id).state {
+    :waiting => @log(:info, "requeued", id)
+    :ended(outcome) => @record_end(id, outcome)
+    :running | :stopping(_) => panic("the attempt has finished")
+  }
+}
+
+fn Runner.record_end(edit self, id: JobId, outcome: Outcome) {
   @launches.swap_remove(id)
-  @log(:info, "finished: {exit}", id)
+  match outcome {
+    :finished(exit) => @log(:info, "finished: {exit}", id)
+    :failed(why) => @log(:error, "failed: {why}", id)
+    :canceled => @log(:info, "canceled", id)
+  }
 }
 
 // A process that can't be signaled is found again by the next poll.

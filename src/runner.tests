@@ -95,3 +95,78 @@ test "no grant is freed while /proc can't be read" {
   runner.run_for(1s)
   expect runner.schedule.free() == 100
 }
+
+fn logged(word: Str) -> List<Text> { Log.lines.filter(line => line.contains(word)) }
+
+fn was_stopped_after(index: Int) -> Bool {
+  kill = Exec.signal.calls.first_where(call => call.start_index > index) else return false
+  kill.args.kind == :kill
+    and kill.args.group
+    and Exec.wait.calls.any(
+      call => call.start_index > kill.start_index and call.result == :killed(9)
+    )
+}
+
+// Each start but the first has to follow the kill, and then the exit, of the attempt before it.
+fn expect_each_retry_follows_a_stop() {
+  expect before Exec.spawn(_, _) {
+    Exec.spawn.calls.all(start => was_stopped_after(start.start_index))
+  }
+}
+
+test "an overrunning job is stopped before its retry starts, and fails after two retries" {
+  var runner = Runner.new(100)
+  _ = runner.add("long", 10)
+  runner.run_for(1m, size: 50)
+  expect_each_retry_follows_a_stop()
+  expect Exec.calls.size == 3
+  expect Log.lines == [
+    "info: submitted job=1 user=1000 grant_kb=10",
+    "info: admitted job=1 grant_kb=10 peak_kb=0 retries=0 free_kb=90",
+    "warn: overrun job=1 grant_kb=10 peak_kb=50 retries=0 size_kb=50",
+    "info: requeued job=1 grant_kb=20 peak_kb=50 retries=1",
+    "info: admitted job=1 grant_kb=20 peak_kb=50 retries=1 free_kb=80",
+    "warn: overrun job=1 grant_kb=20 peak_kb=50 retries=1 size_kb=50",
+    "info: requeued job=1 grant_kb=40 peak_kb=50 retries=2",
+    "info: admitted job=1 grant_kb=40 peak_kb=50 retries=2 free_kb=60",
+    "warn: overrun job=1 grant_kb=40 peak_kb=50 retries=2 size_kb=50",
+    "error: failed: no_retries_left job=1 grant_kb=40 peak_kb=50 retries=2",
+  ]
+}
+
+test "a retry that fits its doubled grant runs to its end" {
+  var runner = Runner.new(100)
+  _ = runner.add("short", 10)
+  runner.run_for(1m, size: 20)
+  expect_each_retry_follows_a_stop()
+  expect Exec.calls.size == 2 and runner.state(1) == :ended(:finished(:exited(0)))
+}
+
+test "the whole group is added up, and the retry waits for a process that's slow to die" {
+  var runner = Runner.new(100)
+  _ = runner.add("long", 10)
+  runner.run_for(1s, size: 6)
+  group = runner.leader(1) else panic("it's running")
+  show(FakeProcessFiles { pid: 77, group, kilobytes: 5 })
+  runner.run_for(1m, size: 6)
+  expect runner.state(1) == :stopping(:overrun) and runner.schedule.job(1).peak == 11
+  expect Exec.calls.size == 1 and logged("overrun").size == 1
+
+  show(FakeProcessFiles { pid: 77, group, state: "Z" })
+  runner.run_for(1s, size: 6)
+  expect Exec.calls.size == 2
+  expect_each_retry_follows_a_stop()
+}
+
+test "a size with a bad unit stops no job, and doesn't hide the other processes' overrun" {
+  var runner = Runner.new(100)
+  _ = runner.add("long", 10)
+  runner.run_for(1s)
+  show(FakeProcessFiles { pid: 77, group: runner.leader(1) else panic("it's running") })
+  io.save("/proc/77/status", "VmRSS:\t 9999999 MB\n")
+  runner.run_for(1m)
+  expect Exec.signal never called
+  expect logged("its unit isn't kB").size == 1
+  runner.run_for(1s, size: 11)
+  expect runner.state(1) == :stopping(:overrun)
+}
