@@ -1,2 +1,75 @@
-// memq, a job queue that admits jobs by their memory grant. It has no commands yet.
-fn main() {}
+// memq, a job queue that admits jobs by their memory grant. `serve` is the daemon, and the other
+// commands are its clients.
+import cli
+import io
+import settings
+import sockets
+import system
+import ./client
+import ./daemon
+import ./protocol { Request }
+import ./runner
+import ./sizes { Allowance }
+
+// Runs commands within a memory budget. Sizes are written like 512M or 4G.
+type Action =
+  | serve(Serve)  // run the queue
+  // queue a command, and print its job's number
+  | submit(command: Text, arguments: cli.Rest, Submit)
+
+data Serve {
+  budget: SizeOption,  // the most that the running jobs' grants may add up to
+}
+
+data Submit {
+  grant: SizeOption,  // the most memory that the job may use
+}
+
+Action is cli.Cli
+Serve is cli.Cli { budget as "--budget SIZE" }
+Submit is cli.Cli { grant as "-g --grant SIZE" }
+
+type SizeOption { kilobytes: Allowance }
+
+SizeOption is Shown {
+  fn text(self) -> Text { sizes.format(@kilobytes) }
+}
+
+SizeOption is FromText {
+  misfit = "must be a whole number above 0 and then K, M, G or T, such as 512M"
+  fn read(text: Str) -> SizeOption? { SizeOption { kilobytes: try sizes.parse(text) } }
+}
+
+fn serve(folder: Path, budget: Allowance) -> u8 {
+  _ = sockets.until_signal(
+    [:int, :term, :hup],
+    runner.grace * 6,
+    () => daemon.serve(folder, budget),
+  )
+  0
+}
+
+fn ask(folder: Path, request: Request) -> u8 {
+  match client.ask(folder, request) {
+    :done(output) => io.write_stdout(output)
+    :refused(why) => return io.report(1, "memq: {system.unquoted_line(why)}")
+  }
+
+  0
+}
+
+fn run(action: Action) -> u8 {
+  folder: Path = settings.path("MEMQ_DIR") else "/run/memq"
+  match action {
+    :serve(options) => serve(folder, options.budget.kilobytes)
+    :submit(command, arguments, options) => ask(
+      folder,
+      :submit(options.grant.kilobytes, client.launch_here([command] + arguments.texts())),
+    )
+  }
+}
+
+fn main() -> u8 {
+  action = cli.read<Action>("memq") catch e { return cli.report(e) }
+  run(action) catch e { io.report(1, "memq: {e}") }
+}

@@ -1,0 +1,118 @@
+// The daemon's one loop, which answers clients, starts jobs and polls their sizes.
+import bytes
+import conns
+import error
+import io
+import logging
+import net
+import sockets
+import tasks
+import unix
+import ./protocol { Reply, Request }
+import ./runner { Runner }
+import ./sizes { Allowance }
+
+const client_limits = conns.Limits {
+  max_unsent_bytes: 0,  // Each client gets one reply, which may be of any size.
+  max_connections: 128,
+  idle_timeout: 10s,
+  write_timeout: 30s,
+}
+
+// A client whose request is still arriving.
+type Client { peer: sockets.Credentials, received: List<u8> = [] }
+
+type Daemon {
+  runner: Runner,
+  connections: conns.Conns<Int>,
+  clients: Map<Int, Client> = Map(),
+  accepted: Int = 0,
+}
+
+// Serves until the task is canceled.
+pub fn serve(folder: Path, budget: Allowance) {
+  io.make_folders(folder)
+  _lock = io.lock("{folder}/lock", 0s) catch io.Error { reason: :busy, .. } {
+    fail error.other("another queue is already running in {folder.display()}")
+  }
+
+  listener = net.listen_at(protocol.socket_in(folder))
+  logging.log(:info, "serving", numbers: [("budget_kb", budget)])
+
+  var daemon = Daemon {
+    runner: Runner.new(budget),
+    connections: conns.Conns<Int>.new(client_limits),
+  }
+
+  daemon.run(listener)
+}
+
+fn Daemon.run(edit self, listener: net.Conn) {
+  var next_poll = Clock.monotonic() + runner.poll_interval
+  while not tasks.is_canceled() {
+    if Clock.monotonic() >= next_poll {
+      @runner.poll()
+      next_poll = Clock.monotonic() + runner.poll_interval
+    }
+
+    @runner.start_jobs()
+    tasks.limit_waits(
+      next_poll - Clock.monotonic(),
+      () => tasks.cancel_when_with(
+        edit @runner,
+        () => @connections.wait_and_accept([listener.id()]),
+        (edit jobs) => jobs.wait(),
+      ),
+    )
+    while @connections.next() is some(event) { @handle(event) }
+  }
+}
+
+fn Daemon.handle(edit self, take event: conns.Event<Int>) {
+  match take event {
+    :accepted(connection, _) => @accept(connection)
+    :data(key, chunk) => {
+      edit client = @clients.get(key) else return
+      client.received.extend(chunk)
+      if client.received.size > protocol.max_request_bytes {
+        @reply(key, :refused("the command and its variables are too large"))
+      }
+    }
+    :read_closed(key) => {
+      client = @clients.swap_remove(key) else return
+      @reply(key, @answer(client))
+    }
+    :closed(key, _) => _ = @clients.swap_remove(key)
+    :writable(_) => {}
+  }
+}
+
+fn Daemon.accept(edit self, take connection: net.Conn) {
+  :known(peer) = Sockets.peer_credentials(connection) else return
+  @accepted += 1
+  if @connections.add(@accepted, connection) { @clients[@accepted] = Client { peer } }
+}
+
+fn Daemon.reply(edit self, key: Int, reply: Reply) {
+  @clients.swap_remove(key)
+  _ = @connections.send(key, bytes.encode(reply))  // It only fails if the client has gone.
+  @connections.close(key)
+}
+
+fn Daemon.answer(edit self, client: Client) -> Reply {
+  request = bytes.try_decode<Request>(client.received)
+    else return :refused("the request isn't one that this version of memq understands")
+
+  match request {
+    :submit(grant, command) => {
+      if client.peer.user != Process.user() { return :refused("this queue is another user's") }
+      id = @runner.submit(client.peer.user, grant, command) catch _ {
+        return :refused(
+          "the grant is over the whole budget of {sizes.format(@runner.schedule.budget)}"
+        )
+      }
+
+      :done("{id}\n")
+    }
+  }
+}

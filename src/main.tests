@@ -1,0 +1,64 @@
+// These tests run the real daemon and clients on a simulated machine, with fake jobs.
+import exec { Script }
+import tasks
+import server/scenarios { CommandResult, HostProcess, run_command, start_command, wait }
+
+with scenarios
+
+// Runs a scene beside a daemon that has a budget of 1G.
+fn with_queue(scene: fn(HostProcess)) {
+  scenarios.run(main, autostart: false, files: [("/proc/meminfo", "")], () => {
+    Exec.register("/bin/sh", Script { steps: [:sleep(10s)] })
+    queue = start_command("serve --budget 1G")
+    wait(1s)
+    scene(queue)
+  })
+}
+
+fn refusal(why: Str) -> CommandResult { CommandResult { exit_code: 1, stderr: "memq: {why}\n" } }
+
+test "a submitted command is run with its own options" {
+  with_queue(_ => {
+    expect run_command("submit -g 1G align -g 7 --help") == CommandResult { stdout: "1\n" }
+    wait(1s)
+    expect Exec.calls.size == 1
+    expect Exec.calls[0].last_items(5) == ["memq-1.out", "align", "-g", "7", "--help"]
+  })
+}
+
+test "people who submit at once each get a number, and share the budget" {
+  with_queue(_ => {
+    numbers = simulate(only: [], () => {
+      tasks.map_index(3, _ => run_command("submit -g 400M align").stdout)
+    })
+
+    expect numbers.sorted() == ["1\n", "2\n", "3\n"]
+    wait(1s)
+    expect Exec.calls.size == 2
+    wait(20s)
+    expect Exec.calls.size == 3
+  })
+}
+
+test "a grant has to have a unit and to fit the budget" {
+  with_queue(_ => {
+    expect run_command("submit -g 512 align").exit_code == 2
+    expect run_command("submit -g 1025M align")
+      == refusal("the grant is over the whole budget of 1G")
+    expect Exec.calls.is_empty()
+  })
+}
+
+test "a second daemon refuses to start, since it would have a second budget" {
+  with_queue(_ => {
+    expect run_command("serve --budget 1G")
+      == refusal("another queue is already running in /run/memq")
+  })
+}
+
+test "a client says so if there's no queue" {
+  scenarios.run(main, autostart: false, () => {
+    result = run_command("submit -g 1M align")
+    expect result.exit_code == 1 and result.stderr.contains("can't reach a queue in /run/memq")
+  })
+}

@@ -1,0 +1,16 @@
+// What a client and the daemon say to each other. The client sends one Request and shuts down its
+// side of the socket, and the daemon sends one Reply and closes it.
+import bytes { Bytes }
+import ./launch { Launch }
+import ./sizes { Allowance }
+
+pub type Request = submit(Allowance, Launch)
+pub type Reply = done(output: Text) | refused(why: Text)
+
+pub Request is Bytes
+pub Reply is Bytes
+
+// Linux allows a command at most 6 MiB of arguments and variables.
+pub const max_request_bytes = 8 << 20
+
+pub fn socket_in(folder: Path) -> Path { "{folder}/socket" }
