@@ -3,7 +3,7 @@ stet 55 sha384:26ddffcae810c9e652173bd82c143449b901fbec22662ef3d37be99e9c436ea6b
 limits src/main.stet
   may connect to $MEMQ_DIR, /run/memq
   may listen on $MEMQ_DIR, /run/memq
-  may read ., /proc
+  may read ., /proc, /etc/passwd
   may edit $MEMQ_DIR, /run/memq
   may run /bin/sh -c *
   only src/launch may use exec.any_program

@@ -8,8 +8,11 @@ import net
 import sockets
 import tasks
 import unix
+import ./accounts
 import ./protocol { Reply, Request }
+import ./report
 import ./runner { Runner }
+import ./schedule { Refusal }
 import ./sizes { Allowance }
 
 const client_limits = conns.Limits {
@@ -103,16 +106,22 @@ fn Daemon.answer(edit self, client: Client) -> Reply {
   request = bytes.try_decode<Request>(client.received)
     else return :refused("the request isn't one that this version of memq understands")
 
+  :done(@carry_out(request, client.peer)) catch e {
+    :refused(match e {
+      Refusal(reason) => report.refusal(reason, @runner.schedule)
+      else => "{e}"
+    })
+  }
+}
+
+// Returns the text for the client to print.
+fn Daemon.carry_out(edit self, request: Request, peer: sockets.Credentials) -> Text {
   match request {
     :submit(grant, command) => {
-      if client.peer.user != Process.user() { return :refused("this queue is another user's") }
-      id = @runner.submit(client.peer.user, grant, command) catch _ {
-        return :refused(
-          "the grant is over the whole budget of {sizes.format(@runner.schedule.budget)}"
-        )
-      }
-
-      :done("{id}\n")
+      if peer.user != Process.user() { fail error.other("this queue is another user's") }
+      "{@runner.submit(peer.user, grant, command)}\n"
     }
+    :list(includes_ended) => report.list(@runner.schedule, includes_ended, accounts.names())
+    :why(id) => report.why(@runner.schedule, id)
   }
 }

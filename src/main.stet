@@ -16,6 +16,8 @@ type Action =
   | serve(Serve)  // run the queue
   // queue a command, and print its job's number
   | submit(command: Text, arguments: cli.Rest, Submit)
+  | list(Listing)  // list the jobs that are waiting or running
+  | why(job: Int)  // say why a job is waiting, or what has become of it
 
 data Serve {
   budget: SizeOption,  // the most that the running jobs' grants may add up to
@@ -25,7 +27,12 @@ data Submit {
   grant: SizeOption,  // the most memory that the job may use
 }
 
+data Listing {
+  all: Bool,  // include the jobs that have ended
+}
+
 Action is cli.Cli
+Listing is cli.Cli { all as "-a --all" }
 Serve is cli.Cli { budget as "--budget SIZE" }
 Submit is cli.Cli { grant as "-g --grant SIZE" }
 
@@ -62,6 +69,8 @@ fn run(action: Action) -> u8 {
   folder: Path = settings.path("MEMQ_DIR") else "/run/memq"
   match action {
     :serve(options) => serve(folder, options.budget.kilobytes)
+    :list(options) => ask(folder, :list(options.all))
+    :why(id) => ask(folder, :why(id))
     :submit(command, arguments, options) => ask(
       folder,
       :submit(options.grant.kilobytes, client.launch_here([command] + arguments.texts())),

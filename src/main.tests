@@ -5,9 +5,14 @@ import server/scenarios { CommandResult, HostProcess, run_command, start_command
 
 with scenarios
 
+const machine_files: [(Str, [u8])] = [
+  ("/proc/meminfo", ""),
+  ("/etc/passwd", "root:x:0:0::/root:/bin/sh\n"),
+]
+
 // Runs a scene beside a daemon that has a budget of 1G.
 fn with_queue(scene: fn(HostProcess)) {
-  scenarios.run(main, autostart: false, files: [("/proc/meminfo", "")], () => {
+  scenarios.run(main, autostart: false, files: machine_files, () => {
     Exec.register("/bin/sh", Script { steps: [:sleep(10s)] })
     queue = start_command("serve --budget 1G")
     wait(1s)
@@ -60,5 +65,25 @@ test "a client says so if there's no queue" {
   scenarios.run(main, autostart: false, () => {
     result = run_command("submit -g 1M align")
     expect result.exit_code == 1 and result.stderr.contains("can't reach a queue in /run/memq")
+  })
+}
+
+test "anyone can list the queue and see why a job is waiting" {
+  with_queue(_ => {
+    _ = run_command("submit -g 768M align a.bam")
+    _ = run_command("submit -g 512M sort")
+    expect run_command("list").stdout == """
+      256M free of 1G
+      JOB  USER  STATE    GRANT  PEAK  RETRIES  COMMAND
+        1  root  running   768M     -        0  align a.bam
+        2  root  waiting   512M     -        0  sort
+
+      """
+    expect run_command("why 2").stdout
+      == "job 2 is waiting: it needs 512M, and only 256M of 1G is free\n"
+    expect run_command("why 3") == refusal("there's no such job")
+    wait(1m)
+    expect run_command("list").stdout.lines().size == 2
+    expect run_command("list --all").stdout.count("done") == 2
   })
 }

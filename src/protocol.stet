@@ -2,9 +2,10 @@
 // side of the socket, and the daemon sends one Reply and closes it.
 import bytes { Bytes }
 import ./launch { Launch }
+import ./schedule { JobId }
 import ./sizes { Allowance }
 
-pub type Request = submit(Allowance, Launch)
+pub type Request = submit(Allowance, Launch) | list(includes_ended: Bool) | why(JobId)
 pub type Reply = done(output: Text) | refused(why: Text)
 
 pub Request is Bytes

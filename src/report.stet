@@ -1,0 +1,90 @@
+// Words the queue's state for people.
+import printf
+import unicode
+import ./job { Exit, Job, State, UserId }
+import ./schedule { JobId, Refusal, Schedule }
+import ./sizes { format }
+
+// `names` gives users' names by their IDs.
+pub fn list(queue: Schedule, includes_ended: Bool, names: Map<UserId, Text>) -> Text {
+  var rows: List<List<Text>> = [["JOB", "USER", "STATE", "GRANT", "PEAK", "RETRIES", "COMMAND"]]
+  for at, each in queue.jobs {
+    if each.state is :ended(_) and not includes_ended { continue }
+    rows.push([
+      "{at + 1}",
+      names.get(each.owner) else "{each.owner}",
+      label(each.state),
+      format(each.grant),
+      if each.peak == 0 { "-" } else { format(each.peak) },
+      "{each.retries}",
+      printf.replace_control_chars(each.title),
+    ])
+  }
+
+  "{format(queue.free())} free of {format(queue.budget)}\n"
+    + unicode.format_table(rows, [:right, :left, :left, :right, :right, :right, :left])
+}
+
+table label(state: State) -> Str {
+  :waiting                      => "waiting"
+  :running                      => "running"
+  :stopping(_)                  => "stopping"
+  :ended(:finished(:exited(0))) => "done"
+  :ended(:finished(_))          => "error"
+  :ended(:failed(_))            => "failed"
+  :ended(:canceled)             => "canceled"
+}
+
+// Says why a job is waiting, or else what has become of it.
+pub fn why(queue: Schedule, id: JobId) -> Text {
+  if not queue.has(id) { fail Refusal.no_such_job }
+
+  subject = queue.job(id)
+  grant = format(subject.grant)
+  peak = format(subject.peak)
+  explanation: Text = match subject.state {
+    :waiting => "is waiting{retry_note(subject)}: {obstacle(queue, id)}"
+    :running => "is running with a grant of {grant}"
+    :stopping(:overrun) =>
+      "is stopping: it reached {peak} with a grant of {grant}, and its processes haven't all exited"
+    :stopping(:cancel) => "is stopping: it was canceled, and its processes haven't all exited"
+    :ended(:finished(exit)) => describe(exit)
+    :ended(:failed(:no_retries_left)) =>
+      "failed with a peak of {peak}: it overran a grant of {grant}, after {subject.retries} retries"
+    :ended(:failed(:double_is_over_budget)) => "failed with a peak of {peak}: it overran a grant of {grant}, and twice that is over the budget"
+    :ended(:canceled) => "was canceled"
+  }
+
+  "job {id} {explanation}\n"
+}
+
+fn retry_note(subject: Job) -> Text {
+  if subject.retries == 0 { "" } else { " for retry {subject.retries} of {job.max_retries}" }
+}
+
+fn obstacle(queue: Schedule, id: JobId) -> Text {
+  match queue.obstacle(id) {
+    some(:behind(first)) => "jobs start in order, and job {first} is next"
+    some(:too_little_free(free)) => "it needs {format(queue.job(id).grant)}, and only {format(free)} of {format(queue.budget)} is free"
+    none => "it's about to start"
+  }
+}
+
+fn describe(exit: Exit) -> Text {
+  match exit {
+    :exited(code) => "exited with code {code}"
+    :killed(signal) => "was killed by signal {signal}"
+    :not_started(why) => "couldn't start: {printf.replace_control_chars(why)}"
+    :needed_terminal => "was stopped, because it asked for a terminal"
+    :stopped => "was stopped"
+  }
+}
+
+pub fn refusal(reason: Refusal, queue: Schedule) -> Text {
+  match reason {
+    :over_budget => "the grant is over the whole budget of {format(queue.budget)}"
+    :no_such_job => "there's no such job"
+    :not_yours => "that job is another user's"
+    :already_ended => "that job has already ended"
+  }
+}
