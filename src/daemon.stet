@@ -32,7 +32,7 @@ type Daemon {
   accepted: Int = 0,
 }
 
-// Serves until the task is canceled.
+// Serves until the task is canceled, and then stops the jobs that are running.
 pub fn serve(folder: Path, budget: Allowance) {
   io.make_folders(folder)
   _lock = io.lock("{folder}/lock", 0s) catch io.Error { reason: :busy, .. } {
@@ -48,6 +48,8 @@ pub fn serve(folder: Path, budget: Allowance) {
   }
 
   daemon.run(listener)
+  Net.close(listener)
+  daemon.runner.shut_down()
 }
 
 fn Daemon.run(edit self, listener: net.Conn) {
@@ -123,5 +125,9 @@ fn Daemon.carry_out(edit self, request: Request, peer: sockets.Credentials) -> T
     }
     :list(includes_ended) => report.list(@runner.schedule, includes_ended, accounts.names())
     :why(id) => report.why(@runner.schedule, id)
+    :cancel(id) => {
+      @runner.cancel(id, peer.user)
+      report.why(@runner.schedule, id)
+    }
   }
 }

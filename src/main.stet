@@ -16,8 +16,9 @@ type Action =
   | serve(Serve)  // run the queue
   // queue a command, and print its job's number
   | submit(command: Text, arguments: cli.Rest, Submit)
-  | list(Listing)  // list the jobs that are waiting or running
-  | why(job: Int)  // say why a job is waiting, or what has become of it
+  | list(Listing)     // list the jobs that are waiting or running
+  | why(job: Int)     // say why a job is waiting, or what has become of it
+  | cancel(job: Int)  // cancel a job, and stop it if it's running
 
 data Serve {
   budget: SizeOption,  // the most that the running jobs' grants may add up to
@@ -71,6 +72,7 @@ fn run(action: Action) -> u8 {
     :serve(options) => serve(folder, options.budget.kilobytes)
     :list(options) => ask(folder, :list(options.all))
     :why(id) => ask(folder, :why(id))
+    :cancel(id) => ask(folder, :cancel(id))
     :submit(command, arguments, options) => ask(
       folder,
       :submit(options.grant.kilobytes, client.launch_here([command] + arguments.texts())),

@@ -87,3 +87,26 @@ test "anyone can list the queue and see why a job is waiting" {
     expect run_command("list --all").stdout.count("done") == 2
   })
 }
+
+test "waiting and running jobs can be canceled" {
+  with_queue(_ => {
+    for _ in 0..2 { _ = run_command("submit -g 1G align") }
+    expect run_command("cancel 2").stdout == "job 2 was canceled\n"
+    expect run_command("cancel 1").stdout.starts_with("job 1 is stopping")
+    wait(1s)
+    expect run_command("why 1").stdout == "job 1 was canceled\n" and Exec.calls.size == 1
+    expect run_command("cancel 1") == refusal("that job has already ended")
+    expect run_command("cancel 3") == refusal("there's no such job")
+  })
+}
+
+test "SIGTERM stops the running jobs, and the log names all that were dropped" {
+  with_queue(queue => {
+    for program in ["align", "sort"] { _ = run_command("submit -g 1G {program}") }
+    queue.signal(:term)
+    expect queue.wait_for_exit(1s) == 0
+    expect Exec.signals.has(:term) and Exec.calls.size == 1
+    expect queue.stderr().lines().has(`warn: dropped command="align" job=1 user=0`)
+    expect queue.stderr().lines().has(`warn: dropped command="sort" job=2 user=0`)
+  })
+}

@@ -5,7 +5,12 @@ import ./launch { Launch }
 import ./schedule { JobId }
 import ./sizes { Allowance }
 
-pub type Request = submit(Allowance, Launch) | list(includes_ended: Bool) | why(JobId)
+pub type Request =
+  | submit(Allowance, Launch)
+  | list(includes_ended: Bool)
+  | why(JobId)
+  | cancel(JobId)
+
 pub type Reply = done(output: Text) | refused(why: Text)
 
 pub Request is Bytes

@@ -43,6 +43,30 @@ pub fn Runner.submit(edit self, owner: UserId, grant: Allowance, take command: L
   id
 }
 
+pub fn Runner.cancel(edit self, id: JobId, user: UserId) {
+  was_running = @schedule.has(id) and @schedule.job(id).state is :running
+  @schedule.cancel(id, user)
+  if was_running { @commands.stop(id) }
+  if @schedule.job(id).state is :ended(outcome) { @record_end(id, outcome) }
+}
+
+// The queue isn't saved, so the log names each job that will have to be submitted again.
+pub fn Runner.shut_down(edit self) {
+  for id in @launches.keys().sorted() {
+    dropped = @schedule.job(id)
+    logging.log(
+      :warn,
+      "dropped",
+      [("command", "{dropped.title}")],
+      [("job", id), ("user", dropped.owner)],
+    )
+  }
+
+  // All of them are told first, so that their grace periods overlap.
+  for id in @attempts.keys() { @commands.stop(id) }
+  @commands.stop_all()
+}
+
 pub fn Runner.start_jobs(edit self) {
   // No command is started unless the schedule has just admitted it.
   claim before Launch.start(_, started) {

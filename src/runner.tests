@@ -10,6 +10,7 @@ fn programs() -> FakeExec {
   var fake = FakeExec.new()
   fake.register("/bin/sh", Script { steps: [:sleep(2s)] }, ["short"])
   fake.register("/bin/sh", Script { steps: [:sleep(1h)] }, ["long"])
+  fake.register("/bin/sh", Script { steps: [:sleep(1h)], ignores_signals: true }, ["deaf"])
   fake
 }
 
@@ -169,4 +170,33 @@ test "a size with a bad unit stops no job, and doesn't hide the other processes'
   expect logged("its unit isn't kB").size == 1
   runner.run_for(1s, size: 11)
   expect runner.state(1) == :stopping(:overrun)
+}
+
+test "a canceled job keeps its grant through its grace period, and is then killed" {
+  var runner = Runner.new(100)
+  for program in ["deaf", "long"] { _ = runner.add(program, 100) }
+  runner.run_for(1s)
+  runner.cancel(1, ann)
+  runner.run_for(4s)
+  expect Exec.signals.has(:term) and not Exec.signals.has(:kill) and Exec.calls.size == 1
+  runner.run_for(2s)
+  expect runner.state(1) == :ended(:canceled) and runner.state(2) == :running
+}
+
+test "a canceled job that overruns is killed at once, and isn't retried" {
+  var runner = Runner.new(100)
+  _ = runner.add("deaf", 10)
+  runner.run_for(1s)
+  runner.cancel(1, ann)
+  runner.run_for(1s, size: 11)
+  expect runner.state(1) == :ended(:canceled) and Exec.calls.size == 1
+}
+
+test "a cancel that's refused signals nothing" {
+  var runner = Runner.new(100)
+  _ = runner.add("long", 10)
+  runner.run_for(1s)
+  expect runner.cancel(1, ann + 1) fails :not_yours
+  runner.run_for(1m)
+  expect Exec.signals.is_empty() and runner.state(1) == :running
 }
