@@ -7,13 +7,14 @@ import logging
 import net
 import sockets
 import tasks
-import unix
 import ./accounts
 import ./protocol { Reply, Request }
 import ./report
 import ./runner { Runner }
 import ./schedule { Refusal }
 import ./sizes { Allowance }
+
+const anyone_may_connect = 0o666
 
 const client_limits = conns.Limits {
   max_unsent_bytes: 0,  // Each client gets one reply, which may be of any size.
@@ -40,6 +41,10 @@ pub fn serve(folder: Path, budget: Allowance) {
   }
 
   listener = net.listen_at(protocol.socket_in(folder))
+  if Sockets.set_permissions(listener, anyone_may_connect, none, none) is :failed(reason) {
+    fail error.other("can't open the socket to other users: {reason}")
+  }
+
   logging.log(:info, "serving", numbers: [("budget_kb", budget)])
 
   var daemon = Daemon {
@@ -119,10 +124,7 @@ fn Daemon.answer(edit self, client: Client) -> Reply {
 // Returns the text for the client to print.
 fn Daemon.carry_out(edit self, request: Request, peer: sockets.Credentials) -> Text {
   match request {
-    :submit(grant, command) => {
-      if peer.user != Process.user() { fail error.other("this queue is another user's") }
-      "{@runner.submit(peer.user, grant, command)}\n"
-    }
+    :submit(grant, command) => "{@runner.submit(accounts.of_peer(peer), grant, command)}\n"
     :list(includes_ended) => report.list(@runner.schedule, includes_ended, accounts.names())
     :why(id) => report.why(@runner.schedule, id)
     :cancel(id) => {

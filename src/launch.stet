@@ -2,25 +2,38 @@
 import exec
 import shlex
 import system
+import ./accounts { Account }
 import ./job { Exit }
 import ./schedule { JobId }
 
 pub type Words = List<Text> where it.size > 0
 
-pub data Launch { words: Words, folder: Text, variables: List<(Text, Text)> = [] }
+pub type Umask = Int where 0 <= it <= 0o777
+
+pub data Launch {
+  words: Words,
+  folder: Text,
+  variables: List<(Text, Text)> = [],
+  umask: Umask = 0o077,
+}
 
 // The shell enters the folder and opens the output file, rather than the daemon, so that both are
 // done with the job's rights, and a mount that hangs only holds up that job. It reports a failure
 // on its own standard error.
-const setup_script = `cd -- "$1" && command exec >>"$2" 2>&1 || exit 125; shift 2; exec "$@"`
+const setup_script =
+  `umask "$1" && cd -- "$2" && command exec >>"$3" 2>&1 || exit 125; shift 3; exec "$@"`
+
 const setup_failed = 125
 
 pub fn output_name(id: JobId) -> Text { "memq-{id}.out" }
 
 pub fn Launch.title(self) -> Text { @words.map(word => shlex.quote(word)).join(" ") }
 
-pub fn Launch.start(self, id: JobId) -> exec.StartResult {
+pub fn Launch.start(self, id: JobId, account: Account) -> exec.StartResult {
   options = exec.Start {
+    user: if account is :other(user) { user } else { none },
+    // The shell begins in a public folder, since the daemon's may be one that the user can't reach.
+    folder: "/proc",
     error: :pipe,
     // When a tree's leader exits, all that it leaves behind is killed, in its group or not.
     group: :tree(0s),
@@ -28,7 +41,14 @@ pub fn Launch.start(self, id: JobId) -> exec.StartResult {
     env: @variables.map(((name, value)) => exec.Variable { name: system.any_setting(name), value }),
   }
 
-  arguments: List<Text> = ["-c", setup_script, "memq", @folder, output_name(id)]
+  arguments: List<Text> = [
+    "-c",
+    setup_script,
+    "memq",
+    @umask.to_radix(8, 3),
+    @folder,
+    output_name(id),
+  ]
   exec.start(exec.any_program("/bin/sh", arguments + @words), options)
 }
 

@@ -3,6 +3,7 @@ import children
 import exec
 import logging
 import unix
+import ./accounts { Account }
 import ./family { Family, Snapshot }
 import ./job { Exit, Outcome, UserId }
 import ./launch { Launch }
@@ -25,9 +26,11 @@ type Attempt {
   has_warned: Bool = false,
 }
 
+type Submission { command: Launch, account: Account }
+
 pub type Runner {
   pub readonly schedule: Schedule,
-  launches: Map<JobId, Launch> = Map(),  // for each job that hasn't ended
+  submissions: Map<JobId, Submission> = Map(),  // for each job that hasn't ended
   attempts: Map<JobId, Attempt> = Map(),
   commands: children.Children<JobId>,
 }
@@ -36,9 +39,15 @@ pub fn Runner.new(budget: Allowance) -> Runner {
   Runner { schedule: Schedule.new(budget), commands: children.Children<JobId>.new(0) }
 }
 
-pub fn Runner.submit(edit self, owner: UserId, grant: Allowance, take command: Launch) -> JobId {
+pub fn Runner.submit(
+  edit self,
+  take account: Account,
+  grant: Allowance,
+  take command: Launch,
+) -> JobId {
+  owner = account.user()
   id = @schedule.submit(owner, command.title(), grant)
-  @launches[id] = command
+  @submissions[id] = Submission { command, account }
   logging.log(:info, "submitted", numbers: [("job", id), ("user", owner), ("grant_kb", grant)])
   id
 }
@@ -52,7 +61,7 @@ pub fn Runner.cancel(edit self, id: JobId, user: UserId) {
 
 // The queue isn't saved, so the log names each job that will have to be submitted again.
 pub fn Runner.shut_down(edit self) {
-  for id in @launches.keys().sorted() {
+  for id in @submissions.keys().sorted() {
     dropped = @schedule.job(id)
     logging.log(
       :warn,
@@ -75,7 +84,7 @@ pub fn Runner.start_jobs(edit self) {
 
   while @schedule.start_next() is some(id) {
     @log(:info, "admitted", id, [("free_kb", @schedule.free())])
-    started = @launches[id].start(id)
+    started = @submissions[id].command.start(id, @submissions[id].account)
     if not @commands.add(id, started, stop: exec.StopOptions { grace }) {
       panic("a job only has one attempt at a time")
     }
@@ -163,7 +172,7 @@ fn Runner.finish_if_gone(edit self, id: JobId, exit: Exit) {
 }
 
 fn Runner.record_end(edit self, id: JobId, outcome: Outcome) {
-  @launches.swap_remove(id)
+  @submissions.swap_remove(id)
   match outcome {
     :finished(exit) => @log(:info, "finished: {exit}", id)
     :failed(why) => @log(:error, "failed: {why}", id)

@@ -24,7 +24,10 @@ with Fs, Disk, FileInfo, FileControl = FakeDisk.new(),
 const ann = 1000
 
 fn Runner.add(edit self, program: Str, grant: Allowance) -> JobId {
-  @submit(ann, grant, Launch { words: [program], folder: "/work" })
+  @submit(:other(exec.User { id: ann, group: 100 }), grant, Launch {
+    words: [program],
+    folder: "/work",
+  })
 }
 
 fn Runner.leader(self, id: JobId) -> Pid? { Exec.pid(try @commands.child(id)) }
