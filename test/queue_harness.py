@@ -1,0 +1,56 @@
+"""Helpers for the scripts that run the built program with real jobs."""
+import contextlib
+import os
+import subprocess
+import time
+
+PROGRAM = os.environ["PROGRAM"]
+os.environ["MEMQ_DIR"] = "queue"
+
+
+def memq(*arguments, code=0, **options):
+    result = subprocess.run([PROGRAM, *arguments], capture_output=True, text=True, **options)
+    assert result.returncode == code, (arguments[:4], result.returncode, result.stderr)
+    return result.stdout if code == 0 else result.stderr
+
+
+def submit(grant, *command, **options):
+    return memq("submit", "--grant", grant, *command, **options).strip()
+
+
+def read(name):
+    with open(name) as file:
+        return file.read()
+
+
+def wait_until(condition, what, seconds=30):
+    deadline = time.monotonic() + seconds
+    while not condition():
+        assert time.monotonic() < deadline, f"gave up waiting until {what}\n{read('log')[-2000:]}"
+        time.sleep(0.05)
+
+
+def outcome(job):
+    wait_until(lambda: not memq("why", job).startswith(f"job {job} is "), f"job {job} ends")
+    return memq("why", job).strip().removeprefix(f"job {job} ")
+
+
+def is_alive(pid):
+    try:
+        return read(f"/proc/{pid}/stat").rpartition(")")[2].split()[0] != "Z"
+    except (FileNotFoundError, ProcessLookupError):
+        return False
+
+
+@contextlib.contextmanager
+def serving(budget):
+    with open("log", "w") as log:
+        daemon = subprocess.Popen(
+            [PROGRAM, "serve", "--budget", budget], stderr=log, env={**os.environ, "DAEMONS": "1"}
+        )
+    try:
+        wait_until(lambda: "serving" in read("log"), "the daemon is serving")
+        yield daemon
+    finally:
+        daemon.terminate()
+        daemon.wait()

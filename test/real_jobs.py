@@ -1,0 +1,128 @@
+#!/usr/bin/env python3
+"""Runs real jobs that use real memory, under the built program."""
+import os
+import re
+import signal
+import sys
+
+sys.dont_write_bytecode = True
+from queue_harness import is_alive, memq, outcome, read, serving, submit, wait_until
+
+# Writes down any process of an earlier attempt that's still there. Then it starts three workers of
+# 30M each: one in its group, one in a group of its own, and an orphan in a session of its own.
+WORKERS = """
+for pid in $(cat pids 2>/dev/null); do [ -d /proc/$pid ] && echo $pid >> survivors; done
+echo started >> starts
+work='import os, time; print(os.getpid(), flush=True); x = b"x" * (30 << 20); time.sleep(60)'
+"$0" -c "$work" >> pids &
+timeout 60 "$0" -c "$work" >> pids &
+(setsid "$0" -c "$work" >> pids &)
+wait
+"""
+
+DEAF = "trap '' TERM; setsid sleep 60 & echo $$ $! > $0.new; mv $0.new $0; wait"
+
+
+def start_deaf_job(name):
+    job = submit("64M", "sh", "-c", DEAF, name)
+    wait_until(lambda: os.path.exists(name), "the job starts")
+    return job, read(name).split()
+
+
+def a_job_runs_as_it_would_in_the_submitters_shell():
+    os.mkdir("my data")
+    variables = {**os.environ, "MEMQ_DIR": "../queue", "SAMPLE": "a b\n'c'"}
+    script = 'printf "%s|" "${PWD##*/}" "$SAMPLE" "${DAEMONS-unset}" "$(umask)" "$@"; echo e >&2; exit 3'
+    job = submit("64M", "sh", "-c", script, "sh", "", "-g", "$x *", b"\xff",
+                 cwd="my data", env=variables, umask=0o027)
+    assert outcome(job) == "exited with code 3"
+    with open(f"my data/memq-{job}.out", "rb") as output:
+        assert output.read() == b"my data|a b\n'c'|unset|0027||-g|$x *|\xff|e\n"
+
+
+def a_job_that_cannot_start_says_why():
+    assert outcome(submit("64M", "no-such-program")) == "exited with code 127"
+    variables = {**os.environ, "MEMQ_DIR": f"/proc/{os.getpid()}/cwd/queue"}
+    job = submit("64M", "true", cwd="/proc", env=variables)
+    assert outcome(job).startswith("couldn't start: ")
+
+
+def an_overrun_is_retried_twice_and_leaves_nothing_behind():
+    # The last grant is 88M, which only all three workers together exceed.
+    job = submit("22M", "sh", "-c", WORKERS, sys.executable)
+    result = outcome(job)
+    assert re.fullmatch(r"failed with a peak of \w+: it overran a grant of 88M, after 2 retries", result)
+    grants = re.findall(rf"admitted job={job} grant_kb=(\d+)", read("log"))
+    assert grants == ["22528", "45056", "90112"], grants
+    assert read("starts").count("started") == 3 and not os.path.exists("survivors")
+    assert not any(is_alive(pid) for pid in read("pids").split())
+
+
+def a_retry_with_enough_memory_finishes():
+    # It waits to be killed on its first attempt.
+    script = "import os, time; x = b'x' * (60 << 20); time.sleep(1 if 'requeued job=%s' in open('log').read() else 60)"
+    next_job = str(len(memq("list", "--all").splitlines()) - 1)
+    job = submit("50M", sys.executable, "-c", script % f"{next_job} ")
+    assert job == next_job and outcome(job) == "exited with code 0"
+    assert f"finished: exited(0) job={job} grant_kb=102400" in read("log")
+
+
+def memory_is_seen_after_the_first_thread_exits():
+    script = """
+import ctypes, threading, time
+def balloon():
+    time.sleep(0.5); x = b"x" * (150 << 20); time.sleep(20)
+threading.Thread(target=balloon).start()
+ctypes.CDLL(None).pthread_exit(None)
+"""
+    assert outcome(submit("130M", sys.executable, "-c", script)).endswith("twice that is over the budget")
+
+
+def running_small_commands_does_not_double_a_jobs_size():
+    script = """
+import subprocess, time
+x = b"x" * (100 << 20)
+end = time.time() + 3
+while time.time() < end: subprocess.run(["true"])
+"""
+    assert outcome(submit("180M", sys.executable, "-c", script)) == "exited with code 0"
+
+
+def a_cancel_ends_a_job_that_ignores_sigterm():
+    job, pids = start_deaf_job("canceled")
+    waiting = submit("256M", "true")
+    assert memq("why", waiting).endswith("it needs 256M, and only 192M of 256M is free\n")
+    memq("cancel", job)
+    assert outcome(job) == "was canceled" and not any(is_alive(pid) for pid in pids)
+    assert outcome(waiting) == "exited with code 0"
+
+
+def a_job_is_cleaned_up_even_if_its_tracker_is_killed():
+    job, pids = start_deaf_job("untracked")
+    wait_until(lambda: not re.search(rf"^ *{job} .* - +0 ", memq("list"), re.M), "it's measured")
+    os.kill(int(read(f"/proc/{pids[0]}/stat").split()[3]), signal.SIGKILL)
+    outcome(job)
+    assert not any(is_alive(pid) for pid in pids)
+
+
+def no_job_outlives_the_daemon(how):
+    with serving("256M") as daemon:
+        _, pids = start_deaf_job(how.name)
+        daemon.send_signal(how)
+        assert daemon.wait() == (0 if how == signal.SIGTERM else -how)
+        wait_until(lambda: not any(is_alive(pid) for pid in pids), "the job is gone", 10)
+
+
+with serving("256M"):
+    a_job_runs_as_it_would_in_the_submitters_shell()
+    a_job_that_cannot_start_says_why()
+    an_overrun_is_retried_twice_and_leaves_nothing_behind()
+    a_retry_with_enough_memory_finishes()
+    memory_is_seen_after_the_first_thread_exits()
+    running_small_commands_does_not_double_a_jobs_size()
+    a_cancel_ends_a_job_that_ignores_sigterm()
+    a_job_is_cleaned_up_even_if_its_tracker_is_killed()
+    assert "error: can't" not in read("log"), read("log")
+
+no_job_outlives_the_daemon(signal.SIGKILL)
+no_job_outlives_the_daemon(signal.SIGTERM)
