@@ -1,0 +1,55 @@
+#!/usr/bin/env python3
+"""Runs the built program with many jobs, the largest command and clients that misbehave."""
+import contextlib
+import itertools
+import os
+import socket
+import sys
+from concurrent.futures import ThreadPoolExecutor
+
+sys.dont_write_bytecode = True
+from queue_harness import memq, outcome, read, serving, submit, wait_until
+
+
+def connect():
+    client = socket.socket(socket.AF_UNIX)
+    client.connect("queue/socket")
+    return client
+
+
+def many_submitters_never_exceed_the_budget():
+    # Each job notes when it starts and ends, so this doesn't rely on the daemon's own account.
+    script = "echo 1 >> changes; sleep 0.5; echo -1 >> changes"
+    with ThreadPoolExecutor(8) as pool:
+        jobs = list(pool.map(lambda _: submit("32M", "sh", "-c", script), range(1000)))
+    assert sorted(map(int, jobs)) == list(range(1, 1001))
+    wait_until(lambda: len(memq("list").splitlines()) == 2, "all the jobs end", 120)
+    assert memq("list", "--all").count(" done ") == 1000
+    assert 1 < max(itertools.accumulate(map(int, read("changes").split()))) <= 64
+
+
+def a_command_may_be_nearly_as_long_as_linux_allows():
+    arguments = ["x" * 100_000] * (min(os.sysconf("SC_ARG_MAX"), 6 << 20) // 100_000 - 1)
+    job = submit("64M", "sh", "-c", "echo $#", "sh", *arguments)
+    assert outcome(job) == "exited with code 0"
+    assert read(f"memq-{job}.out") == f"{len(arguments)}\n"
+    assert len(memq("list", "--all")) < 100_000 * (len(arguments) + 2)
+
+
+def bad_clients_hold_up_nobody():
+    with connect(), connect() as garbage, connect() as flood:
+        garbage.sendall(b"\xff" * 100)
+        garbage.shutdown(socket.SHUT_WR)
+        assert b"understands" in garbage.recv(1000)
+        with contextlib.suppress(BrokenPipeError, ConnectionResetError):
+            flood.sendall(b"\0" * (9 << 20))
+        assert b"too large" in flood.recv(1000)
+        assert outcome(submit("64M", "true")) == "exited with code 0"
+
+
+with serving("2G"):
+    many_submitters_never_exceed_the_budget()
+    a_command_may_be_nearly_as_long_as_linux_allows()
+    bad_clients_hold_up_nobody()
+    errors = [line for line in read("log").splitlines() if not line.startswith("info: ")]
+    assert not errors, errors
