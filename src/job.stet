@@ -40,6 +40,11 @@ pub type Job {
   claim @starts <= @retries + (if @state is :waiting { 0 } else { 1 })
   // Each retry has doubled the grant, and nothing else has changed it.
   claim @grant == @declared * [1, 2, 4][@retries]
+  // The two claims above can't be met by rewriting a job's past, or by a start that isn't counted.
+  claim every method { @declared == old @declared and @retries >= old @retries }
+  claim every method {
+    @starts == old @starts + (if old @state is :waiting and @state is :running { 1 } else { 0 })
+  }
   // A job only fails for memory if it was seen over its grant.
   claim if @state is :stopping(:overrun) | :ended(:failed(_)) { @peak > @grant }
   // A job that has ended stays as it ended, and one that's being canceled never runs again.

@@ -22,6 +22,7 @@ pub type Schedule { pub readonly budget: Allowance, pub readonly jobs: List<Job>
   claim granted(@jobs) <= @budget
   // No job waits for more memory than there can ever be.
   claim every each in @jobs { each.grant <= @budget }
+  claim every method { @budget == old @budget }
 
 pub fn Schedule.new(budget: Allowance) -> Schedule { Schedule { budget } }
 
@@ -100,6 +101,8 @@ pub fn Schedule.start_next(edit self) -> JobId? {
 pub fn Schedule.observe(edit self, id: JobId, size: Kilobytes) -> Bool {
   require @has(id) and @job(id).is_active()
 
+  claim result == (size > @job(id).grant)
+
   @jobs[id - 1].observe(size)
 }
 
@@ -107,6 +110,12 @@ pub fn Schedule.observe(edit self, id: JobId, size: Kilobytes) -> Bool {
 // that's requeued keeps its place, ahead of those that were submitted after it.
 pub fn Schedule.finish(edit self, id: JobId, exit: Exit) {
   require @has(id) and @job(id).is_active()
+
+  // An overrun is retried whenever the rules allow it.
+  claim (@job(id).state is :waiting)
+    == old (@job(id).state is :stopping(:overrun)
+      and @job(id).retries < 2
+      and 2 * @job(id).grant <= @budget)
 
   @jobs[id - 1].finish(exit, @budget)
 }
