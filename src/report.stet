@@ -3,7 +3,7 @@ import printf
 import unicode
 import ./job { Exit, Job, State, UserId }
 import ./schedule { JobId, Refusal, Schedule }
-import ./sizes { format }
+import ./sizes { format, format_peak }
 
 // `names` gives users' names by their IDs.
 pub fn list(queue: Schedule, includes_ended: Bool, names: Map<UserId, Text>) -> Text {
@@ -15,7 +15,7 @@ pub fn list(queue: Schedule, includes_ended: Bool, names: Map<UserId, Text>) -> 
       names.get(each.owner) else "{each.owner}",
       label(each.state),
       format(each.grant),
-      if each.peak == 0 { "-" } else { format(each.peak) },
+      if each.peak == 0 { "-" } else { format_peak(each.peak) },
       "{each.retries}",
       printf.replace_control_chars(each.title),
     ])
@@ -41,7 +41,7 @@ pub fn why(queue: Schedule, id: JobId) -> Text {
 
   subject = queue.job(id)
   grant = format(subject.grant)
-  peak = format(subject.peak)
+  peak = format_peak(subject.peak)
   explanation: Text = match subject.state {
     :waiting => "is waiting{retry_note(subject)}: {obstacle(queue, id)}"
     :running => "is running with a grant of {grant}"

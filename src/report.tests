@@ -16,7 +16,7 @@ test "an overrun is explained at each stage" {
   var queue = busy_queue()
   expect queue.observe(2, 2049)
   expect why(queue, 2)
-    == "job 2 is stopping: it reached 2049K with a grant of 2M, and its processes haven't all exited\n"
+    == "job 2 is stopping: it reached 2.1M with a grant of 2M, and its processes haven't all exited\n"
   queue.finish(2, :killed(9))
   expect why(queue, 2)
     == "job 2 is waiting for retry 1 of 2: it needs 4M, and only 3M of 4M is free\n"
@@ -25,7 +25,7 @@ test "an overrun is explained at each stage" {
   expect queue.start_next() == 2 and queue.observe(2, 5000)
   queue.finish(2, :killed(9))
   expect why(queue, 2)
-    == "job 2 failed with a peak of 5000K: it overran a grant of 4M, and twice that is over the budget\n"
+    == "job 2 failed with a peak of 4.9M: it overran a grant of 4M, and twice that is over the budget\n"
 }
 
 test "the list leaves out ended jobs unless it's asked for them" {

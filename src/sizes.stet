@@ -24,9 +24,18 @@ pub fn parse(text: Str) -> Allowance? {
   none
 }
 
-// Writes a size exactly, in the largest unit that divides it. Rounding could make a peak look equal
-// to the grant that it exceeded.
+// Writes a size exactly, in the largest unit that divides it.
 pub fn format(size: Kilobytes) -> Text {
   unit = Unit.all.first_where(each => size > 0 and size % each.kilobytes == 0) else Unit.kilo
   "{size / unit.kilobytes}{unit.letter}"
+}
+
+// Writes a measured size to a tenth of its unit. It rounds up, so that a peak never looks as if it
+// fitted the grant that it exceeded.
+pub fn format_peak(size: Kilobytes) -> Text {
+  if size < Unit.mega.kilobytes { return format(size) }
+
+  unit = Unit.all.first_where(each => size >= each.kilobytes) else panic("it's at least 1M")
+  tenths = size / unit.kilobytes * 10 + (size % unit.kilobytes * 10).ceil_div(unit.kilobytes)
+  "{tenths / 10}.{tenths % 10}{unit.letter}"
 }

@@ -14,3 +14,9 @@ test "a size is written in the largest unit that divides it" {
 }
 
 test "a size reads back as it was written" (size: Allowance) { expect parse(format(size)) == size }
+
+test "a peak is rounded up to a tenth" {
+  expect format_peak(1023) == "1023K" and format_peak(1024) == "1.0M"
+  expect format_peak((4 << 20) + 1) == "4.1G" and format_peak((4 << 20) - 1) == "4.0G"
+  expect format_peak(Int.max_value()) == "8589934592.0T"
+}

@@ -51,7 +51,7 @@ def an_overrun_is_retried_twice_and_leaves_nothing_behind():
     # The last grant is 88M, which only all three workers together exceed.
     job = submit("22M", "sh", "-c", WORKERS, sys.executable)
     result = outcome(job)
-    assert re.fullmatch(r"failed with a peak of \w+: it overran a grant of 88M, after 2 retries", result)
+    assert re.fullmatch(r"failed with a peak of [\d.]+M: it overran a grant of 88M, after 2 retries", result)
     grants = re.findall(rf"admitted job={job} grant_kb=(\d+)", read("log"))
     assert grants == ["22528", "45056", "90112"], grants
     assert read("starts").count("started") == 3 and not os.path.exists("survivors")
