@@ -13,3 +13,18 @@
 4. My job's retry never starts while a process from its last attempt is alive.
 5. My job is only stopped for memory if it was really seen over its grant. A size with a missing or malformed unit is rejected, and never guessed at.
 6. My job runs as me, and only I or root can cancel it.
+
+## Other rules
+- A grant that's over the whole budget is refused when it's submitted.
+- A job may use exactly its grant. Only a larger size is an overrun, and swapped-out memory doesn't count.
+- A job's size also includes its descendants that have left its process group, as under `timeout` or `setsid`.
+- A fork that hasn't run a program of its own only counts from the second time that it's seen, since until its exec it shows its parent's memory too.
+- A process whose size is rejected is left out of its job's total, and that's logged once for each attempt.
+- An overrun gets SIGKILL at once. A cancel, or the daemon's shutdown, sends SIGTERM, and SIGKILL 5 seconds later.
+- When a job's first process exits, whatever it left running is killed.
+- A requeued job keeps its number and its place in the order. Its peak is the largest size seen in any attempt, and is shown rounded up.
+- Only an overrun is retried. A job that exits with an error, is killed by something else or can't start is listed as `error`.
+- A job that's canceled while it's stopping for an overrun isn't retried.
+- A job's standard input is empty. It gets its submitter's groups, but the daemon's resource limits and priority.
+- Every user can see every job's command, but not its variables. A client only submits to a daemon that's root's or its own user's.
+- A command exits with 1 if it's refused or the daemon can't be reached, and with 2 for a wrong command line.
