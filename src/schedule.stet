@@ -39,11 +39,7 @@ pub fn Schedule.free(self) -> Kilobytes {
   claim result == @budget - granted(@jobs)
 
   var free: Kilobytes = @budget
-  for at, each in @jobs {
-    invariant free == @budget - granted(@jobs[..at])
-
-    free -= each.held()
-  }
+  for each in @jobs { free -= each.held() }
 
   free
 }
