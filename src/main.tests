@@ -1,5 +1,6 @@
 // These tests run the real daemon and clients on a simulated machine, with fake jobs.
 import exec { Script }
+import sockets
 import tasks
 import server/scenarios { CommandResult, HostProcess, run_command, start_command, wait }
 
@@ -108,5 +109,16 @@ test "SIGTERM stops the running jobs, and the log names all that were dropped" {
     expect Exec.signals.has(:term) and Exec.calls.size == 1
     expect queue.stderr().lines().has(`warn: dropped command="align" job=1 user=0`)
     expect queue.stderr().lines().has(`warn: dropped command="sort" job=2 user=0`)
+  })
+}
+
+test "a job and its variables aren't sent to a stranger's socket" {
+  with_queue(_ => {
+    stranger = sockets.Credentials { process: 9, user: 1001, group: 100 }
+    Sockets.peer_credentials.answer_next(:known(stranger))
+    expect run_command("submit -g 1M align")
+      == refusal("the queue in /run/memq is neither yours nor root's, so it can't run your jobs")
+    expect Net.write never called
+    expect run_command("list --all").stdout.lines().size == 2 and Net.write called
   })
 }
