@@ -1,6 +1,9 @@
 // Writes the files that the kernel would show in /proc.
 import io
 
+// The flags of a process that has been forked, and hasn't run a program of its own.
+pub const bare_fork = 0x400040
+
 pub data FakeProcessFiles {
   pid: Int,
   parent: Int = 1,
@@ -11,11 +14,12 @@ pub data FakeProcessFiles {
   state: Text = "S",
   flags: Int = 0x400000,
   threads: Int = 1,
+  page_faults: Int = 0,
 }
 
 pub fn FakeProcessFiles.stat(self) -> Text {
-  "{@pid} ({@name}) {@state} {@parent} {@group} 1422 0 -1 {@flags} 102 0 0 0 0 0 0 0 20 0 "
-    + "{@threads} 0 {@start_time} 3133440 387 18446744073709551615 0 0\n"
+  "{@pid} ({@name}) {@state} {@parent} {@group} 1422 0 -1 {@flags} {@page_faults} 9 8 7 "
+    + "0 0 0 0 20 0 {@threads} 0 {@start_time} 3133440 387 18446744073709551615 0 0\n"
 }
 
 pub fn FakeProcessFiles.status(self) -> Text {

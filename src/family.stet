@@ -1,6 +1,10 @@
 // Works out which processes belong to one attempt of a job. That's its process group, and also
 // whatever has left the group, as `timeout` and `setsid` do, since that memory is the job's too.
 import ./procfs { Entry, Identity, Pid }
+import ./sizes { Kilobytes }
+
+// The smallest page that Linux uses.
+const page_kilobytes = 4
 
 // All of the machine's processes, from one pass over /proc.
 pub type Snapshot {
@@ -32,8 +36,10 @@ pub type Family {
   tracker: Identity? = none,
   // The processes that were alive in the last snapshot.
   pub readonly alive: Set<Identity> = Set(),
-  // Those of them whose sizes count.
+  // Those of them whose whole sizes count.
   pub readonly counted: List<Pid> = [],
+  // The rest, which are forks that were seen for the first time and haven't run a program.
+  new_forks: List<Entry> = [],
 }
 
 pub fn Family.new(daemon: Pid, group: Pid) -> Family { Family { daemon, group } }
@@ -41,22 +47,47 @@ pub fn Family.new(daemon: Pid, group: Pid) -> Family { Family { daemon, group } 
 pub fn Family.update(edit self, snapshot: Snapshot) {
   if @leader is none { @find_leader(snapshot) }
 
-  var alive = Set<Identity>(), counted = List<Pid>(), visited = Set<Pid>()
-  var pending = @roots(snapshot)
+  var alive = Set<Identity>(), counted = List<Pid>(), new_forks = List<Entry>()
+  var pending = @roots(snapshot), visited = Set<Pid>()
   while pending.pop() is some(entry) {
     if not visited.add(entry.identity.pid) { continue }
     pending.append(snapshot.children(entry.identity.pid))
     if entry.has_exited { continue }
 
     alive.add(entry.identity)
-
-    // Between fork and exec, a child shows all of its parent's memory as its own. Counting it then
-    // would double the size of a job that only runs a small command.
-    if not entry.is_bare_fork or @alive.has(entry.identity) { counted.push(entry.identity.pid) }
+    if entry.is_bare_fork and not @alive.has(entry.identity) {
+      new_forks.push(entry)
+    } else {
+      counted.push(entry.identity.pid)
+    }
   }
 
   @alive = alive
   @counted = counted
+  @new_forks = new_forks
+}
+
+// Adds up the job's size from the resident sizes of its processes. One that's missing has none.
+pub fn Family.size(self, sizes: Map<Pid, Kilobytes>) -> Kilobytes {
+  whole = @counted.map(pid => sizes.get(pid) else 0)
+  largest = whole.max() else 0
+  whole.sum() + @new_forks.sum(fork => {
+    // If its parent has gone, it may have been forked from any of the job's processes.
+    inherited = if sizes.get(fork.parent) is some(size) and size > 0 { size } else { largest }
+    own_part(sizes.get(fork.identity.pid) else 0, inherited, fork.page_faults)
+  })
+}
+
+// Between fork and exec, a child shows all of its parent's memory as its own, so its whole size
+// would double that of a job that only runs a small command. But a worker may end before the next
+// poll, so it can't be left out either. This is the part that it has taken since the fork. Its
+// growth misses the inherited pages that it has rewritten, and its faults miss most of a huge page.
+fn own_part(size: Kilobytes, inherited: Kilobytes, page_faults: Size) -> Kilobytes {
+  claim size - inherited <= result <= size
+  claim result >= min(size, 4 * page_faults)
+  claim if size <= inherited { result <= 4 * page_faults }
+
+  min(size, max(size - inherited, page_faults * page_kilobytes))
 }
 
 fn Family.find_leader(edit self, snapshot: Snapshot) {

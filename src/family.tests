@@ -50,13 +50,43 @@ test "strangers that get the job's old IDs aren't part of it" {
     == []
 }
 
-test "a fork only counts once it has lasted, or has run a program" {
+test "a fork only counts in full once it has lasted, or has run a program" {
   var family = Family.new(daemon_pid, 21)
   entries = [Entry { ..process(22, 21, 21), is_bare_fork: true }, process(23, 21, 21)]
   expect family.see([job_tracker, job_leader] + entries) == [21, 22, 23]
   expect family.counted.sorted() == [21, 23]
   _ = family.see([job_tracker, job_leader] + entries)
   expect family.counted.sorted() == [21, 22, 23]
+}
+
+fn fork(pid: Pid, parent: Pid, page_faults: Size) -> Entry {
+  Entry { ..process(pid, parent, 21), is_bare_fork: true, page_faults }
+}
+
+// Returns the size of a job whose leader has 1,000K, the first time that these are seen with it.
+fn size_with(processes: [(Entry, Kilobytes)]) -> Kilobytes {
+  var family = Family.new(daemon_pid, 21)
+  _ = family.see([job_tracker, job_leader] + processes.map(((entry, _)) => entry))
+  var sizes = Map.of(processes, ((entry, size)) => (entry.identity.pid, size))
+  sizes[21] = 1000
+  family.size(sizes)
+}
+
+test "a new fork counts for what it has taken since the fork" {
+  expect size_with([(fork(22, 21, 0), 1000)]) == 1000    // It's about to run a program.
+  expect size_with([(fork(22, 21, 2), 5096)]) == 5096    // It has taken two huge pages.
+  expect size_with([(fork(22, 21, 200), 1000)]) == 1800  // It has rewritten what it inherited.
+  expect size_with([(fork(22, 21, 9000), 300)]) == 1300  // It has freed most of what it took.
+}
+
+test "a new fork is compared with its own parent" {
+  expect size_with([(process(22, 21, 21), 100), (fork(23, 22, 0), 700)]) == 1700
+  expect size_with([(fork(22, 21, 0), 3000), (fork(23, 22, 0), 3000)]) == 3000
+}
+
+test "a new fork whose parent has gone is compared with the job's largest process" {
+  parent = each(job_tracker.identity.pid, 22)
+  expect size_with([(process(22, 21, 21), 0), (fork(23, parent, 0), 1200)]) == 1200
 }
 
 // A snapshot isn't atomic, so a reused ID can make two processes look like each other's parent.

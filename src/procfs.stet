@@ -15,6 +15,8 @@ pub data Entry {
   has_exited: Bool = false,
   // It has been forked, and hasn't run a program of its own.
   is_bare_fork: Bool = false,
+  // How often it has touched a new page, or written to a shared one, since it was forked.
+  page_faults: Size = 0,
 }
 
 pub data Malformed { pid: Pid, why: LogLine }
@@ -54,6 +56,7 @@ fn parse_stat(pid: Pid, stat: [u8]) -> Entry? {
     // A process also shows as a zombie when just its first thread has exited.
     has_exited: (fields[0] == "Z" or fields[0] == "X") and threads <= 1,
     is_bare_fork: (flags & forked_without_exec) != 0,
+    page_faults: try Size.of(try fields[7].parse_digits(10)),
   }
 }
 

@@ -1,5 +1,5 @@
 import system { FakeDisk }
-import ./fake_proc { FakeProcessFiles, show }
+import ./fake_proc { FakeProcessFiles, bare_fork, show }
 
 with Fs, Disk, FileInfo, FileControl = FakeDisk.new()
 
@@ -10,6 +10,11 @@ test "a process is read whatever it calls itself" {
   expect processes()
     == [Entry { identity: Identity { pid: 7, start_time: 500 }, parent: 5, group: 6 }]
   expect resident_size(7) == 1756
+}
+
+test "a fork is known by its flags, and has its own page faults" {
+  show(FakeProcessFiles { pid: 7, group: 7, flags: bare_fork, page_faults: 102 })
+  expect processes() is [Entry { is_bare_fork: true, page_faults: 102, .. }]
 }
 
 test "a zombie has exited, and has no size" {

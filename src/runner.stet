@@ -142,9 +142,10 @@ fn Runner.check_size(edit self, id: JobId) {
 // A process whose size can't be read is left out, so the total is never more than was really seen.
 fn Runner.measure(edit self, id: JobId) -> Kilobytes {
   edit attempt = @attempts[id]
-  var total: Kilobytes = 0
-  for pid in attempt.family?.counted else [] {
-    total += procfs.resident_size(pid) catch e {
+  members = attempt.family else return 0
+  var sizes = Map<Pid, Kilobytes>()
+  for member in members.alive {
+    sizes[member.pid] = procfs.resident_size(member.pid) catch e {
       if not attempt.has_warned {
         logging.log(:error, "can't measure a process", [("reason", "{e}")], [("job", id)])
       }
@@ -154,7 +155,7 @@ fn Runner.measure(edit self, id: JobId) -> Kilobytes {
     }
   }
 
-  total
+  members.size(sizes)
 }
 
 // A command is reported as exited even if some of its processes couldn't be killed in time, as when

@@ -4,7 +4,7 @@ import io
 import system { FakeDisk, FakeLog }
 import tasks
 import unix { Children, FakeProcess }
-import ./fake_proc { FakeProcessFiles, hide, show }
+import ./fake_proc { FakeProcessFiles, bare_fork, hide, show }
 
 fn programs() -> FakeExec {
   var fake = FakeExec.new()
@@ -160,6 +160,34 @@ test "the whole group is added up, and the retry waits for a process that's slow
   runner.run_for(1s, size: 6)
   expect Exec.calls.size == 2
   expect_each_retry_follows_a_stop()
+}
+
+// Runs job 1 for 40 polls, each of which sees a different fork of its leader, which has 8K.
+fn Runner.run_with_brief_forks(edit self, kilobytes: Int) {
+  @run_for(1s, size: 8)
+  group = @leader(1) else panic("it's running")
+  for pid in 100..140 {
+    show(FakeProcessFiles { pid, parent: group, group, kilobytes, flags: bare_fork })
+    @run_for(poll_interval, size: 8)
+    hide(pid)
+  }
+}
+
+test "forks that are each seen once can overrun, and the retry waits for them" {
+  var runner = Runner.new(100)
+  _ = runner.add("long", 10)
+  runner.run_with_brief_forks(11)
+  expect runner.state(1) == :stopping(:overrun) and runner.schedule.job(1).peak == 11
+  expect Exec.calls.size == 1 and ProcessControl.signal_exact(139, 500, :kill) called
+  runner.run_for(1s)
+  expect Exec.calls.size == 2
+}
+
+test "forks that only show their parent's memory don't stop a job" {
+  var runner = Runner.new(100)
+  _ = runner.add("long", 10)
+  runner.run_with_brief_forks(8)
+  expect runner.state(1) == :running and runner.schedule.job(1).peak == 8
 }
 
 test "a size with a bad unit stops no job, and doesn't hide the other processes' overrun" {

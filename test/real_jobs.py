@@ -88,6 +88,37 @@ while time.time() < end: subprocess.run(["true"])
     assert outcome(submit("180M", sys.executable, "-c", script)) == "exited with code 0"
 
 
+def short_lived_forks_are_counted():
+    # No worker lasts from one poll to the next.
+    script = """
+import mmap, multiprocessing, sys, time
+def work(_):
+    x = mmap.mmap(-1, 100 << 20, mmap.MAP_PRIVATE)
+    x.madvise(getattr(mmap, sys.argv[1]))
+    for at in range(0, len(x), 4096): x[at] = 1
+    time.sleep(0.05)
+multiprocessing.get_context("fork").Pool(3, maxtasksperchild=1).map(work, range(1000), 1)
+"""
+    for pages in ["MADV_NOHUGEPAGE", "MADV_HUGEPAGE"]:
+        job = submit("64M", sys.executable, "-c", script, pages)
+        wait_until(lambda: f"requeued job={job} " in read("log"), f"it overruns with {pages}", 8)
+        memq("cancel", job)
+        assert outcome(job) == "was canceled"
+
+
+def short_lived_forks_that_rewrite_their_parents_memory_are_counted():
+    # Each worker's size stays that of its parent, while its pages turn into copies.
+    script = """
+import multiprocessing, time
+x = bytearray(b"x") * (100 << 20)
+def work(_):
+    for at in range(0, 30 << 20, 4096): x[at] = 1
+    time.sleep(0.05)
+multiprocessing.get_context("fork").Pool(3, maxtasksperchild=1).map(work, range(1000), 1)
+"""
+    assert outcome(submit("150M", sys.executable, "-c", script)).endswith("twice that is over the budget")
+
+
 def a_cancel_ends_a_job_that_ignores_sigterm():
     job, pids = start_deaf_job("canceled")
     waiting = submit("256M", "true")
@@ -120,6 +151,8 @@ with serving("256M"):
     a_retry_with_enough_memory_finishes()
     memory_is_seen_after_the_first_thread_exits()
     running_small_commands_does_not_double_a_jobs_size()
+    short_lived_forks_are_counted()
+    short_lived_forks_that_rewrite_their_parents_memory_are_counted()
     a_cancel_ends_a_job_that_ignores_sigterm()
     a_job_is_cleaned_up_even_if_its_tracker_is_killed()
     assert "error: can't" not in read("log"), read("log")
