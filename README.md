@@ -26,7 +26,7 @@ Then anyone on the machine can use it:
 - `memq list --all` includes the jobs that have ended, and `memq why` says how one ended.
 - A size is a whole number and then K, M, G or T, which are powers of 1,024.
 - The daemon's socket is in /run/memq. To try it without root, set `MEMQ_DIR` to a folder of your own, for both the daemon and its clients. It then runs only your jobs.
-- Sizes are read four times a second, so a job can be over its grant for about half a second. Leave some of the machine's memory out of the budget.
+- Sizes are read about four times a second. A job that stays over its grant is killed at the next reading, or the one after if it's only over by memory that a new fork shares with its parent. A spike that falls between two readings isn't seen, so a job that's only over now and then can last longer. Leave some of the machine's memory out of the budget.
 - The queue is kept in memory. Stopping the daemon stops the running jobs, and logs each job that's dropped.
 
 ## What's proved

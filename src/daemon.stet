@@ -31,6 +31,15 @@ type Daemon {
   connections: conns.Conns<Int>,
   clients: Map<Int, Client> = Map(),
   accepted: Int = 0,
+  next_poll: MonotonicTime,
+}
+
+fn Daemon.new(budget: Allowance) -> Daemon {
+  Daemon {
+    runner: Runner.new(budget),
+    connections: conns.Conns<Int>.new(client_limits),
+    next_poll: Clock.monotonic() + runner.poll_interval,
+  }
 }
 
 // Serves until the task is canceled, and then stops the jobs that are running.
@@ -47,35 +56,41 @@ pub fn serve(folder: Path, budget: Allowance) {
 
   logging.log(:info, "serving", numbers: [("budget_kb", budget)])
 
-  var daemon = Daemon {
-    runner: Runner.new(budget),
-    connections: conns.Conns<Int>.new(client_limits),
-  }
-
+  var daemon = Daemon.new(budget)
   daemon.run(listener)
   Net.close(listener)
   daemon.runner.shut_down()
 }
 
 fn Daemon.run(edit self, listener: net.Conn) {
-  var next_poll = Clock.monotonic() + runner.poll_interval
   while not tasks.is_canceled() {
-    if Clock.monotonic() >= next_poll {
-      @runner.poll()
-      next_poll = Clock.monotonic() + runner.poll_interval
-    }
-
-    @runner.start_jobs()
+    @poll_if_due()
+    @start_jobs()
     tasks.limit_waits(
-      next_poll - Clock.monotonic(),
+      @next_poll - Clock.monotonic(),
       () => tasks.cancel_when_with(
         edit @runner,
         () => @connections.wait_and_accept([listener.id()]),
         (edit jobs) => jobs.wait(),
       ),
     )
-    while @connections.next() is some(event) { @handle(event) }
+    while @connections.next() is some(event) {
+      @handle(event)
+      @poll_if_due()
+    }
   }
+}
+
+// Call it after each piece of work, so that a crowd of jobs or clients can't hide an overrun.
+fn Daemon.poll_if_due(edit self) {
+  if Clock.monotonic() < @next_poll { return }
+
+  @runner.poll()
+  @next_poll = Clock.monotonic() + runner.poll_interval
+}
+
+fn Daemon.start_jobs(edit self) {
+  while @runner.start_next() { @poll_if_due() }
 }
 
 fn Daemon.handle(edit self, take event: conns.Event<Int>) {

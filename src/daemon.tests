@@ -23,12 +23,12 @@ with Fs, Disk, FileInfo, FileControl = disk(),
 
 fn new_daemon() -> Daemon {
   Exec.register("/bin/sh", Script { steps: [:sleep(1h)] })
-  Daemon { runner: Runner.new(100), connections: conns.Conns<Int>.new(client_limits) }
+  Daemon.new(100)
 }
 
 fn Daemon.ask(edit self, peer: sockets.Credentials, request: Request) -> Reply {
   reply = @answer(Client { peer, received: bytes.encode(request) })
-  @runner.start_jobs()
+  @start_jobs()
   reply
 }
 

@@ -1,8 +1,15 @@
 // These tests run the real daemon and clients on a simulated machine, with fake jobs.
+import bytes
 import exec { Script }
+import net
+import sim
 import sockets
+import system { LogRecord }
 import tasks
 import server/scenarios { CommandResult, HostProcess, run_command, start_command, wait }
+import ./fake_proc { FakeProcessFiles, bare_fork, show }
+import ./launch { Launch }
+import ./protocol
 
 with scenarios
 
@@ -120,5 +127,91 @@ test "a job and its variables aren't sent to a stranger's socket" {
       == refusal("the queue in /run/memq is neither yours nor root's, so it can't run your jobs")
     expect Net.write never called
     expect run_command("list --all").stdout.lines().size == 2 and Net.write called
+  })
+}
+
+fn first_leader() -> Int { Exec.pid.calls[0].result else panic("job 1 has started") }
+
+test "a job that goes over its grant is killed within a quarter of a second" {
+  with_queue(_ => {
+    _ = run_command("submit -g 1M align")
+    wait(1s + each(0..5) * 55ms)
+    pid = first_leader()
+    show(FakeProcessFiles { pid, group: pid, kilobytes: 1025 })
+    wait(260ms)
+    expect Exec.signals.has(:kill)
+  })
+}
+
+test "a fork's whole size counts within half a second" {
+  with_queue(_ => {
+    _ = run_command("submit -g 1M align")
+    wait(1s + each(0..5) * 55ms)
+    group = first_leader()
+    show(FakeProcessFiles { pid: group, group, kilobytes: 600 })
+    show(FakeProcessFiles { pid: 77, parent: group, group, kilobytes: 600, flags: bare_fork })
+    wait(510ms)
+    expect Exec.signals.has(:kill)
+  })
+}
+
+// Each submission and each start is logged, so this makes them take a tenth of a second.
+type SlowLog {}
+
+SlowLog is Log {
+  forward line, is_enabled
+
+  fn record(self, record: LogRecord) {
+    Sim.delay(100)
+    Log.record(record)
+  }
+}
+
+// Runs a scene beside a slow daemon, whose job 1 has a grant of 1M and whose job 2 has the rest.
+fn with_slow_queue(scene: fn()) {
+  scenarios.run(main, autostart: false, files: machine_files, () => {
+    Exec.register("/bin/sh", Script { steps: [:sleep(1h)] })
+    tasks.cancel_when(
+      () => {
+        wait(1s)
+        for grant in ["1M", "1023M"] { _ = run_command("submit -g {grant} align") }
+        scene()
+      },
+      () => with Log = SlowLog {} {
+        daemon.serve("/run/memq", 1 << 20) catch e { panic("{e}") }
+      },
+    )
+  })
+}
+
+// Job 1 overruns just as a crowd arrives. The test can't read the clock while the daemon is busy,
+// so it counts the slow lines that come before the kill.
+fn expect_a_prompt_kill(release_crowd: fn()) {
+  pid = first_leader()
+  show(FakeProcessFiles { pid, group: pid, kilobytes: 1025 })
+  earlier = Log.line.calls.size
+  release_crowd()
+  wait(5s)
+  kill = ProcessControl.signal_exact.calls[0]
+  lines = Log.line.calls[earlier..]
+  expect lines.size > 20 and lines.count(line => line.start_index < kill.start_index) <= 3
+}
+
+test "an overrun doesn't wait for a crowd of jobs to start" {
+  with_slow_queue(() => {
+    for _ in 0..30 { _ = run_command("submit -g 1M align") }
+    _ = run_command("cancel 2")
+    while Exec.calls.size < 3 { wait(10ms) }
+    expect_a_prompt_kill(() => {})
+  })
+}
+
+test "an overrun doesn't wait for a crowd of clients to be answered" {
+  with_slow_queue(() => {
+    request = bytes.encode(Request.submit(1024, Launch { words: ["align"], folder: "/work" }))
+    clients = List.filled_by(20, _ => net.connect_at(protocol.socket_in("/run/memq")))
+    for each in clients { each.add(request) }
+    wait(1s)
+    expect_a_prompt_kill(() => for each in clients { _ = Net.shutdown(each) })
   })
 }

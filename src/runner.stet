@@ -76,21 +76,22 @@ pub fn Runner.shut_down(edit self) {
   @commands.stop_all()
 }
 
-pub fn Runner.start_jobs(edit self) {
+// Starts the next job, and returns false if none can start now.
+pub fn Runner.start_next(edit self) -> Bool {
   // No command is started unless the schedule has just admitted it.
   claim before Launch.start(_, started) {
     last Schedule.start_next returned some(id) and id == started
   }
 
-  while @schedule.start_next() is some(id) {
-    @log(:info, "admitted", id, [("free_kb", @schedule.free())])
-    started = @submissions[id].command.start(id, @submissions[id].account)
-    if not @commands.add(id, started, stop: exec.StopOptions { grace }) {
-      panic("a job only has one attempt at a time")
-    }
-
-    @attempts[id] = Attempt { family: @new_family(id) }
+  id = @schedule.start_next() else return false
+  @log(:info, "admitted", id, [("free_kb", @schedule.free())])
+  started = @submissions[id].command.start(id, @submissions[id].account)
+  if not @commands.add(id, started, stop: exec.StopOptions { grace }) {
+    panic("a job only has one attempt at a time")
   }
+
+  @attempts[id] = Attempt { family: @new_family(id) }
+  true
 }
 
 fn Runner.new_family(self, id: JobId) -> Family? {

@@ -36,7 +36,7 @@ fn Runner.leader(self, id: JobId) -> Pid? { Exec.pid(try @commands.child(id)) }
 fn Runner.run_for(edit self, time: Duration, size: Int = 1) {
   io.make_folders("/proc")
   for _ in 0..time.ms() / poll_interval.ms() {
-    @start_jobs()
+    while @start_next() {}
     leaders = @attempts.keys().filter_map(id => @leader(id))
     tasks.limit_waits(poll_interval, () => @wait())
     for pid in leaders {
