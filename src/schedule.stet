@@ -17,12 +17,47 @@ spec fn granted(jobs: [Job]) -> Int {
   jobs.sum(each => if each.state is :waiting | :ended(_) { 0 } else { each.grant })
 }
 
+// Whether one change can turn a job from `before` into `after`.
+pub spec fn is_step(before: Job, after: Job) -> Bool {
+  is_requeued = before.state is not :waiting and after.state is :waiting
+  is_started = before.state is :waiting and after.state is :running
+  is_same_job = after.owner == before.owner and after.title == before.title
+  is_counted = after.retries == before.retries + (if is_requeued { 1 } else { 0 })
+    and after.starts == before.starts + (if is_started { 1 } else { 0 })
+  is_allowed = match before.state {
+    :waiting => after.state is :waiting | :running | :ended(:canceled)
+    :running => after.state is :running | :stopping(_) | :ended(:finished(_))
+    :stopping(:overrun) => after.state is :stopping(_) | :waiting | :ended(:failed(_))
+    :stopping(:cancel) => after.state is :stopping(:cancel) | :ended(:canceled)
+    :ended(_) => after.state == before.state
+  }
+
+  is_same_job
+    and is_counted
+    and is_allowed
+    and after.grant == (if is_requeued { 2 * before.grant } else { before.grant })
+    and after.peak >= before.peak
+}
+
+// Each number still names the same job, which is at most one step further on.
+pub spec fn keeps_each_job(before: [Job], after: [Job]) -> Bool {
+  before.size <= after.size and every at in 0..before.size { is_step(before[at], after[at]) }
+}
+
+// No job has been added or removed, and only this one may have changed.
+pub spec fn changes_only(id: JobId, before: [Job], after: [Job]) -> Bool {
+  before.size == after.size
+    and every at in 0..before.size { at == id - 1 or after[at] == before[at] }
+}
+
 pub type Schedule { pub readonly budget: Allowance, pub readonly jobs: List<Job> = [] }
   // The grants of the running jobs never add up to more than the budget.
   claim granted(@jobs) <= @budget
   // No job waits for more memory than there can ever be.
   claim every each in @jobs { each.grant <= @budget }
   claim every method { @budget == old @budget }
+  // Job's own claims would allow a job to be swapped for a new one, with its retries back at 0.
+  claim every method { keeps_each_job(old @jobs, @jobs) }
 
 pub fn Schedule.new(budget: Allowance) -> Schedule { Schedule { budget } }
 
@@ -46,6 +81,7 @@ pub fn Schedule.free(self) -> Kilobytes {
 
 pub fn Schedule.submit(edit self, owner: UserId, title: Str, grant: Allowance) -> JobId {
   claim fails == (grant > @budget)
+  claim if fails { @jobs == old @jobs }
   claim if succeeds {
     @jobs == old @jobs + [Job.new(owner, title, grant)] and result == @jobs.size
   }
@@ -79,6 +115,8 @@ pub fn Schedule.start_next(edit self) -> JobId? {
       and every earlier in @jobs[..id - 1] { earlier.state is not :waiting }
   }
 
+  claim if result is some(id) { changes_only(id, old @jobs, @jobs) } else { @jobs == old @jobs }
+
   // The oldest waiting job is only held back if its grant doesn't fit.
   claim if result is none and @jobs.first_where(each => each.state is :waiting) is some(next) {
     granted(@jobs) + next.grant > @budget
@@ -98,6 +136,15 @@ pub fn Schedule.observe(edit self, id: JobId, size: Kilobytes) -> Bool {
   require @has(id) and @job(id).is_active()
 
   claim result == (size > @job(id).grant)
+  claim @job(id).peak == max(old @job(id).peak, size)
+  claim @job(id).state
+    == if result and old @job(id).state is :running {
+      :stopping(:overrun)
+    } else {
+      old @job(id).state
+    }
+
+  claim changes_only(id, old @jobs, @jobs)
 
   @jobs[id - 1].observe(size)
 }
@@ -112,6 +159,8 @@ pub fn Schedule.finish(edit self, id: JobId, exit: Exit) {
     == old (@job(id).state is :stopping(:overrun)
       and @job(id).retries < 2
       and 2 * @job(id).grant <= @budget)
+  claim not @job(id).is_active() and @job(id).peak == old @job(id).peak
+  claim changes_only(id, old @jobs, @jobs)
 
   @jobs[id - 1].finish(exit, @budget)
 }
@@ -122,10 +171,8 @@ pub fn Schedule.cancel(edit self, id: JobId, user: UserId) {
   claim succeeds
     == old (@has(id) and (user == @job(id).owner or user == 0) and @job(id).state is not :ended(_))
   claim if succeeds { @job(id).state is :stopping(:cancel) | :ended(:canceled) }
-  claim @jobs.size == old @jobs.size
-  claim every at in 0..@jobs.size {
-    if fails or at != id - 1 { @jobs[at] == (old @jobs)[at] }
-  }
+  claim if succeeds { @job(id).is_active() == old @job(id).is_active() }
+  claim if succeeds { changes_only(id, old @jobs, @jobs) } else { @jobs == old @jobs }
 
   if not @has(id) { fail Refusal.no_such_job }
   if user != @job(id).owner and user != job.root { fail Refusal.not_yours }

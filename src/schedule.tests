@@ -110,3 +110,16 @@ test "a cancel is refused for a job that's missing, someone else's or over" {
   schedule.cancel(1, ann)
   expect schedule.cancel(1, ann) fails :already_ended
 }
+
+test "a grant of any size is doubled twice and no more" {
+  declared = each(1, 1 << 20, (1 << 20) + 1, 1 << 40, Int.max_value() / 8)
+  var schedule = with_jobs(Int.max_value(), [declared])
+  for retries, factor in [1, 2, 4] {
+    expect schedule.start_all() == [1]
+    expect schedule.job(1).grant == factor * declared and schedule.job(1).retries == retries
+    schedule.overrun(1, factor * declared + 1)
+  }
+
+  expect schedule.job(1).state == :ended(:failed(:no_retries_left))
+  expect schedule.job(1).peak == 4 * declared + 1 and schedule.start_all() == []
+}
