@@ -12,12 +12,26 @@ pub type Snapshot {
   by_parent: Map<Pid, List<Entry>>,
   by_group: Map<Pid, List<Entry>>,
 }
+  // All three hold the same processes.
+  claim every pid, entry in @by_pid { entry.identity.pid == pid }
+  claim every _, entry in @by_pid { (@by_parent.get(entry.parent) else []).has(entry) }
+  claim every _, entry in @by_pid { (@by_group.get(entry.group) else []).has(entry) }
+  claim every _, entries in @by_parent { are_in(@by_pid, entries) }
+  claim every _, entries in @by_group { are_in(@by_pid, entries) }
+
+spec fn are_in(by_pid: Map<Pid, Entry>, entries: [Entry]) -> Bool {
+  every entry in entries { by_pid.get(entry.identity.pid) == entry }
+}
 
 pub fn Snapshot.new(entries: [Entry]) -> Snapshot {
+  claim if entries.all_distinct(entry => entry.identity.pid) { are_in(result.by_pid, entries) }
+
+  by_pid = Map.of(entries, entry => (entry.identity.pid, entry))
+  distinct = by_pid.values()
   Snapshot {
-    by_pid: Map.of(entries, entry => (entry.identity.pid, entry)),
-    by_parent: entries.group_by(entry => entry.parent),
-    by_group: entries.group_by(entry => entry.group),
+    by_pid,
+    by_parent: distinct.group_by(entry => entry.parent),
+    by_group: distinct.group_by(entry => entry.group),
   }
 }
 
@@ -41,15 +55,73 @@ pub type Family {
   // The rest, which are forks that were seen for the first time and haven't run a program.
   new_forks: List<Entry> = [],
 }
+  claim if @leader is none { @tracker is none }
+  claim every method { @group == old @group }
+  claim every method {
+    if old @leader is not none { @leader == old @leader and @tracker == old @tracker }
+  }
+
+// Whether a process is plainly the job's: it was before, or it's in the job's group while that ID
+// hasn't gone to a stranger, or the job's tracker has adopted it.
+spec fn Family.owns(self, entry: Entry, snapshot: Snapshot) -> Bool {
+  holder = snapshot.by_pid.get(@group)?.identity
+  parent = snapshot.by_pid.get(entry.parent)?.identity
+  @alive.has(entry.identity)
+    or (entry.group == @group and (holder is none or @leader is none or holder == @leader))
+    or (parent is not none and parent == @tracker)
+}
+
+// Whether all of the job's processes that are in the snapshot have exited.
+pub spec fn Family.is_gone_from(self, snapshot: Snapshot) -> Bool {
+  every _, entry in snapshot.by_pid {
+    if @owns(entry, snapshot) { entry.has_exited }
+  }
+}
 
 pub fn Family.new(daemon: Pid, group: Pid) -> Family { Family { daemon, group } }
 
 pub fn Family.update(edit self, snapshot: Snapshot) {
-  if @leader is none { @find_leader(snapshot) }
+  // No living process of the job is missed, and nor is a living child of one.
+  claim every _, entry in snapshot.by_pid {
+    if (old self).owns(entry, snapshot) and not entry.has_exited { @alive.has(entry.identity) }
+  }
+
+  claim every _, entry in snapshot.by_pid {
+    if snapshot.by_pid.get(entry.parent) is some(parent) and @alive.has(parent.identity) {
+      entry.has_exited or @alive.has(entry.identity)
+    }
+  }
+
+  // A process that has exited doesn't hold the job up.
+  claim every member in @alive {
+    snapshot.by_pid.get(member.pid) is some(entry)
+      and entry.identity == member
+      and not entry.has_exited
+  }
+
+  @find_leader(snapshot)
 
   var alive = Set<Identity>(), counted = List<Pid>(), new_forks = List<Entry>()
-  var pending = @roots(snapshot), visited = Set<Pid>()
+  roots = @roots(snapshot)
+  var pending = copy roots, visited = Set<Pid>()
   while pending.pop() is some(entry) {
+    invariant are_in(snapshot.by_pid, pending)
+    invariant every root in roots { visited.has(root.identity.pid) or pending.has(root) }
+    invariant every pid, each in snapshot.by_pid {
+      if visited.has(each.parent) { visited.has(pid) or pending.has(each) }
+    }
+
+    invariant every pid, each in snapshot.by_pid {
+      if visited.has(pid) and not each.has_exited { alive.has(each.identity) }
+    }
+
+    invariant every member in alive {
+      visited.has(member.pid)
+        and snapshot.by_pid.get(member.pid) is some(each)
+        and each.identity == member
+        and not each.has_exited
+    }
+
     if not visited.add(entry.identity.pid) { continue }
     pending.append(snapshot.children(entry.identity.pid))
     if entry.has_exited { continue }
@@ -91,6 +163,8 @@ fn own_part(size: Kilobytes, inherited: Kilobytes, page_faults: Size) -> Kilobyt
 }
 
 fn Family.find_leader(edit self, snapshot: Snapshot) {
+  if @leader is not none { return }
+
   leader = snapshot.by_pid.get(@group) else return
   @leader = leader.identity
 
@@ -102,6 +176,13 @@ fn Family.find_leader(edit self, snapshot: Snapshot) {
 
 // The family is these processes and their descendants.
 fn Family.roots(self, snapshot: Snapshot) -> List<Entry> {
+  require @leader is not none or not snapshot.by_pid.has(@group)
+
+  claim are_in(snapshot.by_pid, result)
+  claim every _, entry in snapshot.by_pid {
+    if @owns(entry, snapshot) { result.has(entry) }
+  }
+
   var roots = @alive.filter_map(member => snapshot.find(member))
   if @tracker is some(tracker) and snapshot.find(tracker) is not none {
     roots.append(snapshot.children(tracker.pid))
