@@ -44,6 +44,9 @@ fn Daemon.new(budget: Allowance) -> Daemon {
 
 // Serves until the task is canceled, and then stops the jobs that are running.
 pub fn serve(folder: Path, budget: Allowance) {
+  // A second runner would have a second budget, and wouldn't know the first one's jobs.
+  claim Runner.new.calls.size <= 1
+
   io.make_folders(folder)
   _lock = io.lock("{folder}/lock", 0s) catch io.Error { reason: :busy, .. } {
     fail error.other("another queue is already running in {folder.display()}")

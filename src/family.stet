@@ -92,6 +92,8 @@ pub fn Family.update(edit self, snapshot: Snapshot) {
     }
   }
 
+  claim if @alive.is_empty() { (old self).is_gone_from(snapshot) }
+
   // A process that has exited doesn't hold the job up.
   claim every member in @alive {
     snapshot.by_pid.get(member.pid) is some(entry)

@@ -8,7 +8,7 @@ import ./family { Family, Snapshot }
 import ./job { Exit, Outcome, UserId }
 import ./launch { Launch }
 import ./procfs { Pid }
-import ./schedule { JobId, Schedule }
+import ./schedule { JobId, Schedule, changes_only, keeps_each_job }
 import ./sizes { Allowance, Kilobytes }
 
 pub const poll_interval = 250ms
@@ -20,10 +20,21 @@ const max_complaint_bytes = 1000
 
 // One run of a job's command. It lasts until the last of its processes has exited.
 type Attempt {
-  family: Family?,  // This is none if the command didn't start.
+  family: Family? = none,  // This is none if the command didn't start.
   exit: Exit? = none,
   complaint: List<u8> = [],
   has_warned: Bool = false,
+}
+
+// Whether the command's exit has been reported, and the snapshot has none of its processes alive.
+spec fn Attempt.is_over(self, snapshot: Snapshot) -> Bool {
+  @exit is not none and if @family is some(members) { members.is_gone_from(snapshot) }
+}
+
+spec fn keeps_others(id: JobId, before: Map<JobId, Attempt>, after: Map<JobId, Attempt>) -> Bool {
+  every other, attempt in before {
+    other == id or (after.has(other) and identical(after[other], attempt))
+  }
 }
 
 type Submission { command: Launch, account: Account }
@@ -34,6 +45,22 @@ pub type Runner {
   attempts: Map<JobId, Attempt> = Map(),
   commands: children.Children<JobId>,
 }
+  // A job has its grant, and so isn't waiting to start again, for just as long as it has an
+  // attempt.
+  claim every id, _ in @attempts { @schedule.has(id) and @schedule.job(id).is_active() }
+  claim every at, each in @schedule.jobs {
+    if each.is_active() { @attempts.has(at + 1) }
+  }
+  // Only a poll ends an attempt, or changes which processes are known to be its own.
+  claim every method except [poll, check, finish_if_gone] {
+    every id, attempt in old @attempts {
+      @attempts.has(id) and identical(@attempts[id].family, attempt.family)
+    }
+  }
+  // The schedule is never swapped for another, or put back as it was.
+  claim every method {
+    @schedule.budget == old @schedule.budget and keeps_each_job(old @schedule.jobs, @schedule.jobs)
+  }
 
 pub fn Runner.new(budget: Allowance) -> Runner {
   Runner { schedule: Schedule.new(budget), commands: children.Children<JobId>.new(0) }
@@ -78,19 +105,24 @@ pub fn Runner.shut_down(edit self) {
 
 // Starts the next job, and returns false if none can start now.
 pub fn Runner.start_next(edit self) -> Bool {
-  // No command is started unless the schedule has just admitted it.
+  // No command is started unless the schedule has just admitted it, and its last attempt is over.
   claim before Launch.start(_, started) {
     last Schedule.start_next returned some(id) and id == started
   }
 
+  claim before Launch.start(_, started) { not (old @attempts).has(started) }
+  claim Launch.start.calls.size <= 1
+  claim never uses Exec.spawn except [Launch.start]
+
   id = @schedule.start_next() else return false
+  @attempts[id] = Attempt {}
   @log(:info, "admitted", id, [("free_kb", @schedule.free())])
   started = @submissions[id].command.start(id, @submissions[id].account)
   if not @commands.add(id, started, stop: exec.StopOptions { grace }) {
     panic("a job only has one attempt at a time")
   }
 
-  @attempts[id] = Attempt { family: @new_family(id) }
+  @attempts[id].family = @new_family(id)
   true
 }
 
@@ -117,6 +149,13 @@ pub fn Runner.wait(edit self) {
 
 // Looks at every running job in /proc. Call it once in each `poll_interval`.
 pub fn Runner.poll(edit self) {
+  // A job only loses its attempt, and so can only be retried, once all its processes have exited.
+  claim every id, attempt in old @attempts {
+    @attempts.has(id) or (last Snapshot.new returned snapshot and attempt.is_over(snapshot))
+  }
+
+  claim before Snapshot.new(entries) { last procfs.processes returned listed and listed == entries }
+
   if @attempts.is_empty() { return }
 
   snapshot = Snapshot.new(procfs.processes()) catch e {
@@ -124,10 +163,33 @@ pub fn Runner.poll(edit self) {
     return
   }
 
-  for id in @attempts.keys() {
-    if edit @attempts[id].family is some(members) { members.update(snapshot) }
-    if @attempts[id].exit is some(exit) { @finish_if_gone(id, exit) } else { @check_size(id) }
+  ids = @attempts.keys()
+  for at, id in ids {
+    invariant @schedule.budget == old @schedule.budget
+      and keeps_each_job(old @schedule.jobs, @schedule.jobs)
+    invariant every later in ids[at..] {
+      @attempts.has(later)
+        and identical(@attempts[later], (old @attempts)[later])
+        and @schedule.job(later) == (old @schedule).job(later)
+    }
+
+    invariant every each, attempt in old @attempts {
+      @attempts.has(each) or attempt.is_over(snapshot)
+    }
+
+    @check(id, snapshot)
   }
+}
+
+fn Runner.check(edit self, id: JobId, snapshot: Snapshot) {
+  require @attempts.has(id)
+
+  claim @attempts.has(id) or (old @attempts)[id].is_over(snapshot)
+  claim changes_only(id, old @schedule.jobs, @schedule.jobs)
+  claim keeps_others(id, old @attempts, @attempts)
+
+  if edit @attempts[id].family is some(members) { members.update(snapshot) }
+  if @attempts[id].exit is some(exit) { @finish_if_gone(id, exit) } else { @check_size(id) }
 }
 
 fn Runner.check_size(edit self, id: JobId) {
@@ -142,6 +204,9 @@ fn Runner.check_size(edit self, id: JobId) {
 
 // A process whose size can't be read is left out, so the total is never more than was really seen.
 fn Runner.measure(edit self, id: JobId) -> Kilobytes {
+  claim identical(@schedule, old @schedule)
+  claim keeps_others(id, old @attempts, @attempts)
+
   edit attempt = @attempts[id]
   members = attempt.family else return 0
   var sizes = Map<Pid, Kilobytes>()
