@@ -23,7 +23,12 @@ pub fn FakeProcessFiles.stat(self) -> Text {
 }
 
 pub fn FakeProcessFiles.status(self) -> Text {
-  memory = if @state == "Z" { "" } else { "VmHWM:\t99999999 kB\nVmRSS:\t  {@kilobytes} kB\n" }
+  memory = if @state == "Z" {
+    ""
+  } else {
+    "VmHWM:\t99999999 kB\nVmRSS:\t  {@kilobytes} kB\nVmSwap:\t88888888 kB\n"
+  }
+
   "Name:\t{@name}\nState:\t{@state}\n{memory}Threads:\t{@threads}\n"
 }
 

@@ -50,10 +50,8 @@ pub type Family {
   tracker: Identity? = none,
   // The processes that were alive in the last snapshot.
   pub readonly alive: Set<Identity> = Set(),
-  // Those of them whose whole sizes count.
-  pub readonly counted: List<Pid> = [],
-  // The rest, which are forks that were seen for the first time and haven't run a program.
-  new_forks: List<Entry> = [],
+  // Those of them that were seen for the first time, and were forks that hadn't run a program.
+  new_forks: Map<Pid, Entry> = Map(),
 }
   claim if @leader is none { @tracker is none }
   claim every method { @group == old @group }
@@ -101,9 +99,14 @@ pub fn Family.update(edit self, snapshot: Snapshot) {
       and not entry.has_exited
   }
 
+  // A process is only taken for a new fork once.
+  claim every pid, fork in @new_forks {
+    snapshot.by_pid.get(pid) == fork and fork.is_bare_fork and not (old @alive).has(fork.identity)
+  }
+
   @find_leader(snapshot)
 
-  var alive = Set<Identity>(), counted = List<Pid>(), new_forks = List<Entry>()
+  var alive = Set<Identity>(), new_forks = Map<Pid, Entry>()
   roots = @roots(snapshot)
   var pending = copy roots, visited = Set<Pid>()
   while pending.pop() is some(entry) {
@@ -130,26 +133,36 @@ pub fn Family.update(edit self, snapshot: Snapshot) {
 
     alive.add(entry.identity)
     if entry.is_bare_fork and not @alive.has(entry.identity) {
-      new_forks.push(entry)
-    } else {
-      counted.push(entry.identity.pid)
+      new_forks[entry.identity.pid] = entry
     }
   }
 
   @alive = alive
-  @counted = counted
   @new_forks = new_forks
 }
 
-// Adds up the job's size from the resident sizes of its processes. One that's missing has none.
+// Adds up the job's size from the resident sizes of its processes.
 pub fn Family.size(self, sizes: Map<Pid, Kilobytes>) -> Kilobytes {
-  whole = @counted.map(pid => sizes.get(pid) else 0)
-  largest = whole.max() else 0
-  whole.sum() + @new_forks.sum(fork => {
+  // It's never more than was seen, and only a new fork counts for less than its whole size.
+  claim result <= sizes.entry_list().sum(each => each.value)
+  claim result >= sizes.entry_list().sum(each => @least_share(each.key, each.value, sizes))
+
+  largest =
+    sizes.filter_map((pid, size) => if @new_forks.has(pid) { none } else { size }).max() else 0
+  sizes.entry_list().sum(each => {
+    fork = @new_forks.get(each.key) else return each.value
+
     // If its parent has gone, it may have been forked from any of the job's processes.
     inherited = if sizes.get(fork.parent) is some(size) and size > 0 { size } else { largest }
-    own_part(sizes.get(fork.identity.pid) else 0, inherited, fork.page_faults)
+    own_part(each.value, inherited, fork.page_faults)
   })
+}
+
+// A new fork counts at least for the pages that it has touched, and for its growth over its parent.
+spec fn Family.least_share(self, pid: Pid, size: Kilobytes, sizes: Map<Pid, Kilobytes>) -> Int {
+  fork = @new_forks.get(pid) else return size
+  parents_size = sizes.get(fork.parent) else 0
+  max(min(size, 4 * fork.page_faults), if parents_size > 0 { size - parents_size } else { 0 })
 }
 
 // Between fork and exec, a child shows all of its parent's memory as its own, so its whole size

@@ -54,9 +54,10 @@ test "a fork only counts in full once it has lasted, or has run a program" {
   var family = Family.new(daemon_pid, 21)
   entries = [Entry { ..process(22, 21, 21), is_bare_fork: true }, process(23, 21, 21)]
   expect family.see([job_tracker, job_leader] + entries) == [21, 22, 23]
-  expect family.counted.sorted() == [21, 23]
+  sizes = Map<Pid, Kilobytes>.of_pairs([(21, 100), (22, 20), (23, 3)])
+  expect family.size(sizes) == 103
   _ = family.see([job_tracker, job_leader] + entries)
-  expect family.counted.sorted() == [21, 22, 23]
+  expect family.size(sizes) == 123
 }
 
 fn fork(pid: Pid, parent: Pid, page_faults: Size) -> Entry {
@@ -92,6 +93,5 @@ test "a new fork whose parent has gone is compared with the job's largest proces
 // A snapshot isn't atomic, so a reused ID can make two processes look like each other's parent.
 test "a cycle of parents is counted once" {
   var family = Family.new(daemon_pid, 21)
-  _ = family.see([process(21, 22, 21), process(22, 21, 21)])
-  expect family.counted.sorted() == [21, 22]
+  expect family.see([process(21, 22, 21), process(22, 21, 21)]) == [21, 22]
 }

@@ -193,6 +193,15 @@ fn Runner.check(edit self, id: JobId, snapshot: Snapshot) {
 }
 
 fn Runner.check_size(edit self, id: JobId) {
+  // A job is killed exactly when the size that has just been measured is over its grant.
+  claim before Schedule.observe(_, observed, size) {
+    observed == id and last Runner.measure returned measured and measured == size
+  }
+
+  claim last Runner.measure returned size
+    and (Runner.kill called) == (size > @schedule.job(id).grant)
+  claim before Runner.kill(_, killed) { killed == id }
+
   size = @measure(id)
   was_running = @schedule.job(id).state is :running
   if not @schedule.observe(id, size) { return }
@@ -204,13 +213,37 @@ fn Runner.check_size(edit self, id: JobId) {
 
 // A process whose size can't be read is left out, so the total is never more than was really seen.
 fn Runner.measure(edit self, id: JobId) -> Kilobytes {
+  require @attempts.has(id)
+
   claim identical(@schedule, old @schedule)
   claim keeps_others(id, old @attempts, @attempts)
+
+  // Each size was read for one of the job's own processes.
+  claim before Family.size(members, sizes) {
+    every pid, size in sizes {
+      procfs.resident_size(pid) returned size and members.alive.any(member => member.pid == pid)
+    }
+  }
+
+  // None of them is left out, unless its size couldn't be read.
+  claim before Family.size(members, sizes) {
+    every member in members.alive {
+      sizes.has(member.pid) or procfs.resident_size(member.pid) failed _
+    }
+  }
+
+  claim if (old @attempts)[id].family is not none {
+    last Family.size returned size and size == result
+  }
 
   edit attempt = @attempts[id]
   members = attempt.family else return 0
   var sizes = Map<Pid, Kilobytes>()
   for member in members.alive {
+    invariant every done in members.alive {
+      _rest.has(done) or sizes.has(done.pid) or procfs.resident_size(done.pid) failed _
+    }
+
     sizes[member.pid] = procfs.resident_size(member.pid) catch e {
       if not attempt.has_warned {
         logging.log(:error, "can't measure a process", [("reason", "{e}")], [("job", id)])
