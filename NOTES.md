@@ -17,7 +17,7 @@
 ## Other rules
 - A grant that's over the whole budget is refused when it's submitted.
 - A job may use exactly its grant. Only a larger size is an overrun, and swapped-out memory doesn't count.
-- A job's size also includes its descendants that have left its process group, as under `timeout` or `setsid`.
+- A job's size also includes its descendants that have left its process group, as under `timeout` or `setsid`. Once the job has outlived its group, a new group with the same ID isn't the job's.
 - A fork that hasn't run a program of its own counts in full from the second time that it's seen, since until its exec it shows its parent's memory too. The first time, it counts for what it has taken since the fork: its growth over its parent, or 4K for each of its page faults if that's more, but never more than its size.
 - A process whose size is rejected is left out of its job's total, and that's logged once for each attempt.
 - An overrun gets SIGKILL at once. A cancel, or the daemon's shutdown, sends SIGTERM, and SIGKILL 5 seconds later.

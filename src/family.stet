@@ -45,6 +45,8 @@ fn Snapshot.children(self, pid: Pid) -> List<Entry> { @by_parent.get(pid) else [
 pub type Family {
   daemon: Pid,
   group: Pid,
+  // The job has outlived its group, as when a process that left it is stuck in a disk call.
+  has_group_ended: Bool = false,
   leader: Identity? = none,
   // The process between the daemon and the leader, which adopts the job's orphans.
   tracker: Identity? = none,
@@ -64,8 +66,9 @@ pub type Family {
 spec fn Family.owns(self, entry: Entry, snapshot: Snapshot) -> Bool {
   holder = snapshot.by_pid.get(@group)?.identity
   parent = snapshot.by_pid.get(entry.parent)?.identity
+  is_jobs_group = not @has_group_ended and (holder is none or @leader is none or holder == @leader)
   @alive.has(entry.identity)
-    or (entry.group == @group and (holder is none or @leader is none or holder == @leader))
+    or (entry.group == @group and is_jobs_group)
     or (parent is not none and parent == @tracker)
 }
 
@@ -97,6 +100,11 @@ pub fn Family.update(edit self, snapshot: Snapshot) {
     snapshot.by_pid.get(member.pid) is some(entry)
       and entry.identity == member
       and not entry.has_exited
+  }
+
+  // The group is only given up once it has been seen empty.
+  claim if @has_group_ended and not old @has_group_ended {
+    every _, entry in snapshot.by_pid { entry.group != @group }
   }
 
   // A process is only taken for a new fork once.
@@ -139,6 +147,8 @@ pub fn Family.update(edit self, snapshot: Snapshot) {
 
   @alive = alive
   @new_forks = new_forks
+  is_id_free = not snapshot.by_group.has(@group) and not snapshot.by_pid.has(@group)
+  if is_id_free and not @alive.is_empty() { @has_group_ended = true }
 }
 
 // Adds up the job's size from the resident sizes of its processes.
@@ -178,7 +188,7 @@ fn own_part(size: Kilobytes, inherited: Kilobytes, page_faults: Size) -> Kilobyt
 }
 
 fn Family.find_leader(edit self, snapshot: Snapshot) {
-  if @leader is not none { return }
+  if @leader is not none or @has_group_ended { return }
 
   leader = snapshot.by_pid.get(@group) else return
   @leader = leader.identity
@@ -191,7 +201,7 @@ fn Family.find_leader(edit self, snapshot: Snapshot) {
 
 // The family is these processes and their descendants.
 fn Family.roots(self, snapshot: Snapshot) -> List<Entry> {
-  require @leader is not none or not snapshot.by_pid.has(@group)
+  require @leader is not none or @has_group_ended or not snapshot.by_pid.has(@group)
 
   claim are_in(snapshot.by_pid, result)
   claim every _, entry in snapshot.by_pid {
@@ -204,7 +214,8 @@ fn Family.roots(self, snapshot: Snapshot) -> List<Entry> {
   }
 
   // Once a group is empty, its ID may go to a stranger.
-  is_reused = snapshot.by_pid.get(@group) is some(holder) and holder.identity != @leader
+  is_reused =
+    @has_group_ended or (snapshot.by_pid.get(@group) is some(holder) and holder.identity != @leader)
   if not is_reused and snapshot.by_group.get(@group) is some(members) { roots.extend(members) }
   roots
 }

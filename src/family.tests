@@ -50,6 +50,18 @@ test "strangers that get the job's old IDs aren't part of it" {
     == []
 }
 
+test "a stranger's group that gets the job's old ID isn't part of it, even without its leader" {
+  var family = Family.new(daemon_pid, 21)
+  first = each(job_leader, process(22, 1, 21))
+  expect family.see([first, process(23, first.identity.pid, 23)]) == [first.identity.pid, 23]
+
+  // Process 23 is stuck in a disk call, and outlasts the group.
+  stuck = process(23, 1, 23)
+  expect family.see([stuck]) == [23]
+  expect family.see([stuck, process(21, 11, 21, 900), process(30, 11, 21, 900)]) == [23]
+  expect family.see([stuck, process(30, 11, 21, 900)]) == [23]
+}
+
 test "a fork only counts in full once it has lasted, or has run a program" {
   var family = Family.new(daemon_pid, 21)
   entries = [Entry { ..process(22, 21, 21), is_bare_fork: true }, process(23, 21, 21)]
@@ -94,4 +106,31 @@ test "a new fork whose parent has gone is compared with the job's largest proces
 test "a cycle of parents is counted once" {
   var family = Family.new(daemon_pid, 21)
   expect family.see([process(21, 22, 21), process(22, 21, 21)]) == [21, 22]
+}
+
+type SmallPid = Int where 21 <= it <= 27
+type SmallParent = Int where 19 <= it <= 27
+data SmallProcess { pid: SmallPid, parent: SmallParent, is_in_group: Bool, has_exited: Bool }
+
+test "a job's processes are those that a plain search finds" (processes: List<SmallProcess>) {
+  var entries = [job_tracker, job_leader] + List<Entry>()
+  for each in processes {
+    if entries.any(entry => entry.identity.pid == each.pid) { continue }
+    group = if each.is_in_group { 21 } else { each.pid }
+    entries.push(Entry { ..process(each.pid, each.parent, group), has_exited: each.has_exited })
+  }
+
+  var found = List<Pid>()
+  for _ in entries {
+    for entry in entries {
+      if entry.group == 21 or entry.parent == 20 or found.has(entry.parent) {
+        found.push_unique(entry.identity.pid)
+      }
+    }
+  }
+
+  living =
+    found.filter(pid => entries.any(entry => entry.identity.pid == pid and not entry.has_exited))
+  var family = Family.new(daemon_pid, 21)
+  expect family.see(entries) == living.sorted()
 }
