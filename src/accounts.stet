@@ -19,6 +19,13 @@ pub fn Account.user(self) -> UserId {
 // Returns the account of the client at the other end of a socket. All of it comes from the kernel,
 // and none from what the client says.
 pub fn of_peer(peer: sockets.Credentials) -> Account {
+  claim if succeeds {
+    match result {
+      :daemons_own => Process.user returned peer.user
+      :other(user) => user.id == peer.user and user.group == peer.group
+    }
+  }
+
   if peer.user == Process.user() { return :daemons_own }
   if Process.user() != job.root {
     fail error.other("this queue doesn't run as root, so it can only run its own user's jobs")

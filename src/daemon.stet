@@ -141,6 +141,12 @@ fn Daemon.answer(edit self, client: Client) -> Reply {
 
 // Returns the text for the client to print.
 fn Daemon.carry_out(edit self, request: Request, peer: sockets.Credentials) -> Text {
+  // Who is asking comes from the socket, whatever the request says.
+  claim before Runner.cancel(_, _, user) { user == peer.user }
+  claim before Runner.submit(_, account) {
+    last accounts.of_peer(peer) returned found and found == account
+  }
+
   match request {
     :submit(grant, command) => "{@runner.submit(accounts.of_peer(peer), grant, command)}\n"
     :list(includes_ended) => report.list(@runner.schedule, includes_ended, accounts.names())

@@ -30,6 +30,14 @@ pub fn output_name(id: JobId) -> Text { "memq-{id}.out" }
 pub fn Launch.title(self) -> Text { @words.map(word => shlex.quote(word)).join(" ") }
 
 pub fn Launch.start(self, id: JobId, account: Account) -> exec.StartResult {
+  claim exec.start.calls.size <= 1
+  claim before exec.start(_, given) {
+    match account {
+      :daemons_own => given.user is none
+      :other(user) => given.user == user
+    }
+  }
+
   options = exec.Start {
     user: if account is :other(user) { user } else { none },
     // The shell begins in a public folder, since the daemon's may be one that the user can't reach.

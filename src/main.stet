@@ -12,10 +12,11 @@ import ./runner
 import ./schedule
 import ./sizes { Allowance }
 
-// There's no way around Runner's claims: no other code starts a command or reports a size, and a
-// retry can't be slipped in as a new job.
+// Each of these has one route, whose claims can't be got around. So, for instance, a retry can't be
+// slipped in as a new job.
 claim never uses Exec.spawn except [runner.Runner.start_next]
 claim never uses schedule.Schedule.observe except [runner.Runner.check_size]
+claim never uses schedule.Schedule.cancel except [daemon.Daemon.carry_out]
 claim never uses schedule.Schedule.submit except [daemon.Daemon.carry_out]
 
 // Runs commands within a memory budget. Sizes are written like 512M or 4G.

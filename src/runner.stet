@@ -39,6 +39,17 @@ spec fn keeps_others(id: JobId, before: Map<JobId, Attempt>, after: Map<JobId, A
 
 type Submission { command: Launch, account: Account }
 
+// The jobs up to `last` may have lost their submissions, but haven't got different ones.
+spec fn keeps_submissions(
+  before: Map<JobId, Submission>,
+  after: Map<JobId, Submission>,
+  last: JobId,
+) -> Bool {
+  every id, submission in after {
+    id > last or (before.has(id) and identical(before[id], submission))
+  }
+}
+
 pub type Runner {
   pub readonly schedule: Schedule,
   submissions: Map<JobId, Submission> = Map(),  // for each job that hasn't ended
@@ -57,6 +68,12 @@ pub type Runner {
       @attempts.has(id) and identical(@attempts[id].family, attempt.family)
     }
   }
+  // Until a job ends, each attempt has the command and the account that were submitted.
+  claim every at, each in @schedule.jobs { each.state is :ended(_) or @submissions.has(at + 1) }
+  claim every id, _ in @submissions { @schedule.has(id) }
+  claim every method {
+    keeps_submissions(old @submissions, @submissions, old @schedule.jobs.size)
+  }
   // The schedule is never swapped for another, or put back as it was.
   claim every method {
     @schedule.budget == old @schedule.budget and keeps_each_job(old @schedule.jobs, @schedule.jobs)
@@ -72,6 +89,12 @@ pub fn Runner.submit(
   grant: Allowance,
   take command: Launch,
 ) -> JobId {
+  claim if succeeds {
+    identical(@submissions[result], Submission { command: old command, account: old account })
+  }
+
+  claim if succeeds and old account is :other(user) { @schedule.job(result).owner == user.id }
+
   owner = account.user()
   id = @schedule.submit(owner, command.title(), grant)
   @submissions[id] = Submission { command, account }
@@ -80,6 +103,11 @@ pub fn Runner.submit(
 }
 
 pub fn Runner.cancel(edit self, id: JobId, user: UserId) {
+  claim before Schedule.cancel(_, canceled, asker) { canceled == id and asker == user }
+  claim before children.Children<JobId>.stop(_, stopped) {
+    stopped == id and Schedule.cancel returned _
+  }
+
   was_running = @schedule.has(id) and @schedule.job(id).state is :running
   @schedule.cancel(id, user)
   if was_running { @commands.stop(id) }
@@ -111,6 +139,10 @@ pub fn Runner.start_next(edit self) -> Bool {
   }
 
   claim before Launch.start(_, started) { not (old @attempts).has(started) }
+  claim before Launch.start(command, started, account) {
+    identical((old @submissions)[started], Submission { command, account })
+  }
+
   claim Launch.start.calls.size <= 1
   claim never uses Exec.spawn except [Launch.start]
 
@@ -176,6 +208,8 @@ pub fn Runner.poll(edit self) {
     invariant every each, attempt in old @attempts {
       @attempts.has(each) or attempt.is_over(snapshot)
     }
+
+    invariant keeps_submissions(old @submissions, @submissions, old @schedule.jobs.size)
 
     @check(id, snapshot)
   }
@@ -272,6 +306,8 @@ fn Runner.finish_if_gone(edit self, id: JobId, exit: Exit) {
 }
 
 fn Runner.record_end(edit self, id: JobId, outcome: Outcome) {
+  require @schedule.has(id) and @schedule.job(id).state is :ended(_)
+
   @submissions.swap_remove(id)
   match outcome {
     :finished(exit) => @log(:info, "finished: {exit}", id)
