@@ -79,14 +79,18 @@ pub spec fn Family.is_gone_from(self, snapshot: Snapshot) -> Bool {
   }
 }
 
+// Whether it's the same family, and has each of its processes that the snapshot shows alive.
+pub spec fn Family.follows(self, earlier: Family, snapshot: Snapshot) -> Bool {
+  @group == earlier.group and every _, entry in snapshot.by_pid {
+    if earlier.owns(entry, snapshot) and not entry.has_exited { @alive.has(entry.identity) }
+  }
+}
+
 pub fn Family.new(daemon: Pid, group: Pid) -> Family { Family { daemon, group } }
 
 pub fn Family.update(edit self, snapshot: Snapshot) {
   // No living process of the job is missed, and nor is a living child of one.
-  claim every _, entry in snapshot.by_pid {
-    if (old self).owns(entry, snapshot) and not entry.has_exited { @alive.has(entry.identity) }
-  }
-
+  claim @follows(old self, snapshot)
   claim every _, entry in snapshot.by_pid {
     if snapshot.by_pid.get(entry.parent) is some(parent) and @alive.has(parent.identity) {
       entry.has_exited or @alive.has(entry.identity)

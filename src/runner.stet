@@ -31,6 +31,12 @@ spec fn Attempt.is_over(self, snapshot: Snapshot) -> Bool {
   @exit is not none and if @family is some(members) { members.is_gone_from(snapshot) }
 }
 
+spec fn Attempt.follows(self, earlier: Attempt, snapshot: Snapshot) -> Bool {
+  if earlier.family is some(known) {
+    @family is some(members) and members.follows(known, snapshot)
+  }
+}
+
 spec fn keeps_others(id: JobId, before: Map<JobId, Attempt>, after: Map<JobId, Attempt>) -> Bool {
   every other, attempt in before {
     other == id or (after.has(other) and identical(after[other], attempt))
@@ -186,6 +192,14 @@ pub fn Runner.poll(edit self) {
     @attempts.has(id) or (last Snapshot.new returned snapshot and attempt.is_over(snapshot))
   }
 
+  // An attempt that goes on forgets none of its living processes.
+  claim every id, attempt in old @attempts {
+    if @attempts.get(id) is some(now) {
+      identical(now, attempt)
+        or (last Snapshot.new returned snapshot and now.follows(attempt, snapshot))
+    }
+  }
+
   claim before Snapshot.new(entries) { last procfs.processes returned listed and listed == entries }
 
   if @attempts.is_empty() { return }
@@ -209,6 +223,12 @@ pub fn Runner.poll(edit self) {
       @attempts.has(each) or attempt.is_over(snapshot)
     }
 
+    invariant every each, attempt in old @attempts {
+      if @attempts.get(each) is some(now) {
+        identical(now, attempt) or now.follows(attempt, snapshot)
+      }
+    }
+
     invariant keeps_submissions(old @submissions, @submissions, old @schedule.jobs.size)
 
     @check(id, snapshot)
@@ -219,6 +239,16 @@ fn Runner.check(edit self, id: JobId, snapshot: Snapshot) {
   require @attempts.has(id)
 
   claim @attempts.has(id) or (old @attempts)[id].is_over(snapshot)
+  claim if @attempts.get(id) is some(now) { now.follows((old @attempts)[id], snapshot) }
+
+  // Once its command has exited, only a living process can keep an attempt from ending.
+  claim if @attempts.get(id) is some(attempt) and attempt.exit is not none {
+    attempt.family is some(members) and not members.alive.is_empty()
+  }
+
+  // Until then, it's measured each time.
+  claim if (old @attempts)[id].exit is none { Runner.check_size called }
+
   claim changes_only(id, old @schedule.jobs, @schedule.jobs)
   claim keeps_others(id, old @attempts, @attempts)
 
