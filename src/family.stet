@@ -74,6 +74,8 @@ spec fn Family.owns(self, entry: Entry, snapshot: Snapshot) -> Bool {
 
 // Whether all of the job's processes that are in the snapshot have exited.
 pub spec fn Family.is_gone_from(self, snapshot: Snapshot) -> Bool {
+  opaque
+
   every _, entry in snapshot.by_pid {
     if @owns(entry, snapshot) { entry.has_exited }
   }

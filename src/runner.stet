@@ -265,6 +265,8 @@ fn Runner.check_size(edit self, id: JobId) {
   claim last Runner.measure returned size
     and (Runner.kill called) == (size > @schedule.job(id).grant)
   claim before Runner.kill(_, killed) { killed == id }
+  claim changes_only(id, old @schedule.jobs, @schedule.jobs)
+  claim keeps_others(id, old @attempts, @attempts)
 
   size = @measure(id)
   was_running = @schedule.job(id).state is :running
@@ -304,10 +306,6 @@ fn Runner.measure(edit self, id: JobId) -> Kilobytes {
   members = attempt.family else return 0
   var sizes = Map<Pid, Kilobytes>()
   for member in members.alive {
-    invariant every done in members.alive {
-      _rest.has(done) or sizes.has(done.pid) or procfs.resident_size(done.pid) failed _
-    }
-
     sizes[member.pid] = procfs.resident_size(member.pid) catch e {
       if not attempt.has_warned {
         logging.log(:error, "can't measure a process", [("reason", "{e}")], [("job", id)])
@@ -324,6 +322,14 @@ fn Runner.measure(edit self, id: JobId) -> Kilobytes {
 // A command is reported as exited even if some of its processes couldn't be killed in time, as when
 // one is stuck in a disk call. They still have their memory, so the job keeps its grant.
 fn Runner.finish_if_gone(edit self, id: JobId, exit: Exit) {
+  require @attempts.has(id)
+
+  claim @attempts.has(id)
+    == old (@attempts[id].family is some(members) and not members.alive.is_empty())
+  claim if @attempts.has(id) { identical(@attempts, old @attempts) }
+  claim changes_only(id, old @schedule.jobs, @schedule.jobs)
+  claim keeps_others(id, old @attempts, @attempts)
+
   if @attempts[id].family is some(members) and not members.alive.is_empty() { return @kill(id) }
 
   @attempts.swap_remove(id)
