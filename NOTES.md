@@ -4,7 +4,7 @@
 - **What if the doubled grant is more than the whole budget?** The job could never start, and a smaller grant wouldn't be exactly double. So it's marked failed at once, with its peak size, even though it has retries left.
 - **May a small job pass a large one that doesn't fit yet?** Not here. Jobs start strictly in order, so a large job can't be starved, at the cost of some idle memory.
 - **Should the queue outlive its daemon?** It doesn't. Stopping the daemon stops the running jobs and forgets the waiting ones, and job numbers start again at 1.
-- **Should shared pages count once?** A job's size is the sum of its processes' `VmRSS`, so a page that forked workers share counts once for each of them.
+- **Should shared pages count once?** A job's size is the sum of its processes' `VmRSS`, so a page that forked workers share counts once for each of them. But a fork that's only seen once counts for just what it has taken since the fork, so short-lived workers aren't charged for what they share.
 
 ## Rules that must always hold
 1. The grants of the running jobs never add up to more than the budget.

@@ -26,19 +26,21 @@ Then anyone on the machine can use it:
 - `memq list --all` includes the jobs that have ended, and `memq why` says how one ended.
 - A size is a whole number and then K, M, G or T, which are powers of 1,024.
 - The daemon's socket is in /run/memq. To try it without root, set `MEMQ_DIR` to a folder of your own, for both the daemon and its clients. It then runs only your jobs.
-- Sizes are read about four times a second. A job that stays over its grant is killed at the next reading, or the one after if it's only over by memory that a new fork shares with its parent. A spike that falls between two readings isn't seen, so a job that's only over now and then can last longer. Leave some of the machine's memory out of the budget.
+- Sizes are read about four times a second. A job is killed at the first reading that finds it over its grant. A fork counts at once for the memory that it has taken, and in full from its second reading. A spike that falls between two readings isn't seen, so a job that's only over now and then can last longer. Leave some of the machine's memory out of the budget.
 - The queue is kept in memory. Stopping the daemon stops the running jobs, and logs each job that's dropped.
 
 ## What's proved
-- The grants of the running jobs, and of those that are still stopping, never add up to more than the budget. No command is started unless the schedule has just admitted it.
-- The schedule picks the oldest waiting job, and only holds it back if its grant doesn't fit.
-- A requeued grant is exactly twice the previous one, and no job is retried more than twice. A job that overran is always requeued if it has a retry left and the doubled grant is within the budget, unless it's canceled.
-- A job is only requeued or failed for memory if the size that the schedule was given is over its grant. Measuring that size is only tested.
-- The parser accepts a /proc status line exactly when it's a name, a colon, a number and ` kB`, and returns that number.
-- The schedule only lets a job's owner, or root, cancel it, and a canceled job is never admitted again. Finding out who is asking is only tested.
+- **The budget.** The grants of the running jobs, and of those that are still stopping, never add up to more than the budget. No command is started unless the schedule has just admitted it.
+- **The order.** The schedule picks the oldest waiting job, and only holds it back if its grant doesn't fit.
+- **Retries.** A number names the same job for as long as the daemon runs. Each time that job is requeued, its grant is exactly doubled, and that happens at most twice. When an attempt that overran ends, the job is requeued if it has a retry left and the doubled grant is within the budget, and is otherwise failed, unless it was canceled.
+- **No retry beside its last attempt.** A job keeps its grant, and can't start again, until its command's exit has been recorded and a later listing of /proc shows none of its processes alive. Those are its process group, the processes that earlier listings found, and the orphans of its tracker, which is the process that starts its command. Each listing also adds their living children. The proof takes the listing, the group's ID and the tracker as given, so getting those right is only tested.
+- **Overruns.** The daemon decides to kill a job for memory exactly when the size that it has just measured is over the job's grant. That size is at most the sum of the sizes that were read for the processes that it takes for the job's. It includes the whole of each one that could be read, except that a new fork may count only for what it has taken since the fork (NOTES.md has the rule). Reading the sizes, leaving out strangers' processes and sending the kill are only tested.
+- **The parser** accepts a /proc status line exactly when it's a name, a colon, a number and ` kB`, and returns that number.
+- **Users.** Each attempt asks to run as the user whom the kernel reported on the socket when the job was submitted. Only that user, or root, can cancel the job, and a canceled job is never admitted again. Finding the user's other groups, and who owns a job that the daemon's own user submitted, are only tested.
 
 ## What's only tested
-Everything that touches the system is tested with fakes, and by the scripts in test/ with real processes and real memory. That covers finding and measuring a job's processes, killing them, the log and the commands.
+Everything that touches the system is tested with fakes, and by the scripts in test/ with real processes and real memory. That covers reading /proc, learning that a command has exited, killing processes, the log and the commands.
 
-- That a stopped job's processes have all exited before its retry starts is checked at run time: a job keeps its grant until /proc shows none of them alive. That check is tested, but isn't proved.
-- Running a job as another user is only tested with fakes. The scripts run everything as one user.
+- How soon an overrun is killed is tested in simulated time, also while a crowd of jobs starts or a crowd of clients is answered. The scripts test that workers which never last from one reading to the next are caught.
+- A listing of /proc isn't taken in an instant, so it can miss a process whose parent forks it and exits meanwhile. The tracker covers that, by killing what a command leaves behind before it reports the exit, unless it has been killed itself.
+- Running a job as another user has only been tried with fakes. The scripts run everything as one user.
