@@ -40,6 +40,13 @@ def a_job_runs_as_it_would_in_the_submitters_shell():
         assert output.read() == b"my data|a b\n'c'|unset|0027||-g|$x *|\xff|e\n"
 
 
+def a_job_can_call_an_exported_shell_function():
+    variables = {**os.environ, "BASH_FUNC_module%%": '() { echo "module $*"; }'}
+    job = submit("64M", "bash", "-c", "module load samtools", env=variables)
+    assert outcome(job) == "exited with code 0", read(f"memq-{job}.out")
+    assert read(f"memq-{job}.out") == "module load samtools\n"
+
+
 def a_job_that_cannot_start_says_why():
     assert outcome(submit("64M", "no-such-program")) == "exited with code 127"
     variables = {**os.environ, "MEMQ_DIR": f"/proc/{os.getpid()}/cwd/queue"}
@@ -146,6 +153,7 @@ def no_job_outlives_the_daemon(how):
 
 with serving("256M"):
     a_job_runs_as_it_would_in_the_submitters_shell()
+    a_job_can_call_an_exported_shell_function()
     a_job_that_cannot_start_says_why()
     an_overrun_is_retried_twice_and_leaves_nothing_behind()
     a_retry_with_enough_memory_finishes()
