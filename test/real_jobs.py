@@ -1,6 +1,7 @@
 #!/usr/bin/env python3
 """Runs real jobs that use real memory, under the built program."""
 import os
+import random
 import re
 import signal
 import sys
@@ -45,6 +46,29 @@ def a_job_can_call_an_exported_shell_function():
     job = submit("64M", "bash", "-c", "module load samtools", env=variables)
     assert outcome(job) == "exited with code 0", read(f"memq-{job}.out")
     assert read(f"memq-{job}.out") == "module load samtools\n"
+
+
+def a_job_gets_exactly_its_submitters_variables():
+    # No name or value may mean anything to what starts the job, and nor may the command's name.
+    draw = random.Random(1)
+    pieces = [b"a", b"V", b"0", b"_", b".", b"-", b"%%", b" ", b"\n", b"'", b'"', b"\\", b"#", b"${V0}", b"\xff"]
+
+    def text(choices, least):
+        return b"".join(draw.choices(choices, k=draw.randint(least, 5)))
+
+    shells_own = b"IFS OPTIND OLDPWD PWD PPID PS1 SHLVL ENV BASH_ENV SHELLOPTS CDPATH _ V0 -i".split()
+    commands = ["cat", "./k=v", "./-"]
+    for name in commands[1:]:
+        os.symlink("/bin/cat", name)
+    for command, count in zip(commands, [0, 40, 5000]):
+        names = shells_own + [text(pieces, 1) for _ in range(count)]
+        variables = {name: text(pieces + [b"=", b"/"], 0) for name in names} | {b"MEMQ_DIR": b"queue"}
+        job = submit("64M", command, "/proc/self/environ", env=variables)
+        assert outcome(job) == "exited with code 0", (command, outcome(job))
+        with open(f"memq-{job}.out", "rb") as output:
+            got = set(output.read().split(b"\0")[:-1])
+        wanted = {name + b"=" + value for name, value in variables.items()}
+        assert got == wanted, list(got ^ wanted)[:10]
 
 
 def a_job_that_cannot_start_says_why():
@@ -153,6 +177,7 @@ def no_job_outlives_the_daemon(how):
 
 with serving("256M"):
     a_job_runs_as_it_would_in_the_submitters_shell()
+    a_job_gets_exactly_its_submitters_variables()
     a_job_can_call_an_exported_shell_function()
     a_job_that_cannot_start_says_why()
     an_overrun_is_retried_twice_and_leaves_nothing_behind()
