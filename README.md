@@ -2,7 +2,7 @@
 A job queue for one shared Linux machine. Each job declares a memory grant, and jobs start, in order, while the running grants fit the machine's budget. A job whose resident size goes over its grant is killed, and requeued with double the grant. After two such retries it's marked failed, with its peak size.
 
 ## Running it
-Build it with `stet release -o out/memq`, and put out/ on the PATH. Start the daemon as root, so that it can run each job as the user who submitted it. It logs admissions, overruns, requeues and failures to standard error.
+Build it with `stet release -o out/memq`, and put out/ on the PATH. It needs the `env` of coreutils 8.30 or later. Start the daemon as root, so that it can run each job as the user who submitted it. It logs admissions, overruns, requeues and failures to standard error.
 
     memq serve --budget 16G
 

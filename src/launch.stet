@@ -20,14 +20,33 @@ pub data Launch {
 // The shell enters the folder and opens the output file, rather than the daemon, so that both are
 // done with the job's rights, and a mount that hangs only holds up that job. It reports a failure
 // on its own standard error.
-const setup_script =
-  `umask "$1" && cd -- "$2" && command exec >>"$3" 2>&1 || exit 125; shift 3; exec "$@"`
+const setup_script = `umask "$1" && cd -- "$2" && command exec >>"$4" 2>&1 || exit 125; `
+  + `unpack=$3; shift 4; exec /usr/bin/env -S "$unpack" "$@"`
 
 const setup_failed = 125
 
 pub fn output_name(id: JobId) -> Text { "memq-{id}.out" }
 
 pub fn Launch.title(self) -> Text { @words.map(word => shlex.quote(word)).join(" ") }
+
+// A shell drops or rewrites some variables, and anyone can read a command line. So each NAME=VALUE
+// gets past the shell as the value of a variable of its own: V0, V1 and so on.
+fn Launch.packed_variables(self) -> List<exec.Variable> {
+  List.filled_by(@variables.size, at => {
+    (name, value) = @variables[at]
+    exec.Variable { name: system.any_setting("V{at}"), value: "{name}={value}" }
+  })
+}
+
+// Tells env to unpack those variables, in place of all that it has.
+fn Launch.unpacking(self) -> Text {
+  var words = "-"
+  for at in 0..@variables.size { words.add(" $\{V{at}}") }
+
+  // env would take such a command for one more variable, so another program has to start it.
+  if @words[0].contains("=") { words.add(" /usr/bin/nice -n 0 --") }
+  words
+}
 
 pub fn Launch.start(self, id: JobId, account: Account) -> exec.StartResult {
   claim exec.start.calls.size <= 1
@@ -46,7 +65,7 @@ pub fn Launch.start(self, id: JobId, account: Account) -> exec.StartResult {
     // When a tree's leader exits, all that it leaves behind is killed, in its group or not.
     group: :tree(0s),
     settings: [exec.unset("*")],
-    env: @variables.map(((name, value)) => exec.Variable { name: system.any_setting(name), value }),
+    env: @packed_variables(),
   }
 
   arguments: List<Text> = [
@@ -55,6 +74,7 @@ pub fn Launch.start(self, id: JobId, account: Account) -> exec.StartResult {
     "memq",
     @umask.to_radix(8, 3),
     @folder,
+    @unpacking(),
     output_name(id),
   ]
   exec.start(exec.any_program("/bin/sh", arguments + @words), options)
