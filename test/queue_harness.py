@@ -43,10 +43,11 @@ def is_alive(pid):
 
 
 @contextlib.contextmanager
-def serving(budget):
+def serving(budget, **options):
     with open("log", "w") as log:
         daemon = subprocess.Popen(
-            [PROGRAM, "serve", "--budget", budget], stderr=log, env={**os.environ, "DAEMONS": "1"}
+            [PROGRAM, "serve", "--budget", budget],
+            stderr=log, env={**os.environ, "DAEMONS": "1"}, **options
         )
     try:
         wait_until(lambda: "serving" in read("log"), "the daemon is serving")
