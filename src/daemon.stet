@@ -7,6 +7,7 @@ import logging
 import net
 import sockets
 import tasks
+import unix
 import ./accounts
 import ./protocol { Reply, Request }
 import ./report
@@ -47,7 +48,10 @@ pub fn serve(folder: Path, budget: Allowance) {
   // A second runner would have a second budget, and wouldn't know the first one's jobs.
   claim Runner.new.calls.size <= 1
 
+  // Whatever the umask was, everyone may enter a new folder, and only this user may take the lock.
+  _ = ProcessControl.umask(0o022)
   io.make_folders(folder)
+  _ = ProcessControl.umask(0o077)
   _lock = io.lock("{folder}/lock", 0s) catch io.Error { reason: :busy, .. } {
     fail error.other("another queue is already running in {folder.display()}")
   }
