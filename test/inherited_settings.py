@@ -1,12 +1,13 @@
 #!/usr/bin/env python3
 """Starts the built daemon with the settings that a machine may hand down to it."""
 import os
+import resource
 import shutil
 import stat
 import sys
 
 sys.dont_write_bytecode = True
-from queue_harness import serving
+from queue_harness import memq, read, serving, submit, wait_until
 
 
 def mode(path):
@@ -28,6 +29,23 @@ def a_folder_that_exists_keeps_its_permissions():
         assert mode("queue") == 0o700
 
 
+def open_files(limit):
+    return lambda: resource.setrlimit(resource.RLIMIT_NOFILE, (limit, limit))
+
+
+def jobs_wait_when_the_daemon_is_short_of_files():
+    with serving("100G", preexec_fn=open_files(256)):
+        blocker = submit("100G", "sleep", "60")
+        for _ in range(150):
+            submit("32M", "sleep", "1")
+        memq("cancel", blocker)
+        wait_until(lambda: len(memq("list").splitlines()) == 2, "all the jobs end")
+        done = memq("list", "--all").count(" done ")
+        assert done == 150, done
+        assert "error: " not in read("log")
+
+
 for umask in [0o000, 0o002, 0o022, 0o027, 0o077]:
     other_users_can_reach_the_socket_and_nothing_else(umask)
 a_folder_that_exists_keeps_its_permissions()
+jobs_wait_when_the_daemon_is_short_of_files()
