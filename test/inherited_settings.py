@@ -1,8 +1,10 @@
 #!/usr/bin/env python3
 """Starts the built daemon with the settings that a machine may hand down to it."""
+import contextlib
 import os
 import resource
 import shutil
+import socket
 import stat
 import sys
 
@@ -45,7 +47,25 @@ def jobs_wait_when_the_daemon_is_short_of_files():
         assert "error: " not in read("log")
 
 
+def an_overrun_is_seen_while_jobs_and_clients_take_all_they_can(limit):
+    balloon = "import os, time\nwhile not os.path.exists('go'): time.sleep(0.05)\nx = b'x' * (99 << 20); time.sleep(60)"
+    with serving("100G", preexec_fn=open_files(limit)), contextlib.ExitStack() as clients:
+        job = submit("64M", sys.executable, "-c", balloon)
+        blocker = submit("100G", "true")
+        for _ in range(limit):
+            submit("32M", "sleep", "60")
+        memq("cancel", blocker)
+        for _ in range(140):
+            clients.enter_context(socket.socket(socket.AF_UNIX)).connect("queue/socket")
+        open("go", "w").close()
+        wait_until(lambda: f"requeued job={job} " in read("log"), "the overrun is stopped", 8)
+        assert "error: " not in read("log") and "not_started" not in read("log")
+    os.remove("go")
+
+
 for umask in [0o000, 0o002, 0o022, 0o027, 0o077]:
     other_users_can_reach_the_socket_and_nothing_else(umask)
 a_folder_that_exists_keeps_its_permissions()
 jobs_wait_when_the_daemon_is_short_of_files()
+for limit in [192, 193, 257, 1024]:
+    an_overrun_is_seen_while_jobs_and_clients_take_all_they_can(limit)
