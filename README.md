@@ -27,11 +27,12 @@ Then anyone on the machine can use it:
 - A size is a whole number and then K, M, G or T, which are powers of 1,024.
 - The daemon's socket is in /run/memq. To try it without root, set `MEMQ_DIR` to a folder of your own, for both the daemon and its clients. It then runs only your jobs.
 - Sizes are read about four times a second. A job is killed at the first reading that finds it over its grant. A fork counts at once for the memory that it has taken, and in full from its second reading. A spike that falls between two readings isn't seen, so a job that's only over now and then can last longer. Leave some of the machine's memory out of the budget.
+- The daemon's limit on open files sets how many jobs it can watch at once, which is 288 under `ulimit -n 1024`. The rest wait.
 - The queue is kept in memory. Stopping the daemon stops the running jobs, and logs each job that's dropped.
 
 ## What's proved
 - **The budget.** The grants of the running jobs, and of those that are still stopping, never add up to more than the budget. No command is started unless the schedule has just admitted it.
-- **The order.** The schedule picks the oldest waiting job, and only holds it back if its grant doesn't fit.
+- **The order.** The schedule picks the oldest waiting job, and only holds it back if its grant doesn't fit, or as many jobs are running as the daemon can watch.
 - **Retries.** A number names the same job for as long as the daemon runs. Each time that job is requeued, its grant is exactly doubled, and that happens at most twice. When an attempt that overran ends, the job is requeued if it has a retry left and the doubled grant is within the budget, and is otherwise failed, unless it was canceled.
 - **No retry beside its last attempt.** A job keeps its grant, and can't start again, until its command's exit has been recorded and a later listing of /proc shows none of its processes alive. Those are its process group, the processes that earlier listings found, and the orphans of its tracker, which is the process that starts its command. Each listing also adds their living children. The proof takes the listing, the group's ID and the tracker as given, so getting those right is only tested.
 - **Overruns.** The daemon decides to kill a job for memory exactly when the size that it has just measured is over the job's grant. That size is at most the sum of the sizes that were read for the processes that it takes for the job's. It includes the whole of each one that could be read, except that a new fork may count only for what it has taken since the fork (NOTES.md has the rule). Reading the sizes, leaving out strangers' processes and sending the kill are only tested.

@@ -12,7 +12,7 @@ import ./accounts
 import ./protocol { Reply, Request }
 import ./report
 import ./runner { Runner }
-import ./schedule { Refusal }
+import ./schedule { Capacity, Refusal, any_number }
 import ./sizes { Allowance }
 
 const anyone_may_connect = 0o666
@@ -23,6 +23,9 @@ const client_limits = conns.Limits {
   idle_timeout: 10s,
   write_timeout: 30s,
 }
+
+// For the daemon's own streams, lock and socket, for starting a job and for reading /proc.
+const spare_files = 32
 
 // A client whose request is still arriving.
 type Client { peer: sockets.Credentials, received: List<u8> = [] }
@@ -35,18 +38,29 @@ type Daemon {
   next_poll: MonotonicTime,
 }
 
-fn Daemon.new(budget: Allowance) -> Daemon {
+fn Daemon.new(budget: Allowance, capacity: Capacity = any_number) -> Daemon {
   Daemon {
-    runner: Runner.new(budget),
+    runner: Runner.new(budget, capacity),
     connections: conns.Conns<Int>.new(client_limits),
     next_poll: Clock.monotonic() + runner.poll_interval,
   }
+}
+
+// A daemon that ran out of open files couldn't start a job, or see one overrun.
+fn capacity_for_open_files() -> Capacity {
+  :ok(limit, _) =
+    Process.resource_limit(:files) else fail error.other("can't find the limit on open files")
+
+  Capacity.of((limit - spare_files - client_limits.max_connections) / runner.files_per_job)
+    else fail error.other("a limit of {limit} open files is too low to run a job (ulimit -n)")
 }
 
 // Serves until the task is canceled, and then stops the jobs that are running.
 pub fn serve(folder: Path, budget: Allowance) {
   // A second runner would have a second budget, and wouldn't know the first one's jobs.
   claim Runner.new.calls.size <= 1
+
+  capacity = capacity_for_open_files()
 
   // Whatever the umask was, everyone may enter a new folder, and only this user may take the lock.
   _ = ProcessControl.umask(0o022)
@@ -61,9 +75,9 @@ pub fn serve(folder: Path, budget: Allowance) {
     fail error.other("can't open the socket to other users: {reason}")
   }
 
-  logging.log(:info, "serving", numbers: [("budget_kb", budget)])
+  logging.log(:info, "serving", numbers: [("budget_kb", budget), ("max_jobs", capacity)])
 
-  var daemon = Daemon.new(budget)
+  var daemon = Daemon.new(budget, capacity)
   daemon.run(listener)
   Net.close(listener)
   daemon.runner.shut_down()

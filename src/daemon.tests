@@ -65,6 +65,13 @@ test "only its owner or root can cancel a job" {
   expect daemon.ask(each(ann, admin), :cancel(1)) is :done(_)
 }
 
+test "the limit on open files has to leave room for a job" {
+  Process.limits[:files] = (1024, 1024)
+  expect capacity_for_open_files() == 288
+  Process.limits[:files] = (162, 162)
+  expect capacity_for_open_files() fails error.Error { .. }
+}
+
 test "a request that's cut short starts nothing" {
   var daemon = new_daemon()
   whole = bytes.encode(submission())

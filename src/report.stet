@@ -66,6 +66,7 @@ fn obstacle(queue: Schedule, id: JobId) -> Text {
   match queue.obstacle(id) {
     some(:behind(first)) => "jobs start in order, and job {first} is next"
     some(:too_little_free(free)) => "it needs {format(queue.job(id).grant)}, and only {format(free)} of {format(queue.budget)} is free"
+    some(:too_many_running) => "the queue's limit on open files only lets it run {queue.capacity.with_noun("job", "jobs")} at once"
     none => "it's about to start"
   }
 }

@@ -12,6 +12,16 @@ test "a waiting job is told what it's waiting for" {
   expect why(queue, each(0, 5)) fails :no_such_job
 }
 
+test "a job is told if it only waits because no more can be watched" {
+  var queue = Schedule.new(4096, capacity: 2)
+  for _ in 0..3 { _ = queue.submit(1000, "align", 1) }
+  expect queue.start_next() == 1 and queue.start_next() == 2 and queue.start_next() is none
+  expect why(queue, 3)
+    == "job 3 is waiting: the queue's limit on open files only lets it run 2 jobs at once\n"
+  queue.finish(1, :exited(0))
+  expect queue.start_next() == 3
+}
+
 test "an overrun is explained at each stage" {
   var queue = busy_queue()
   expect queue.observe(2, 2049)

@@ -8,13 +8,17 @@ import ./family { Family, Snapshot }
 import ./job { Exit, Outcome, UserId }
 import ./launch { Launch }
 import ./procfs { Pid }
-import ./schedule { JobId, Schedule, changes_only, keeps_each_job }
+import ./schedule { Capacity, JobId, Schedule, any_number, changes_only, keeps_each_job }
 import ./sizes { Allowance, Kilobytes }
 
 pub const poll_interval = 250ms
 
 // How long a canceled job has to clean up, between SIGTERM and SIGKILL.
 pub const grace = 5s
+
+// The daemon keeps one open to talk to a job's tracker, one to wait for its exit, and one for what
+// its shell may complain of.
+pub const files_per_job = 3
 
 const max_complaint_bytes = 1000
 
@@ -85,8 +89,8 @@ pub type Runner {
     @schedule.budget == old @schedule.budget and keeps_each_job(old @schedule.jobs, @schedule.jobs)
   }
 
-pub fn Runner.new(budget: Allowance) -> Runner {
-  Runner { schedule: Schedule.new(budget), commands: children.Children<JobId>.new(0) }
+pub fn Runner.new(budget: Allowance, capacity: Capacity = any_number) -> Runner {
+  Runner { schedule: Schedule.new(budget, capacity), commands: children.Children<JobId>.new(0) }
 }
 
 pub fn Runner.submit(

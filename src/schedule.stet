@@ -10,7 +10,12 @@ pub type JobId = Int
 pub type Refusal = over_budget | no_such_job | not_yours | already_ended
 
 // Why a waiting job hasn't started.
-pub type Obstacle = behind(first: JobId) | too_little_free(free: Kilobytes)
+pub type Obstacle = behind(first: JobId) | too_little_free(free: Kilobytes) | too_many_running
+
+// How many jobs the daemon can watch at once.
+pub type Capacity = Int where it >= 1
+
+pub const any_number: Capacity = Int.max_value()
 
 // The sum of the grants of the jobs that may have processes.
 spec fn granted(jobs: [Job]) -> Int {
@@ -50,16 +55,23 @@ pub spec fn changes_only(id: JobId, before: [Job], after: [Job]) -> Bool {
     and every at in 0..before.size { at == id - 1 or after[at] == before[at] }
 }
 
-pub type Schedule { pub readonly budget: Allowance, pub readonly jobs: List<Job> = [] }
+pub type Schedule {
+  pub readonly budget: Allowance,
+  pub readonly capacity: Capacity,
+  pub readonly jobs: List<Job> = [],
+}
   // The grants of the running jobs never add up to more than the budget.
   claim granted(@jobs) <= @budget
   // No job waits for more memory than there can ever be.
   claim every each in @jobs { each.grant <= @budget }
-  claim every method { @budget == old @budget }
+  claim @jobs.count(each => each.is_active()) <= @capacity
+  claim every method { @budget == old @budget and @capacity == old @capacity }
   // Job's own claims would allow a job to be swapped for a new one, with its retries back at 0.
   claim every method { keeps_each_job(old @jobs, @jobs) }
 
-pub fn Schedule.new(budget: Allowance) -> Schedule { Schedule { budget } }
+pub fn Schedule.new(budget: Allowance, capacity: Capacity = any_number) -> Schedule {
+  Schedule { budget, capacity }
+}
 
 pub fn Schedule.has(self, id: JobId) -> Bool { 1 <= id <= @jobs.size }
 
@@ -102,10 +114,11 @@ pub fn Schedule.obstacle(self, id: JobId) -> Obstacle? {
 
   if @first_waiting() is some(first) and first != id { return :behind(first) }
   if @job(id).grant > @free() { return :too_little_free(@free()) }
+  if @jobs.count(each => each.is_active()) >= @capacity { return :too_many_running }
   none
 }
 
-// Marks the next job as running and returns it, if its grant fits.
+// Marks the next job as running and returns it, if nothing is in its way.
 pub fn Schedule.start_next(edit self) -> JobId? {
   // It's the oldest waiting job, and it now counts as running.
   claim if result is some(id) {
@@ -117,9 +130,9 @@ pub fn Schedule.start_next(edit self) -> JobId? {
 
   claim if result is some(id) { changes_only(id, old @jobs, @jobs) } else { @jobs == old @jobs }
 
-  // The oldest waiting job is only held back if its grant doesn't fit.
+  // The oldest waiting job is only held back if its grant doesn't fit, or no more can be watched.
   claim if result is none and @jobs.first_where(each => each.state is :waiting) is some(next) {
-    granted(@jobs) + next.grant > @budget
+    granted(@jobs) + next.grant > @budget or @jobs.count(each => each.is_active()) == @capacity
   }
 
   // The queue is never stuck: nothing waits on an idle machine.
