@@ -155,6 +155,33 @@ test "a fork's whole size counts within half a second" {
   })
 }
 
+// Starts job 1, which has a grant of 1M and ignores SIGTERM.
+fn start_deaf_job() {
+  Exec.register("/bin/sh", Script { steps: [:sleep(1h)], ignores_signals: true }, ["deaf"])
+  _ = run_command("submit -g 1M deaf")
+  wait(1s)
+}
+
+// Job 1 goes over its grant now.
+fn expect_an_overrun_is_killed() {
+  expect not Exec.signals.has(:kill)
+  pid = first_leader()
+  show(FakeProcessFiles { pid, group: pid, kilobytes: 1025 })
+  wait(260ms)
+  expect Exec.signals.has(:kill)
+}
+
+test "a job that overruns while the daemon is stopping is killed, and isn't requeued" {
+  with_queue(queue => {
+    start_deaf_job()
+    queue.signal(:term)
+    wait(1s)
+    expect_an_overrun_is_killed()
+    expect queue.wait_for_exit(1s) == 0 and Exec.calls.size == 1
+    expect queue.stderr().contains("overrun job=1") and not queue.stderr().contains("requeued")
+  })
+}
+
 // Each submission and each start is logged, so this makes them take a tenth of a second.
 type SlowLog {}
 
