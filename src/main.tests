@@ -6,6 +6,7 @@ import sim
 import sockets
 import system { LogRecord }
 import tasks
+import unix
 import server/scenarios { CommandResult, HostProcess, run_command, start_command, wait }
 import ./fake_proc { FakeProcessFiles, bare_fork, show }
 import ./launch { Launch }
@@ -179,6 +180,18 @@ test "a job that overruns while the daemon is stopping is killed, and isn't requ
     expect_an_overrun_is_killed()
     expect queue.wait_for_exit(1s) == 0 and Exec.calls.size == 1
     expect queue.stderr().contains("overrun job=1") and not queue.stderr().contains("requeued")
+  })
+}
+
+test "an overrun is killed at any point of a grace period, whatever began it" {
+  with_queue(queue => {
+    start_deaf_job()
+    is_canceled = each(false, true)
+    if is_canceled { _ = run_command("cancel 1") }
+    signals: List<unix.SignalKind> = [:term, :int, :hup]
+    if not is_canceled or each(false, true) { queue.signal(signals[each(0..3)]) }
+    wait(each(0..6) * 930ms)
+    expect_an_overrun_is_killed()
   })
 }
 
