@@ -20,7 +20,7 @@
 - A job's size also includes its descendants that have left its process group, as under `timeout` or `setsid`. Once the job has outlived its group, a new group with the same ID isn't the job's.
 - A fork that hasn't run a program of its own counts in full from the second time that it's seen, since until its exec it shows its parent's memory too. The first time, it counts for what it has taken since the fork: its growth over its parent, or 4K for each of its page faults if that's more, but never more than its size.
 - A process whose size is rejected is left out of its job's total, and that's logged once for each attempt.
-- An overrun gets SIGKILL at once. A cancel, or the daemon's shutdown, sends SIGTERM, and SIGKILL 5 seconds later.
+- An overrun gets SIGKILL at once. A cancel, or the daemon's shutdown, sends SIGTERM, and SIGKILL 5 seconds later, or as soon as the job overruns.
 - When a job's first process exits, whatever it left running is killed.
 - A requeued job keeps its number and its place in the order. Its peak is the largest size seen in any attempt, and is shown rounded up.
 - Only an overrun is retried. A job that exits with an error, is killed by something else or can't start is listed as `error`.

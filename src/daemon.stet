@@ -80,7 +80,7 @@ pub fn serve(folder: Path, budget: Allowance) {
   var daemon = Daemon.new(budget, capacity)
   daemon.run(listener)
   Net.close(listener)
-  daemon.runner.shut_down()
+  daemon.shut_down()
 }
 
 fn Daemon.run(edit self, listener: net.Conn) {
@@ -100,6 +100,19 @@ fn Daemon.run(edit self, listener: net.Conn) {
       @poll_if_due()
     }
   }
+}
+
+// The polls go on, since a job can still overrun while it cleans up.
+fn Daemon.shut_down(edit self) {
+  @runner.begin_shutdown()
+  tasks.uncanceled(runner.grace, () => {
+    while @runner.has_commands() and not tasks.is_canceled() {
+      tasks.limit_waits(@next_poll - Clock.monotonic(), () => @runner.wait_in_shutdown())
+      @poll_if_due()
+    }
+  })
+
+  @runner.finish_shutdown()
 }
 
 // Call it after each piece of work, so that a crowd of jobs or clients can't hide an overrun.

@@ -125,7 +125,7 @@ pub fn Runner.cancel(edit self, id: JobId, user: UserId) {
 }
 
 // The queue isn't saved, so the log names each job that will have to be submitted again.
-pub fn Runner.shut_down(edit self) {
+pub fn Runner.begin_shutdown(edit self) {
   for id in @submissions.keys().sorted() {
     dropped = @schedule.job(id)
     logging.log(
@@ -138,8 +138,18 @@ pub fn Runner.shut_down(edit self) {
 
   // All of them are told first, so that their grace periods overlap.
   for id in @attempts.keys() { @commands.stop(id) }
-  @commands.stop_all()
 }
+
+pub fn Runner.has_commands(self) -> Bool { not @commands.is_empty() }
+
+// Stands in for `wait` after `begin_shutdown`, when recording an exit could only requeue its job.
+pub fn Runner.wait_in_shutdown(edit self) {
+  @commands.wait()
+  while @commands.next() is not none {}
+}
+
+// Kills whatever has outlasted its grace period, and waits for it.
+pub fn Runner.finish_shutdown(edit self) { @commands.stop_all() }
 
 // Starts the next job, and returns false if none can start now.
 pub fn Runner.start_next(edit self) -> Bool {
