@@ -1,6 +1,7 @@
 // These tests run the real daemon and clients on a simulated machine, with fake jobs.
 import bytes
 import exec { Script }
+import io
 import net
 import sim
 import sockets
@@ -75,6 +76,25 @@ test "a client says so if there's no queue" {
     result = run_command("submit -g 1M align")
     expect result.exit_code == 1 and result.stderr.contains("can't reach a queue in /run/memq")
   })
+}
+
+// Submits a job to a queue that has taken the request, and then does this in place of answering.
+fn expect_a_warning_after(misbehave: fn(net.Conn)) {
+  scenarios.run(main, autostart: false, () => {
+    io.make_folders("/run/memq")
+    listener = net.listen_at(protocol.socket_in("/run/memq"))
+    submitter = start_command("submit -g 1M align")
+    :ok(connection) = Net.accept(listener) else panic("the client connects")
+    wait(1s)
+    misbehave(connection)
+    expect submitter.wait_for_exit(2m) == 1
+    expect submitter.stderr()
+      .starts_with("memq: the queue didn't answer, so it may or may not have done this")
+  })
+}
+
+test "a client that gives up waiting says that its job may still run" {
+  expect_a_warning_after(_ => {})
 }
 
 test "anyone can list the queue and see why a job is waiting" {
