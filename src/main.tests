@@ -97,6 +97,18 @@ test "a client that gives up waiting says that its job may still run" {
   expect_a_warning_after(_ => {})
 }
 
+test "a client says that its job may still run, wherever the answer stops and however" {
+  answer = bytes.encode(protocol.Reply.done("1\n"))
+  expect_a_warning_after(connection => {
+    connection.add(answer[..each(0..answer.size)])
+    match each(0..3) {
+      0 => net.reset(connection)
+      1 => Net.close(connection)
+      else => {}
+    }
+  })
+}
+
 test "anyone can list the queue and see why a job is waiting" {
   with_queue(_ => {
     _ = run_command("submit -g 768M align a.bam")
