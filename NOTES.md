@@ -28,4 +28,4 @@
 - A job's standard input is empty. It gets its submitter's groups, but the daemon's resource limits and priority.
 - Every user can see every job's command, but not its variables. A client only submits to a daemon that's root's or its own user's.
 - If the daemon makes its folder, every user may enter it, whatever the umask. A folder that exists keeps its permissions.
-- A command exits with 1 if it's refused or the daemon can't be reached, and with 2 for a wrong command line.
+- A command exits with 1 if it's refused or the daemon can't be reached, and with 2 for a wrong command line. It also exits with 1 if it has sent its request and gets no answer in a minute, and then says that the request may have been carried out.

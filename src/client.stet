@@ -12,6 +12,9 @@ import ./protocol { Reply, Request }
 
 const patience = 60s
 
+// A request that has been sent is carried out even if its client has given up.
+const no_answer: LogLine = "the queue didn't answer, so it may or may not have done this"
+
 // Describes a command, to be run in this process's folder, with its variables and its umask.
 pub fn launch_here(words: Words) -> Launch {
   variables = Env.names().filter_map(name => (copy name, "{try Env.get_any(name)}"))
@@ -41,8 +44,9 @@ pub fn ask(folder: Path, request: Request) -> Reply {
     connection.add(bytes.encode(request))
     _ = Net.shutdown(connection)
     while connection.next() is some(chunk) { received.extend(chunk) }
-  })
+  }) catch e {
+    fail error.other("{no_answer}: {e}")
+  }
 
-  bytes.try_decode<Reply>(received)
-    else fail error.other("the queue didn't answer, so it may or may not have done this")
+  bytes.try_decode<Reply>(received) else fail error.other(no_answer)
 }
