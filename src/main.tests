@@ -163,6 +163,31 @@ test "a job and its variables aren't sent to a stranger's socket" {
   })
 }
 
+test "clients that are connected at once are each answered as their own user" {
+  with_queue(_ => {
+    _ = run_command("submit -g 1M align")
+    clients = [1001, 0].map(user => {
+      Sockets.peer_credentials.answer_next(:known(sockets.Credentials {
+        process: 9,
+        user,
+        group: 0,
+      }))
+
+      connection = net.connect_at(protocol.socket_in("/run/memq"))
+      wait(100ms)
+      connection
+    })
+
+    replies = clients.map(connection => {
+      connection.add(bytes.encode(Request.cancel(1)))
+      _ = Net.shutdown(connection)
+      bytes.try_decode<protocol.Reply>(connection.next() else [])
+    })
+
+    expect replies[0] == :refused("that job is another user's") and replies[1] is some(:done(_))
+  })
+}
+
 fn first_leader() -> Int { Exec.pid.calls[0].result else panic("job 1 has started") }
 
 test "a job that goes over its grant is killed within a quarter of a second" {
