@@ -4,7 +4,10 @@
 - **What if the doubled grant is more than the whole budget?** The job could never start, and a smaller grant wouldn't be exactly double. So it's marked failed at once, with its peak size, even though it has retries left.
 - **May a small job pass a large one that doesn't fit yet?** Not here. Jobs start strictly in order, so a large job can't be starved, at the cost of some idle memory.
 - **Should the queue outlive its daemon?** It doesn't. Stopping the daemon stops the running jobs and forgets the waiting ones, and job numbers start again at 1.
-- **Should shared pages count once?** A job's size is the sum of its processes' `VmRSS`, so a page that forked workers share counts once for each of them. But a fork that's only seen once counts for just what it has taken since the fork, so short-lived workers aren't charged for what they share.
+- **Should shared pages count once?** A job's size is the sum of its processes' `VmRSS`, so a page that forked workers share counts once for each of them. But a fork that's only seen once counts for just what it has taken since the fork, so short-lived workers aren't charged for what they share. A pool of 16 idle workers forked from a 100M parent measures 1.9G, and fails.
+- **Should a spike between two readings count?** It doesn't, so a job can pass its grant briefly and still be listed as done, with a low peak. Reading `VmHWM` too would catch one process's spike, but would kill the job after it had given the memory back.
+- **Should a job whose leftovers were killed count as done?** It does, if its first process exited with 0. So `setsid work`, or a script that ends with `work &`, is listed as done though its work was killed.
+- **Must the queue hold off a hostile user?** It doesn't. One who keeps 128 connections busy locks out every other client, root included, and a job that kills its tracker can leave a process behind unwatched.
 
 ## Rules that must always hold
 1. The grants of the running jobs never add up to more than the budget.
@@ -15,6 +18,7 @@
 6. My job runs as me, and only I or root can cancel it.
 
 ## Other rules
+- The daemon refuses to start if its limit on open files leaves no room for a job.
 - A grant that's over the whole budget is refused when it's submitted.
 - A job may use exactly its grant. Only a larger size is an overrun, and swapped-out memory doesn't count.
 - A job's size also includes its descendants that have left its process group, as under `timeout` or `setsid`. Once the job has outlived its group, a new group with the same ID isn't the job's.
@@ -25,7 +29,8 @@
 - A requeued job keeps its number and its place in the order. Its peak is the largest size seen in any attempt, and is shown rounded up.
 - Only an overrun is retried. A job that exits with an error, is killed by something else or can't start is listed as `error`.
 - A job that's canceled while it's stopping for an overrun isn't retried.
-- A job's standard input is empty. It gets its submitter's groups, but the daemon's resource limits and priority.
+- A job's standard input is empty. It gets the daemon's resource limits and priority. It gets its submitter's groups, unless that's the daemon's own user, whose jobs get the daemon's groups.
+- A variable with a slash in its name isn't passed on. A job with more than about 14,000 variables can't start.
 - Every user can see every job's command, but not its variables. A client only submits to a daemon that's root's or its own user's.
 - If the daemon makes its folder, every user may enter it, whatever the umask. A folder that exists keeps its permissions.
 - A command exits with 1 if it's refused or the daemon can't be reached, and with 2 for a wrong command line. It also exits with 1 if it has sent its request and gets no answer in a minute, and then says that the request may have been carried out.

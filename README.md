@@ -32,16 +32,17 @@ Then anyone on the machine can use it:
 
 ## What's proved
 - **The budget.** The grants of the running jobs, and of those that are still stopping, never add up to more than the budget. No command is started unless the schedule has just admitted it.
-- **The order.** The schedule picks the oldest waiting job, and only holds it back if its grant doesn't fit, or as many jobs are running as the daemon can watch.
+- **The order.** The oldest waiting job is next. It's only held back if its grant doesn't fit, or as many jobs are running as the daemon can watch.
 - **Retries.** A number names the same job for as long as the daemon runs. Each time that job is requeued, its grant is exactly doubled, and that happens at most twice. When an attempt that overran ends, the job is requeued if it has a retry left and the doubled grant is within the budget, and is otherwise failed, unless it was canceled.
-- **No retry beside its last attempt.** A job keeps its grant, and can't start again, until its command's exit has been recorded and a later listing of /proc shows none of its processes alive. Those are its process group, the processes that earlier listings found, and the orphans of its tracker, which is the process that starts its command. Each listing also adds their living children. The proof takes the listing, the group's ID and the tracker as given, so getting those right is only tested.
-- **Overruns.** The daemon decides to kill a job for memory exactly when the size that it has just measured is over the job's grant. That size is at most the sum of the sizes that were read for the processes that it takes for the job's. It includes the whole of each one that could be read, except that a new fork may count only for what it has taken since the fork (NOTES.md has the rule). Reading the sizes, leaving out strangers' processes and sending the kill are only tested.
+- **No retry beside its last attempt.** A job keeps its grant, and can't start again, until its command has exited and a later listing of /proc shows none of its processes alive. Those are its process group, its known descendants, and the orphans of its tracker, which is the process that starts its command. Finding the group and the tracker is only tested.
+- **Overruns.** Each time the daemon measures a job, it decides to kill it exactly if the size is over its grant. That size is the sum of what could be read for the job's processes, except that a new fork may count for less (NOTES.md has the rule). That the daemon keeps measuring, and leaves out strangers' processes, is only tested.
 - **The parser** accepts a /proc status line exactly when it's a name, a colon, a number and ` kB`, and returns that number.
-- **Users.** Each attempt asks to run as the user whom the kernel reported on the socket when the job was submitted. Only that user, or root, can cancel the job, and a canceled job is never admitted again. Finding the user's other groups, and who owns a job that the daemon's own user submitted, are only tested.
+- **Users.** Each attempt asks to run as the user who submitted the job. Only that user, or root, can cancel it, and a canceled job never starts again. Finding out who sent a request, their other groups, and who owns a job that the daemon's own user submitted are only tested.
 
 ## What's only tested
 Everything that touches the system is tested with fakes, and by the scripts in test/ with real processes and real memory. That covers reading /proc, learning that a command has exited, killing processes, the log and the commands.
 
-- How soon an overrun is killed is tested in simulated time, also while a crowd of jobs starts or a crowd of clients is answered. The scripts test that workers which never last from one reading to the next are caught.
+- How soon an overrun is killed is tested in simulated time, also while a crowd of jobs starts, a crowd of clients is answered or the daemon stops. The scripts test that workers which never last from one reading to the next are caught.
 - A listing of /proc isn't taken in an instant, so it can miss a process whose parent forks it and exits meanwhile. The tracker covers that, by killing what a command leaves behind before it reports the exit, unless it has been killed itself.
+- The scripts test that a job gets its submitter's variables, and that the daemon doesn't run out of open files.
 - Running a job as another user has only been tried with fakes. The scripts run everything as one user.
