@@ -1,13 +1,8 @@
 # Notes
 
 ## Open questions
-- **What if the doubled grant is more than the whole budget?** The job could never start, and a smaller grant wouldn't be exactly double. So it's marked failed at once, with its peak size, even though it has retries left.
-- **May a small job pass a large one that doesn't fit yet?** Not here. Jobs start strictly in order, so a large job can't be starved, at the cost of some idle memory.
-- **Should the queue outlive its daemon?** It doesn't. Stopping the daemon stops the running jobs and forgets the waiting ones, and job numbers start again at 1.
 - **Should shared pages count once?** A job's size is the sum of its processes' `VmRSS`, so a page that forked workers share counts once for each of them. But a fork that's only seen once counts for just what it has taken since the fork, so short-lived workers aren't charged for what they share. A pool of 16 idle workers forked from a 100M parent measures 1.9G, and fails.
-- **Should a spike between two readings count?** It doesn't, so a job can pass its grant briefly and still be listed as done, with a low peak. Reading `VmHWM` too would catch one process's spike, but would kill the job after it had given the memory back.
 - **Should a job whose leftovers were killed count as done?** It does, if its first process exited with 0. So `setsid work`, or a script that ends with `work &`, is listed as done though its work was killed.
-- **Must the queue hold off a hostile user?** It doesn't. One who keeps 128 connections busy locks out every other client, root included, and a job that kills its tracker can leave a process behind unwatched.
 
 ## Rules that must always hold
 1. The grants of the running jobs never add up to more than the budget.
@@ -18,7 +13,12 @@
 6. My job runs as me, and only I or root can cancel it.
 
 ## Other rules
-- The daemon refuses to start if its limit on open files leaves no room for a job.
+- Jobs start strictly in order, so a small job never passes a large one that doesn't fit yet.
+- A job whose doubled grant is over the budget fails at once, with its peak size, even if it has retries left.
+- The queue doesn't outlive its daemon. Stopping the daemon stops the running jobs and forgets the waiting ones, and job numbers start again at 1.
+- A spike between two readings doesn't count, for an overrun or for the peak.
+- Jobs wait when the daemon has too few open files to watch them. It refuses to start if its limit leaves no room for a job.
+- The queue is for colleagues, and needn't hold off a hostile user.
 - A grant that's over the whole budget is refused when it's submitted.
 - A job may use exactly its grant. Only a larger size is an overrun, and swapped-out memory doesn't count.
 - A job's size also includes its descendants that have left its process group, as under `timeout` or `setsid`. Once the job has outlived its group, a new group with the same ID isn't the job's.

@@ -29,12 +29,13 @@ Then anyone on the machine can use it:
 - Sizes are read about four times a second. A job is killed at the first reading that finds it over its grant. A fork counts at once for the memory that it has taken, and in full from its second reading. A spike that falls between two readings isn't seen, so a job that's only over now and then can last longer. Leave some of the machine's memory out of the budget.
 - The daemon's limit on open files sets how many jobs it can watch at once, which is 288 under `ulimit -n 1024`. The rest wait.
 - The queue is kept in memory. Stopping the daemon stops the running jobs, and logs each job that's dropped.
+- The queue is for colleagues, and doesn't hold off a hostile user. One who keeps 128 connections busy locks out every other client, and a job that kills its tracker, the process that starts its command, can leave a process behind unwatched.
 
 ## What's proved
 - **The budget.** The grants of the running jobs, and of those that are still stopping, never add up to more than the budget. No command is started unless the schedule has just admitted it.
 - **The order.** The oldest waiting job is next. It's only held back if its grant doesn't fit, or as many jobs are running as the daemon can watch.
 - **Retries.** A number names the same job for as long as the daemon runs. Each time that job is requeued, its grant is exactly doubled, and that happens at most twice. When an attempt that overran ends, the job is requeued if it has a retry left and the doubled grant is within the budget, and is otherwise failed, unless it was canceled.
-- **No retry beside its last attempt.** A job keeps its grant, and can't start again, until its command has exited and a later listing of /proc shows none of its processes alive. Those are its process group, its known descendants, and the orphans of its tracker, which is the process that starts its command. Finding the group and the tracker is only tested.
+- **No retry beside its last attempt.** A job keeps its grant, and can't start again, until its command has exited and a later listing of /proc shows none of its processes alive. Those are its process group, its known descendants, and the orphans of its tracker. Finding the group and the tracker is only tested.
 - **Overruns.** Each time the daemon measures a job, it decides to kill it exactly if the size is over its grant. That size is the sum of what could be read for the job's processes, except that a new fork may count for less (NOTES.md has the rule). That the daemon keeps measuring, and leaves out strangers' processes, is only tested.
 - **The parser** accepts a /proc status line exactly when it's a name, a colon, a number and ` kB`, and returns that number.
 - **Users.** Each attempt asks to run as the user who submitted the job. Only that user, or root, can cancel it, and a canceled job never starts again. Finding out who sent a request, their other groups, and who owns a job that the daemon's own user submitted are only tested.
