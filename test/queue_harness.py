@@ -35,6 +35,12 @@ def outcome(job):
     return memq("why", job).strip().removeprefix(f"job {job} ")
 
 
+def listed(job):
+    """Returns the job's row of the list, by the names of its columns."""
+    rows = [line.split(None, 6) for line in memq("list", "--all").splitlines()[1:]]
+    return dict(zip(rows[0], rows[int(job)]))
+
+
 def is_alive(pid):
     try:
         return read(f"/proc/{pid}/stat").rpartition(")")[2].split()[0] != "Z"
