@@ -5,6 +5,7 @@ import system { FakeDisk, FakeLog }
 import tasks
 import unix { Children, FakeProcess }
 import ./fake_proc { FakeProcessFiles, bare_fork, hide, show }
+import ./report
 
 fn programs() -> FakeExec {
   var fake = FakeExec.new()
@@ -74,6 +75,29 @@ test "a job keeps its grant while a process that it left behind is alive" {
   hide(77)
   runner.run_for(1s)
   expect Exec.calls.size == 2
+}
+
+test "a job is done exactly if the queue has killed none of its processes" {
+  var runner = Runner.new(100)
+  _ = runner.add("short", 100)
+  runner.run_for(1s)
+
+  // The tracker kills what's left, and the daemon kills whatever the tracker has missed.
+  tracker_kills = each(false, true)
+  daemon_kills = each(false, true)
+  Exec.killed_leftovers.answer_next(tracker_kills)
+  if daemon_kills {
+    show(FakeProcessFiles { pid: 77, group: runner.leader(1) else panic("it's running") })
+  }
+
+  runner.run_for(10s)
+  hide(77)
+  runner.run_for(10s)
+  was_killed = tracker_kills or daemon_kills
+  expect report.list(runner.schedule, true, Map())
+    .contains(if was_killed { " error " } else { " done " })
+  expect logged("left processes running, which were killed").size == if was_killed { 1 } else { 0 }
+  expect Exec.calls.size == 1
 }
 
 test "a job that can't be started ends with the reason, and frees its grant" {

@@ -1,5 +1,6 @@
 #!/usr/bin/env python3
 """Runs real jobs whose first process ends before their others do."""
+import itertools
 import sys
 import time
 
@@ -37,8 +38,22 @@ def work_in_the_background_can_overrun(wrapper):
     assert [listed(job)[column] for column in ["STATE", "GRANT", "RETRIES"]] == ["done", "128M", "1"]
 
 
+def a_job_says_so_exactly_if_its_work_was_killed():
+    ways = ["{} &", "nohup {} &", "setsid -f {}", "(timeout 99 {} &)", "(trap '' TERM; {}) &", "true | {} &"]
+    endings = {"exit 0": "exited with code 0", "exit 3": "exited with code 3", "kill $$": "was killed by signal 15"}
+    jobs = []
+    for way, ending, seconds in itertools.product(ways, endings, [0, 2, 60]):
+        script = way.format(f"sh -c 'sleep {seconds}; echo finished'") + "\n" + ending
+        jobs.append((submit("32M", "sh", "-c", script), script, ending, seconds < 5))
+    for job, script, ending, is_in_time in jobs:
+        assert outcome(job) == endings[ending] + ("" if is_in_time else KILLED), (script, outcome(job))
+        assert ("finished" in read(f"memq-{job}.out")) == is_in_time, script
+        assert listed(job)["STATE"] == ("done" if is_in_time and ending == "exit 0" else "error"), script
+
+
 with serving("6G"):
     work_in_the_background_gets_to_finish()
     work_that_is_still_running_after_five_seconds_is_an_error()
     for wrapper in ["", "setsid"]:
         work_in_the_background_can_overrun(wrapper)
+    a_job_says_so_exactly_if_its_work_was_killed()
