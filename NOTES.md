@@ -2,7 +2,6 @@
 
 ## Open questions
 - **Should shared pages count once?** A job's size is the sum of its processes' `VmRSS`, so a page that forked workers share counts once for each of them. But a fork that's only seen once counts for just what it has taken since the fork, so short-lived workers aren't charged for what they share. A pool of 16 idle workers forked from a 100M parent measures 1.9G, and fails.
-- **Should a job whose leftovers were killed count as done?** It does, if its first process exited with 0. So `setsid work`, or a script that ends with `work &`, is listed as done though its work was killed.
 
 ## Rules that must always hold
 1. The grants of the running jobs never add up to more than the budget.
@@ -11,6 +10,7 @@
 4. My job's retry never starts while a process from its last attempt is alive.
 5. My job is only stopped for memory if it was really seen over its grant. A size with a missing or malformed unit is rejected, and never guessed at.
 6. My job runs as me, and only I or root can cancel it.
+7. A job is never listed as `done` if the queue killed any process of its last attempt.
 
 ## Other rules
 - Jobs start strictly in order, so a small job never passes a large one that doesn't fit yet.
@@ -25,7 +25,7 @@
 - A fork that hasn't run a program of its own counts in full from the second time that it's seen, since until its exec it shows its parent's memory too. The first time, it counts for what it has taken since the fork: its growth over its parent, or 4K for each of its page faults if that's more, but never more than its size.
 - A process whose size is rejected is left out of its job's total, and that's logged once for each attempt.
 - An overrun gets SIGKILL at once. A cancel, or the daemon's shutdown, sends SIGTERM, and SIGKILL 5 seconds later, or as soon as the job overruns.
-- When a job's first process exits, whatever it left running is killed.
+- When a job's first process exits, or is killed by something other than the queue, its other processes get 5 seconds to end. Meanwhile the job is `running`, keeps its grant, and can overrun or be canceled. If they all end in time, it ends as its first process did, whatever their exit codes. Otherwise they get SIGKILL, the log says so, and the job is listed as `error`, with no retry.
 - A requeued job keeps its number and its place in the order. Its peak is the largest size seen in any attempt, and is shown rounded up.
 - Only an overrun is retried. A job that exits with an error, is killed by something else or can't start is listed as `error`.
 - A job that's canceled while it's stopping for an overrun isn't retried.

@@ -23,6 +23,7 @@ Then anyone on the machine can use it:
     job 1 is stopping: it was canceled, and its processes haven't all exited
 
 - A job runs in the folder that it was submitted from, with the same variables and umask. Its output and errors are added to memq-JOB.out there. A retry runs the command again from its start.
+- If a script starts work in the background, as with `nohup work &`, end it with `wait`. Once a job's first process has ended, its others only get 5 seconds more. They're then killed, and the job is listed as `error`, whatever its exit code.
 - `memq list --all` includes the jobs that have ended, and `memq why` says how one ended.
 - A size is a whole number and then K, M, G or T, which are powers of 1,024.
 - The daemon's socket is in /run/memq. To try it without root, set `MEMQ_DIR` to a folder of your own, for both the daemon and its clients. It then runs only your jobs.

@@ -19,7 +19,11 @@ pub type Exit =
 // Why a job that overran isn't retried.
 pub type GivenUp = no_retries_left | double_is_over_budget
 
-pub type Outcome = finished(Exit) | failed(GivenUp) | canceled
+pub type Outcome =
+  | finished(Exit)   // All of its processes ended without the queue killing any.
+  | cut_short(Exit)  // Its first process ended, and the queue killed others that were left running.
+  | failed(GivenUp)
+  | canceled
 
 // A job that's stopping keeps its grant, since its processes may still hold that memory.
 pub type Stop = overrun | cancel
@@ -88,7 +92,7 @@ pub fn Job.observe(edit self, size: Kilobytes) -> Bool {
 }
 
 // Ends the current attempt. Call it only once all of the attempt's processes have exited.
-pub fn Job.finish(edit self, exit: Exit, budget: Allowance) {
+pub fn Job.finish(edit self, exit: Exit, killed_leftovers: Bool, budget: Allowance) {
   require @is_active()
 
   // A job is requeued exactly when it overran, has a retry left and could run with twice the grant.
@@ -97,11 +101,14 @@ pub fn Job.finish(edit self, exit: Exit, budget: Allowance) {
   claim @grant == if @state is :waiting { 2 * old @grant } else { old @grant }
   claim if old @state is :stopping(:overrun) { @state is :waiting | :ended(:failed(_)) }
   claim @peak == old @peak
+  claim if old @state is :running {
+    @state == :ended(if killed_leftovers { :cut_short(exit) } else { :finished(exit) })
+  }
 
   match @state {
     :stopping(:overrun) => @retry_or_fail(budget)
     :stopping(:cancel) => @state = :ended(:canceled)
-    else => @state = :ended(:finished(exit))
+    else => @state = :ended(if killed_leftovers { :cut_short(exit) } else { :finished(exit) })
   }
 }
 

@@ -25,6 +25,9 @@ const setup_script = `umask "$1" && cd -- "$2" && command exec >>"$4" 2>&1 || ex
 
 const setup_failed = 125
 
+// How long a job's other processes have to end, once its first one has ended by itself.
+const time_for_leftovers = 5s
+
 pub fn output_name(id: JobId) -> Text { "memq-{id}.out" }
 
 pub fn Launch.title(self) -> Text { @words.map(word => shlex.quote(word)).join(" ") }
@@ -62,8 +65,9 @@ pub fn Launch.start(self, id: JobId, account: Account) -> exec.StartResult {
     // The shell begins in a public folder, since the daemon's may be one that the user can't reach.
     folder: "/proc",
     error: :pipe,
-    // When a tree's leader exits, all that it leaves behind is killed, in its group or not.
-    group: :tree(0s),
+    // A tree is only reported as exited once all that its leader left behind, in its group or not,
+    // has ended or been killed.
+    group: :tree(time_for_leftovers),
     settings: [exec.unset("*")],
     env: @packed_variables(),
   }
@@ -78,6 +82,11 @@ pub fn Launch.start(self, id: JobId, account: Account) -> exec.StartResult {
     output_name(id),
   ]
   exec.start(exec.any_program("/bin/sh", arguments + @words), options)
+}
+
+// Whether the command ended by itself, and its tracker then had to kill some of its processes.
+pub fn killed_leftovers(result: exec.RunResult) -> Bool {
+  result.status is :exited(_) | :killed(_) and not result.complete
 }
 
 // `complaint` is what the shell wrote before it redirected its errors.

@@ -15,6 +15,7 @@ import ./sizes { Allowance }
 // Each of these has one route, whose claims can't be got around. So, for instance, a retry can't be
 // slipped in as a new job.
 claim never uses Exec.spawn except [runner.Runner.start_next]
+claim never uses ProcessControl.signal_exact except [runner.Runner.kill]
 claim never uses schedule.Schedule.observe except [runner.Runner.check_size]
 claim never uses schedule.Schedule.cancel except [daemon.Daemon.carry_out]
 claim never uses schedule.Schedule.submit except [daemon.Daemon.carry_out]

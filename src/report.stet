@@ -31,8 +31,13 @@ table label(state: State) -> Str {
   :stopping(_)                  => "stopping"
   :ended(:finished(:exited(0))) => "done"
   :ended(:finished(_))          => "error"
+  :ended(:cut_short(_))         => "error"
   :ended(:failed(_))            => "failed"
   :ended(:canceled)             => "canceled"
+}
+
+claim every state: State {
+  (label(state) == "done") == (state == :ended(:finished(:exited(0))))
 }
 
 // Says why a job is waiting, or else what has become of it.
@@ -49,6 +54,7 @@ pub fn why(queue: Schedule, id: JobId) -> Text {
       "is stopping: it reached {peak} with a grant of {grant}, and its processes haven't all exited"
     :stopping(:cancel) => "is stopping: it was canceled, and its processes haven't all exited"
     :ended(:finished(exit)) => describe(exit)
+    :ended(:cut_short(exit)) => "{describe(exit)}, and left processes running, which were killed"
     :ended(:failed(:no_retries_left)) =>
       "failed with a peak of {peak}: it overran a grant of {grant}, after {subject.retries} retries"
     :ended(:failed(:double_is_over_budget)) => "failed with a peak of {peak}: it overran a grant of {grant}, and twice that is over the budget"

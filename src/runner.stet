@@ -26,6 +26,7 @@ const max_complaint_bytes = 1000
 type Attempt {
   family: Family? = none,  // This is none if the command didn't start.
   exit: Exit? = none,
+  killed_leftovers: Bool = false,
   complaint: List<u8> = [],
   has_warned: Bool = false,
 }
@@ -78,6 +79,12 @@ pub type Runner {
       @attempts.has(id) and identical(@attempts[id].family, attempt.family)
     }
   }
+  // An attempt whose leftovers were killed never ends as if they had finished.
+  claim every method {
+    every id, attempt in old @attempts {
+      if attempt.killed_leftovers { @remembers_kill(id) }
+    }
+  }
   // Until a job ends, each attempt has the command and the account that were submitted.
   claim every at, each in @schedule.jobs { each.state is :ended(_) or @submissions.has(at + 1) }
   claim every id, _ in @submissions { @schedule.has(id) }
@@ -88,6 +95,13 @@ pub type Runner {
   claim every method {
     @schedule.budget == old @schedule.budget and keeps_each_job(old @schedule.jobs, @schedule.jobs)
   }
+
+spec fn Runner.remembers_kill(self, id: JobId) -> Bool {
+  match @attempts.get(id) {
+    some(attempt) => attempt.killed_leftovers
+    none => @schedule.has(id) and @schedule.job(id).state is not :ended(:finished(_))
+  }
+}
 
 pub fn Runner.new(budget: Allowance, capacity: Capacity = any_number) -> Runner {
   Runner { schedule: Schedule.new(budget, capacity), commands: children.Children<JobId>.new(0) }
@@ -192,8 +206,10 @@ pub fn Runner.wait(edit self) {
         @attempts[id].complaint.extend(bytes)
         @attempts[id].complaint.truncate(max_complaint_bytes)
       }
-      :exited(id, result) =>
+      :exited(id, result) => {
         @attempts[id].exit = launch.exit_of(result.status, @attempts[id].complaint)
+        if launch.killed_leftovers(result) { @attempts[id].killed_leftovers = true }
+      }
       :output(_, _) | :writable(_) => panic("only a job's standard error is a pipe")
     }
   }
@@ -241,6 +257,10 @@ pub fn Runner.poll(edit self) {
       if @attempts.get(each) is some(now) {
         identical(now, attempt) or now.follows(attempt, snapshot)
       }
+    }
+
+    invariant every each, attempt in old @attempts {
+      if attempt.killed_leftovers { @remembers_kill(each) }
     }
 
     invariant keeps_submissions(old @submissions, @submissions, old @schedule.jobs.size)
@@ -340,14 +360,21 @@ fn Runner.finish_if_gone(edit self, id: JobId, exit: Exit) {
 
   claim @attempts.has(id)
     == old (@attempts[id].family is some(members) and not members.alive.is_empty())
-  claim if @attempts.has(id) { identical(@attempts, old @attempts) }
+  claim if @attempts.get(id) is some(now) {
+    identical(now, Attempt { ..(old @attempts)[id], killed_leftovers: true })
+  }
+
   claim changes_only(id, old @schedule.jobs, @schedule.jobs)
   claim keeps_others(id, old @attempts, @attempts)
 
-  if @attempts[id].family is some(members) and not members.alive.is_empty() { return @kill(id) }
+  if @attempts[id].family is some(members) and not members.alive.is_empty() {
+    @attempts[id].killed_leftovers = true
+    return @kill(id)
+  }
 
+  killed_leftovers = @attempts[id].killed_leftovers
   @attempts.swap_remove(id)
-  @schedule.finish(id, exit)
+  @schedule.finish(id, exit, killed_leftovers)
   match @schedule.job(id).state {
     :waiting => @log(:info, "requeued", id)
     :ended(outcome) => @record_end(id, outcome)
@@ -361,6 +388,8 @@ fn Runner.record_end(edit self, id: JobId, outcome: Outcome) {
   @submissions.swap_remove(id)
   match outcome {
     :finished(exit) => @log(:info, "finished: {exit}", id)
+    :cut_short(exit) =>
+      @log(:warn, "finished: {exit}, and left processes running, which were killed", id)
     :failed(why) => @log(:error, "failed: {why}", id)
     :canceled => @log(:info, "canceled", id)
   }
@@ -368,6 +397,10 @@ fn Runner.record_end(edit self, id: JobId, outcome: Outcome) {
 
 // A process that can't be signaled is found again by the next poll.
 fn Runner.kill(self, id: JobId) {
+  // Either of these keeps the attempt from ending as done.
+  proved require @attempts.has(id)
+    and (@schedule.job(id).state is :stopping(_) or @attempts[id].killed_leftovers)
+
   if @commands.child(id) is some(child) { _ = Exec.signal(child, :kill, true) }
   if @attempts[id].family is some(members) {
     for member in members.alive {

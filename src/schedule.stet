@@ -31,7 +31,7 @@ pub spec fn is_step(before: Job, after: Job) -> Bool {
     and after.starts == before.starts + (if is_started { 1 } else { 0 })
   is_allowed = match before.state {
     :waiting => after.state is :waiting | :running | :ended(:canceled)
-    :running => after.state is :running | :stopping(_) | :ended(:finished(_))
+    :running => after.state is :running | :stopping(_) | :ended(:finished(_) | :cut_short(_))
     :stopping(:overrun) => after.state is :stopping(_) | :waiting | :ended(:failed(_))
     :stopping(:cancel) => after.state is :stopping(:cancel) | :ended(:canceled)
     :ended(_) => after.state == before.state
@@ -164,7 +164,7 @@ pub fn Schedule.observe(edit self, id: JobId, size: Kilobytes) -> Bool {
 
 // Ends a job's attempt and frees its grant. Call it only once all its processes have exited. A job
 // that's requeued keeps its place, ahead of those that were submitted after it.
-pub fn Schedule.finish(edit self, id: JobId, exit: Exit) {
+pub fn Schedule.finish(edit self, id: JobId, exit: Exit, killed_leftovers: Bool = false) {
   require @has(id) and @job(id).is_active()
 
   // An overrun is retried whenever the rules allow it.
@@ -172,10 +172,12 @@ pub fn Schedule.finish(edit self, id: JobId, exit: Exit) {
     == old (@job(id).state is :stopping(:overrun)
       and @job(id).retries < 2
       and 2 * @job(id).grant <= @budget)
+  claim (@job(id).state is :ended(:finished(_)))
+    == (old @job(id).state is :running and not killed_leftovers)
   claim not @job(id).is_active() and @job(id).peak == old @job(id).peak
   claim changes_only(id, old @jobs, @jobs)
 
-  @jobs[id - 1].finish(exit, @budget)
+  @jobs[id - 1].finish(exit, killed_leftovers, @budget)
 }
 
 // Cancels a job. If it's running, it keeps its grant until `finish`.

@@ -5,7 +5,7 @@ import sys
 import time
 
 sys.dont_write_bytecode = True
-from queue_harness import is_alive, listed, outcome, read, serving, submit
+from queue_harness import is_alive, listed, memq, outcome, read, serving, submit, wait_until
 
 KILLED = ", and left processes running, which were killed"
 
@@ -51,9 +51,23 @@ def a_job_says_so_exactly_if_its_work_was_killed():
         assert listed(job)["STATE"] == ("done" if is_in_time and ending == "exit 0" else "error"), script
 
 
-with serving("6G"):
+def a_stop_gives_work_in_the_background_five_seconds_of_its_own(stop):
+    job = submit("16M", "sh", "-c", "trap '' TERM; sleep 60 & echo $!")
+    time.sleep(1.5)
+    worker = int(read(f"memq-{job}.out"))
+    start = time.monotonic()
+    stop(job)
+    wait_until(lambda: not is_alive(worker), "the work is killed", 8)
+    assert time.monotonic() - start >= 5
+    return job
+
+
+with serving("6G") as daemon:
     work_in_the_background_gets_to_finish()
     work_that_is_still_running_after_five_seconds_is_an_error()
     for wrapper in ["", "setsid"]:
         work_in_the_background_can_overrun(wrapper)
     a_job_says_so_exactly_if_its_work_was_killed()
+    canceled = a_stop_gives_work_in_the_background_five_seconds_of_its_own(lambda job: memq("cancel", job))
+    assert outcome(canceled) == "was canceled"
+    a_stop_gives_work_in_the_background_five_seconds_of_its_own(lambda _: daemon.terminate())
