@@ -152,6 +152,16 @@ test "SIGTERM stops the running jobs, and the log names all that were dropped" {
   })
 }
 
+test "the log gives all of a dropped job's command, however long it is" {
+  with_queue(queue => {
+    command = "align {"x".repeat(5000)}"
+    _ = run_command("submit -g 1G {command}")
+    queue.signal(:term)
+    expect queue.wait_for_exit(1s) == 0
+    expect queue.stderr().lines().has("warn: dropped command=\"{command}\" job=1 user=0")
+  })
+}
+
 test "a job and its variables aren't sent to a stranger's socket" {
   with_queue(_ => {
     stranger = sockets.Credentials { process: 9, user: 1001, group: 100 }
