@@ -30,7 +30,7 @@ const time_for_leftovers = 5s
 
 pub fn output_name(id: JobId) -> Text { "memq-{id}.out" }
 
-pub fn Launch.title(self) -> Text { @words.map(word => shlex.quote(word)).join(" ") }
+pub fn Launch.command_line(self) -> Text { @words.map(word => shlex.quote(word)).join(" ") }
 
 // A shell drops or rewrites some variables, and anyone can read a command line. So each NAME=VALUE
 // gets past the shell as the value of a variable of its own: V0, V1 and so on.

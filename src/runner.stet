@@ -2,6 +2,7 @@
 import children
 import exec
 import logging
+import system { LogField, LogRecord }
 import unix
 import ./accounts { Account }
 import ./family { Family, Snapshot }
@@ -120,7 +121,7 @@ pub fn Runner.submit(
   claim if succeeds and old account is :other(user) { @schedule.job(result).owner == user.id }
 
   owner = account.user()
-  id = @schedule.submit(owner, command.title(), grant)
+  id = @schedule.submit(owner, command.command_line(), grant)
   @submissions[id] = Submission { command, account }
   logging.log(:info, "submitted", numbers: [("job", id), ("user", owner), ("grant_kb", grant)])
   id
@@ -141,13 +142,15 @@ pub fn Runner.cancel(edit self, id: JobId, user: UserId) {
 // The queue isn't saved, so the log names each job that will have to be submitted again.
 pub fn Runner.begin_shutdown(edit self) {
   for id in @submissions.keys().sorted() {
-    dropped = @schedule.job(id)
-    logging.log(
-      :warn,
-      "dropped",
-      [("command", "{dropped.title}")],
-      [("job", id), ("user", dropped.owner)],
-    )
+    command = @submissions[id].command.command_line()
+    fields = [
+      LogField.text("command", command),
+      LogField.number("job", id),
+      LogField.number("user", @schedule.job(id).owner),
+    ]
+
+    // `logging.log` would cut a long command short.
+    Log.record(LogRecord.new("dropped", :warn, fields, :event, max_text_bytes: system.no_limit))
   }
 
   // All of them are told first, so that their grace periods overlap.
