@@ -129,6 +129,16 @@ test "anyone can list the queue and see why a job is waiting" {
   })
 }
 
+test "a command of over 200 characters is cut in the list, and is run whole" {
+  with_queue(_ => {
+    for count in [195, 196] { _ = run_command("submit -g 1M true {"x".repeat(count)}") }
+    rows = run_command("list").stdout.lines()
+    expect rows[2].ends_with("  true {"x".repeat(195)}")
+    expect rows[3].ends_with("  true {"x".repeat(192)}...")
+    expect Exec.calls[1].last_items(2) == ["true", "x".repeat(196)]
+  })
+}
+
 test "waiting and running jobs can be canceled" {
   with_queue(_ => {
     for _ in 0..2 { _ = run_command("submit -g 1G align") }
