@@ -62,3 +62,19 @@ test "a command can't add a row to the list, or control the reader's terminal" {
   text = list(queue, false, Map())
   expect text.lines().size == 3 and not text.contains("\u{1b}")
 }
+
+test "any command is listed whole or cut to 200 characters, and no more of it is kept" (
+  piece: Text,
+  copies: u8,
+) {
+  padding = each("x", "é", "語", "🧬", "\n").repeat(each(0, 195, 198, 199))
+  command = "a{padding}{piece.repeat(copies)}z"
+  var queue = Schedule.new(1)
+  queue.cancel(queue.submit(1000, command, 1), 1000)
+
+  whole = printf.replace_control_chars(command).char_list()
+  lines = list(queue, true, Map()).lines()
+  shown = lines[2][lines[1].size - "COMMAND".size..].char_list()
+  expect shown == if whole.size <= 200 { whole } else { whole[..197] + "...".char_list() }
+  expect queue.job(1).title.char_count() == shown.size
+}

@@ -8,7 +8,7 @@ import sys
 from concurrent.futures import ThreadPoolExecutor
 
 sys.dont_write_bytecode = True
-from queue_harness import memq, outcome, read, serving, submit, wait_until
+from queue_harness import listed, memq, outcome, read, serving, submit, wait_until
 
 
 def connect():
@@ -33,7 +33,18 @@ def a_command_may_be_nearly_as_long_as_linux_allows():
     job = submit("64M", "sh", "-c", "echo $#", "sh", *arguments)
     assert outcome(job) == "exited with code 0"
     assert read(f"memq-{job}.out") == f"{len(arguments)}\n"
-    assert len(memq("list", "--all")) < 100_000 * (len(arguments) + 2)
+    assert len(listed(job)["COMMAND"]) == 200
+
+
+def ended_jobs_do_not_keep_their_commands(daemon):
+    def resident_megabytes():
+        return int(read(f"/proc/{daemon.pid}/statm").split()[1]) * os.sysconf("SC_PAGE_SIZE") >> 20
+
+    before = resident_megabytes()
+    for _ in range(10):
+        jobs = [submit("32M", "true", *["x" * 100_000] * 7) for _ in range(10)]
+        assert all(outcome(job) == "exited with code 0" for job in jobs)
+    assert resident_megabytes() - before < 35  # The commands add up to 70M.
 
 
 def bad_clients_hold_up_nobody():
@@ -47,9 +58,10 @@ def bad_clients_hold_up_nobody():
         assert outcome(submit("64M", "true")) == "exited with code 0"
 
 
-with serving("2G"):
+with serving("2G") as daemon:
     many_submitters_never_exceed_the_budget()
     a_command_may_be_nearly_as_long_as_linux_allows()
+    ended_jobs_do_not_keep_their_commands(daemon)
     bad_clients_hold_up_nobody()
     errors = [line for line in read("log").splitlines() if not line.startswith("info: ")]
     assert not errors, errors
