@@ -31,6 +31,7 @@
 - A job that's canceled while it's stopping for an overrun isn't retried.
 - A job's standard input is empty. It gets the daemon's resource limits and priority. It gets its submitter's groups, unless that's the daemon's own user, whose jobs get the daemon's groups.
 - A variable with a slash in its name isn't passed on. A job with more than about 14,000 variables can't start.
+- Where the list would show more than 200 characters of a command, it shows the first 197 and `...`. A character is a Unicode code point, and the quotes that the list adds count. Once a job has ended, the daemon keeps no more of its command than that.
 - Every user can see every job's command, but not its variables. A client only submits to a daemon that's root's or its own user's.
 - If the daemon makes its folder, every user may enter it, whatever the umask. A folder that exists keeps its permissions.
 - A command exits with 1 if it's refused or the daemon can't be reached, and with 2 for a wrong command line. It also exits with 1 if it has sent its request and gets no answer in a minute, and then says that the request may have been carried out.

@@ -24,12 +24,12 @@ Then anyone on the machine can use it:
 
 - A job runs in the folder that it was submitted from, with the same variables and umask. Its output and errors are added to memq-JOB.out there. A retry runs the command again from its start.
 - If a script starts work in the background, as with `nohup work &`, end it with `wait`. Once a job's first process has ended, its others only get 5 seconds more. They're then killed, and the job is listed as `error`, whatever its exit code.
-- `memq list --all` includes the jobs that have ended, and `memq why` says how one ended.
+- `memq list --all` includes the jobs that have ended, and `memq why` says how one ended. The list cuts a command to 200 characters.
 - A size is a whole number and then K, M, G or T, which are powers of 1,024.
 - The daemon's socket is in /run/memq. To try it without root, set `MEMQ_DIR` to a folder of your own, for both the daemon and its clients. It then runs only your jobs.
 - Sizes are read about four times a second. A job is killed at the first reading that finds it over its grant. A fork counts at once for the memory that it has taken, and in full from its second reading. A spike that falls between two readings isn't seen, so a job that's only over now and then can last longer. Leave some of the machine's memory out of the budget.
 - The daemon's limit on open files sets how many jobs it can watch at once, which is 288 under `ulimit -n 1024`. The rest wait.
-- The queue is kept in memory. Stopping the daemon stops the running jobs, and logs each job that's dropped.
+- The queue is kept in memory. Stopping the daemon stops the running jobs, and logs each job that's dropped, with its whole command.
 - The queue is for colleagues, and doesn't hold off a hostile user. One who keeps 128 connections busy locks out every other client, and a job that kills its tracker, the process that starts its command, can leave a process behind unwatched.
 
 ## What's proved

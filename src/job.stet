@@ -29,9 +29,19 @@ pub type Outcome =
 pub type Stop = overrun | cancel
 pub type State = waiting | running | stopping(Stop) | ended(Outcome)
 
+const max_title_chars = 200
+
+// As much of a job's command as the list shows. It's kept for as long as the daemon runs.
+pub type Title = Text where it.char_count() <= max_title_chars
+
+fn title_of(command: Str) -> Title {
+  if command.char_count() <= max_title_chars { return command }
+  "{command.first_chars(max_title_chars - "...".size)}..."
+}
+
 pub type Job {
   pub readonly owner: UserId,
-  pub readonly title: Text,
+  pub readonly title: Title,
   pub readonly declared: Allowance,
   pub readonly grant: Allowance,
   pub readonly retries: Size = 0,
@@ -59,8 +69,8 @@ pub type Job {
     if old @state is :stopping(:cancel) { @state is :stopping(:cancel) | :ended(:canceled) }
   }
 
-pub fn Job.new(owner: UserId, title: Str, grant: Allowance) -> Job {
-  Job { owner, title, declared: grant, grant }
+pub fn Job.new(owner: UserId, command: Str, grant: Allowance) -> Job {
+  Job { owner, title: title_of(command), declared: grant, grant }
 }
 
 pub fn Job.is_active(self) -> Bool { @state is :running | :stopping(_) }

@@ -91,15 +91,15 @@ pub fn Schedule.free(self) -> Kilobytes {
   free
 }
 
-pub fn Schedule.submit(edit self, owner: UserId, title: Str, grant: Allowance) -> JobId {
+pub fn Schedule.submit(edit self, owner: UserId, command: Str, grant: Allowance) -> JobId {
   claim fails == (grant > @budget)
   claim if fails { @jobs == old @jobs }
   claim if succeeds {
-    @jobs == old @jobs + [Job.new(owner, title, grant)] and result == @jobs.size
+    @jobs == old @jobs + [Job.new(owner, command, grant)] and result == @jobs.size
   }
 
   if grant > @budget { fail Refusal.over_budget }
-  @jobs.push(Job.new(owner, title, grant))
+  @jobs.push(Job.new(owner, command, grant))
   @jobs.size
 }
 
