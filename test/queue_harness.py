@@ -2,6 +2,7 @@
 import contextlib
 import os
 import subprocess
+import sys
 import time
 
 PROGRAM = os.environ["PROGRAM"]
@@ -61,3 +62,14 @@ def serving(budget, **options):
     finally:
         daemon.terminate()
         daemon.wait()
+
+
+def submit_python(grant, script, *arguments):
+    """Submits a script that can call the functions in job_tools.py."""
+    tools = read(os.path.join(os.path.dirname(__file__), "job_tools.py"))
+    return submit(grant, sys.executable, "-c", tools + script, *arguments)
+
+
+def peak_megabytes(job):
+    peak = listed(job)["PEAK"]
+    return float(peak[:-1]) * {"M": 1, "G": 1024}[peak[-1]]
