@@ -1,0 +1,81 @@
+#!/usr/bin/env python3
+"""Runs real jobs that hold a known amount of memory, in many ways, and checks their sizes."""
+import itertools
+import sys
+
+sys.dont_write_bytecode = True
+from queue_harness import outcome, peak_megabytes, read, serving, submit_python
+
+TOOLS = """
+import tempfile
+
+def map_file(megabytes):
+    file = tempfile.TemporaryFile(dir=".")
+    file.truncate(megabytes << 20)
+    memory = mmap.mmap(file.fileno(), 0, prot=mmap.PROT_READ)
+    read_all(memory)
+    return memory
+
+def start(count, work):
+    for _ in range(count): fork(work)
+
+def rest(): time.sleep(1.5)
+def run_sleep(): os.execvp("sleep", ["sleep", "1.5"])
+def churn(work, seconds=1.5): repeat_for(seconds, lambda: run_workers(3, work))
+
+# The child borrows this process's memory until the pipe that it opens has a writer.
+def spawn_slowly():
+    pipe = f"pipe-{os.getpid()}"
+    os.mkfifo(pipe)
+    os.system(f"(sleep 1.5; : > {pipe}) &")
+    os.posix_spawn("/bin/true", ["true"], {}, file_actions=[(os.POSIX_SPAWN_OPEN, 0, pipe, os.O_RDONLY, 0)])
+"""
+
+KINDS = ["fill({})", "fill({}, mmap.MAP_SHARED)", "map_file({})"]
+
+# Each of these shares x, and takes next to nothing else.
+SHARING = [
+    "run_workers(4, lambda: (read_all(x), rest()))",
+    "run_workers(2, lambda: run_workers(2, lambda: (read_all(x), rest())))",
+    "churn(lambda: None)",
+    "churn(lambda: read_all(x))",
+    "churn(lambda: (read_all(x), x.close(), time.sleep(0.005)))",
+    "churn(lambda: os.execvp('true', ['true']))",
+    "spawn_slowly()",
+    # The parent lets go of x, and the workers have as many page faults as if they had made it.
+    *(
+        f"start(3, lambda: (read_all(x), [fill(1).close() for _ in range(150)], rest())); time.sleep(0.3); {then}"
+        for then in ["x.close(); rest()", "run_sleep()", "os._exit(0)"]
+    ),
+]
+
+# Each of these has three holders, which take 60M each and then call `hold`.
+SPREADING = [
+    *(f"run_workers(3, lambda: ({kind.format(60)}, hold()))" for kind in KINDS),
+    "x = fill(60); start(2, lambda: (rewrite(x), hold())); hold()",
+    "x = fill(60); start(1, hold); rewrite(x); start(1, hold); rewrite(x); hold()",
+    "x = fill(60); n = len(sys.argv)\n"
+    "if n < 3: start(1, lambda: os.execv(sys.executable, sys.orig_argv + ['again']))\nhold()",
+]
+HOLDING = ["time.sleep(20)", "churn(lambda: time.sleep(0.02), 20)"]
+
+
+def shared_memory_counts_once():
+    scripts = [f"x = {kind.format(100)}; {sharing}" for kind, sharing in itertools.product(KINDS, SHARING)]
+    jobs = {submit_python("150M", TOOLS + script): script for script in scripts}
+    for job, script in jobs.items():
+        assert outcome(job) == "exited with code 0", (script, outcome(job), read(f"memq-{job}.out"))
+        assert 100 <= peak_megabytes(job) <= 150, (script, peak_megabytes(job))
+
+
+def memory_that_is_spread_out_adds_up():
+    for spreading, holding in itertools.product(SPREADING, HOLDING):
+        job = submit_python("170M", f"{TOOLS}def hold(): {holding}\n{spreading}")
+        assert outcome(job).startswith("failed "), (spreading, holding, outcome(job), read(f"memq-{job}.out"))
+        assert peak_megabytes(job) <= 240, (spreading, holding, peak_megabytes(job))
+
+
+for case, budget in [(shared_memory_counts_once, "450M"), (memory_that_is_spread_out_adds_up, "170M")]:
+    with serving(budget):
+        case()
+        assert "error: can't" not in read("log"), read("log")
