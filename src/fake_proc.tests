@@ -15,27 +15,41 @@ pub data FakeProcessFiles {
   flags: Int = 0x400000,
   threads: Int = 1,
   page_faults: Int = 0,
+  image: Int = 0,
+  high_water: Int? = 99_999_999,  // With none, it has never been larger than it is.
+  mapped: Int = 0,                // This much of `kilobytes` is files.
+  shared: Int = 0,                // This much of it is shared, by `sharers` processes.
+  sharers: Int = 2,
 }
 
 pub fn FakeProcessFiles.stat(self) -> Text {
   "{@pid} ({@name}) {@state} {@parent} {@group} 1422 0 -1 {@flags} {@page_faults} 9 8 7 "
-    + "0 0 0 0 20 0 {@threads} 0 {@start_time} 3133440 387 18446744073709551615 0 0\n"
+    + "0 0 0 0 20 0 {@threads} 0 {@start_time} 3133440 387 18446744073709551615 1 2 {@image} 0 0\n"
 }
 
 pub fn FakeProcessFiles.status(self) -> Text {
   memory = if @state == "Z" {
     ""
   } else {
-    "VmHWM:\t99999999 kB\nVmRSS:\t  {@kilobytes} kB\nVmSwap:\t88888888 kB\n"
+    "VmHWM:\t{@high_water else @kilobytes} kB\nVmRSS:\t  {@kilobytes} kB\n"
+      + "RssAnon:\t  {@kilobytes - @mapped} kB\nVmSwap:\t88888888 kB\n"
   }
 
   "Name:\t{@name}\nState:\t{@state}\n{memory}Threads:\t{@threads}\n"
+}
+
+pub fn FakeProcessFiles.rollup(self) -> Text {
+  private = @kilobytes - @shared
+  "5623c7489000-7ffffabfe000 ---p 00000000 00:00 0      [rollup]\n"
+    + "Rss:     {@kilobytes} kB\nPss_Dirty:     7 kB\nPss:     {private + @shared / @sharers} kB\n"
+    + "Private_Clean:     {private / 3} kB\nPrivate_Dirty:     {private - private / 3} kB\n"
 }
 
 pub fn show(process: FakeProcessFiles) {
   io.make_folders("/proc/{process.pid}")
   io.save("/proc/{process.pid}/stat", process.stat())
   io.save("/proc/{process.pid}/status", process.status())
+  io.save("/proc/{process.pid}/smaps_rollup", process.rollup())
 }
 
 pub fn hide(pid: Int) { io.remove_tree("/proc/{pid}") }

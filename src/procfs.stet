@@ -17,6 +17,24 @@ pub data Entry {
   is_bare_fork: Bool = false,
   // How often it has touched a new page, or written to a shared one, since it was forked.
   page_faults: Size = 0,
+  // Where its stack began. A fork inherits this, and running a program changes it.
+  image: Int = 0,
+}
+
+// A process's resident memory, whoever else has the same pages. It's quick to read.
+pub data Usage {
+  anonymous: Kilobytes = 0,   // Only a fork can come to share these pages, and only as it's forked.
+  mapped: Kilobytes = 0,      // These are files and shared mappings, which any process may map.
+  high_water: Kilobytes = 0,  // The most that it has had of both together.
+}
+
+pub fn Usage.resident(self) -> Kilobytes { @anonymous + @mapped }
+
+// How much of a process's resident memory is shared. The kernel visits each page to work it out.
+pub data Sharing {
+  resident: Kilobytes = 0,
+  private: Kilobytes = 0,  // No other process has these pages.
+  share: Kilobytes = 0,    // Each page is divided equally among all the processes that have it.
 }
 
 pub data Malformed { pid: Pid, why: LogLine }
@@ -32,11 +50,16 @@ pub fn processes() -> List<Entry> {
   var entries = List<Entry>()
   for name in io.list_names("/proc") {
     pid = name.parse_digits(10) else continue
-    stat = read_unless_gone("/proc/{pid}", "stat") else continue
-    entries.push(parse_stat(pid, stat) else fail Malformed { pid, why: "its stat is malformed" })
+    entries.push(process(pid) else continue)
   }
 
   entries
+}
+
+// Returns none if the process is gone.
+pub fn process(pid: Pid) -> Entry? {
+  stat = try read_unless_gone("/proc/{pid}", "stat")
+  parse_stat(pid, stat) else fail Malformed { pid, why: "its stat is malformed" }
 }
 
 // The fields are in proc_pid_stat(5). They're counted from the end of the process's name, which may
@@ -44,7 +67,7 @@ pub fn processes() -> List<Entry> {
 fn parse_stat(pid: Pid, stat: [u8]) -> Entry? {
   (_, rest) = stat.cut_last(')')
   fields = (try rest).words().list()
-  if fields.size < 20 { return none }
+  if fields.size < 26 { return none }
 
   threads = try fields[17].parse_digits(10)
   flags = try fields[6].parse_digits(10)
@@ -57,31 +80,67 @@ fn parse_stat(pid: Pid, stat: [u8]) -> Entry? {
     has_exited: (fields[0] == "Z" or fields[0] == "X") and threads <= 1,
     is_bare_fork: (flags & forked_without_exec) != 0,
     page_faults: try Size.of(try fields[7].parse_digits(10)),
+    image: try fields[25].parse_digits(10),
   }
 }
 
-// Returns 0 for a process that has exited or has already given up its memory.
-pub fn resident_size(pid: Pid) -> Kilobytes {
-  if resident_size_in(pid, "/proc/{pid}") is some(size) { return size }
+pub fn resident_size(pid: Pid) -> Kilobytes { usage(pid).resident() }
+
+// It's all 0 for a process that has exited or has already given up its memory.
+pub fn usage(pid: Pid) -> Usage {
+  (_, status) = find_status(pid) else return Usage {}
+  anonymous = size_in(pid, status, "RssAnon")
+  mapped = Kilobytes.of(size_in(pid, status, "VmRSS") - anonymous)
+    else fail Malformed { pid, why: "its RssAnon is over its VmRSS" }
+
+  Usage { anonymous, mapped, high_water: size_in(pid, status, "VmHWM") }
+}
+
+// This takes some milliseconds for each gigabyte. It may fail if the process exits or runs another
+// program meanwhile.
+pub fn sharing(pid: Pid) -> Sharing {
+  (folder, _) = find_status(pid) else return Sharing {}
+  rollup = io.read("{folder}/smaps_rollup")
+  Sharing {
+    resident: size_in(pid, rollup, "Rss"),
+    private: size_in(pid, rollup, "Private_Clean") + size_in(pid, rollup, "Private_Dirty"),
+    share: size_in(pid, rollup, "Pss"),
+  }
+}
+
+// Returns a folder that reports the process's memory, and the status that's in it.
+fn find_status(pid: Pid) -> (Path, List<u8>)? {
+  if status_with_memory("/proc/{pid}") is some(found) { return found }
 
   // Once the first thread has exited, only the others report the memory that they all share.
   threads = io.list_names("/proc/{pid}/task") catch e {
     if io.exists("/proc/{pid}/task") { fail e }
-    return 0
+    return none
   }
 
   for thread in threads {
-    if resident_size_in(pid, "/proc/{pid}/task/{thread}") is some(size) { return size }
+    if status_with_memory("/proc/{pid}/task/{thread}") is some(found) { return found }
   }
 
-  0
+  none
 }
 
-fn resident_size_in(pid: Pid, folder: Path) -> Kilobytes? {
+fn status_with_memory(folder: Path) -> (Path, List<u8>)? {
   status = try read_unless_gone(folder, "status")
-  line = try status.split('\n').first_where(each => each.starts_with("VmRSS:"))
+  if line_in(status, "VmRSS") is none { none } else { (folder, status) }
+}
+
+fn line_in(file: [u8], name: Str) -> [u8]? {
+  file.split('\n').first_where(line => line.cut(':').0 == name)
+}
+
+fn size_in(pid: Pid, file: [u8], name: LogLine) -> Kilobytes {
+  // A size only comes from the parser, so its unit is never guessed.
+  claim if succeeds { last status_line.kilobytes returned size and size == result }
+
+  line = line_in(file, name) else fail Malformed { pid, why: "it has no {name} line" }
   status_line.kilobytes(line) catch e {
-    fail Malformed { pid, why: "its VmRSS line is rejected, as {e.message}" }
+    fail Malformed { pid, why: "its {name} line is rejected, as {e.message}" }
   }
 }
 

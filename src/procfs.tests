@@ -9,35 +9,60 @@ test "a process is read whatever it calls itself" {
   io.save("/proc/meminfo", "")
   expect processes()
     == [Entry { identity: Identity { pid: 7, start_time: 500 }, parent: 5, group: 6 }]
-  expect resident_size(7) == 1756
+  expect usage(7).resident() == 1756
 }
 
-test "a fork is known by its flags, and has its own page faults" {
-  show(FakeProcessFiles { pid: 7, group: 7, flags: bare_fork, page_faults: 102 })
+test "a fork is known by its flags, and has its own page faults and its parent's image" {
+  show(FakeProcessFiles { pid: 7, group: 7, flags: bare_fork, page_faults: 102, image: 1 << 46 })
   expect processes() is [Entry { is_bare_fork: true, page_faults: 102, .. }]
+  expect process(7)?.image == 1 << 46
+}
+
+test "a process's memory is told apart by its kind, and by who else has it" {
+  show(FakeProcessFiles { pid: 7, group: 7, kilobytes: 900, mapped: 100, shared: 600, sharers: 3 })
+  expect usage(7) == Usage { anonymous: 800, mapped: 100, high_water: 99_999_999 }
+  expect sharing(7) == Sharing { resident: 900, private: 300, share: 500 }
 }
 
 test "a zombie has exited, and has no size" {
   show(FakeProcessFiles { pid: 7, group: each(7, -1), state: "Z" })
-  expect processes()[0].has_exited and resident_size(7) == 0
+  expect processes()[0].has_exited and usage(7) == Usage {} and sharing(7) == Sharing {}
 }
 
 test "a process whose first thread has exited is alive, and has its other threads' size" {
   show(FakeProcessFiles { pid: 7, group: 7, state: "Z", threads: 2 })
   io.make_folders("/proc/7/task/8")
-  io.save("/proc/7/task/8/status", "VmRSS:\t  900 kB\n")
-  expect not processes()[0].has_exited and resident_size(7) == 900
+  thread = FakeProcessFiles { pid: 8, group: 7, kilobytes: 900 }
+  io.save("/proc/7/task/8/status", thread.status())
+  io.save("/proc/7/task/8/smaps_rollup", thread.rollup())
+  expect not processes()[0].has_exited and usage(7).resident() == 900 and sharing(7).share == 900
 }
 
 test "a process that exits while it's read is left out" {
   io.make_folders("/proc/7")
-  expect processes() == [] and resident_size(7) == 0 and resident_size(8) == 0
+  expect processes() == [] and usage(7) == Usage {} and usage(8) == Usage {}
+  expect sharing(each(7, 8)) == Sharing {}
+}
+
+// Gives one of process 7's sizes a bad unit.
+fn spoil(file: Str, name: Str) {
+  show(FakeProcessFiles { pid: 7, group: 7 })
+  unit = each("", " MB")
+  lines = io.read_text("/proc/7/{file}").lines().map(line => {
+    if line.starts_with("{name}:") { "{name}:\t 12{unit}" } else { "{line}" }
+  })
+
+  io.save("/proc/7/{file}", lines.join("\n"))
 }
 
 test "a size with a bad unit is rejected, and isn't taken for 0" {
-  show(FakeProcessFiles { pid: 7, group: 7 })
-  io.save("/proc/7/status", each("VmRSS:\t 12\n", "VmRSS:\t 12 MB\n"))
-  expect resident_size(7) fails Malformed { pid: 7, .. }
+  spoil("status", each("VmRSS", "RssAnon", "VmHWM"))
+  expect usage(7) fails Malformed { pid: 7, .. }
+}
+
+test "a share with a bad unit is rejected too" {
+  spoil("smaps_rollup", each("Rss", "Pss", "Private_Clean", "Private_Dirty"))
+  expect sharing(7) fails Malformed { pid: 7, .. }
 }
 
 test "a stat that's cut short is rejected" {
