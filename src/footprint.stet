@@ -1,0 +1,122 @@
+// Works out a job's size: the resident memory that its processes hold between them, with each page
+// counted once. /proc shows one process at a time, while they all run on. So this finds several
+// amounts that the job is sure to hold, and takes the largest.
+import ./procfs { Entry, Pid, Sharing, Usage }
+import ./sizes { Kilobytes }
+
+// The smallest page that Linux uses.
+const page_kilobytes = 4
+
+// One process's part of a reading. A close reading takes every process's `before`, then every
+// `sharing`, and then every `after`. A quick one only takes their usage, once.
+pub data Sample { entry: Entry, before: Usage, sharing: Sharing, after: Usage }
+
+pub fn Sample.quick(entry: Entry, usage: Usage) -> Sample {
+  Sample { entry, before: usage, sharing: Sharing {}, after: usage }
+}
+
+// What a process is sure to have held at the end of a reading.
+type Holding {
+  resident: Kilobytes,
+  made: Kilobytes,  // the anonymous pages that it didn't inherit
+  private: Kilobytes,
+  share: Kilobytes,
+  // These are among its other pages, and can't be another process's private ones.
+  shared: Kilobytes,
+  shared_mapped: Kilobytes,
+}
+  claim @share <= @resident and @private + @shared <= @resident
+  claim max(@made, @private) + @shared_mapped <= @resident
+
+pub fn size(samples: [Sample]) -> Kilobytes {
+  // It's never more than was seen, and never less than any one process has held throughout.
+  claim result <= samples.sum(each => each.after.anonymous + each.after.mapped)
+  claim every each in samples {
+    result >= each.after.anonymous + min(each.before.mapped, each.after.mapped)
+  }
+
+  // Separate programs add up, even in a quick reading.
+  claim result
+    >= samples.sum(each => if each.entry.is_bare_fork { 0 } else { each.after.anonymous })
+
+  by_pid = Map.of(samples, each => (each.entry.identity.pid, each))
+  holdings = samples.map(each => each.holding(each.origin(by_pid)))
+  prove every at in 0..samples.size {
+    holdings[at].resident <= samples[at].after.anonymous + samples[at].after.mapped
+      and if not samples[at].entry.is_bare_fork { holdings[at].made == samples[at].after.anonymous }
+  }
+
+  prove holdings.sum(each => each.made)
+    >= samples.sum(each => if each.entry.is_bare_fork { 0 } else { each.after.anonymous })
+  largest = holdings.map(each => each.resident).max() else 0
+  max(max(largest, by_shares(holdings)), max(by_private_pages(holdings), by_makers(holdings)))
+}
+
+// This is exact after a close reading of a job that kept still. But it misses the shares of forks
+// that came or went meanwhile, which the other two make up for.
+fn by_shares(holdings: [Holding]) -> Kilobytes {
+  claim result <= holdings.sum(each => each.resident)
+
+  holdings.sum(each => each.share)
+}
+
+// Any of the processes may have the same shared pages, so only one's are added.
+fn by_private_pages(holdings: [Holding]) -> Kilobytes {
+  claim result <= holdings.sum(each => each.resident)
+
+  holdings.sum(each => each.private) + (holdings.map(each => each.shared).max() else 0)
+}
+
+// Only one process made each anonymous page, whoever has inherited it since.
+fn by_makers(holdings: [Holding]) -> Kilobytes {
+  claim holdings.sum(each => each.made) <= result <= holdings.sum(each => each.resident)
+
+  holdings.sum(each => max(each.made, each.private))
+    + (holdings.map(each => each.shared_mapped).max() else 0)
+}
+
+// The process that it was forked from, unless that has gone or has run another program.
+fn Sample.origin(self, by_pid: Map<Pid, Sample>) -> Sample? {
+  parent = try by_pid.get(@entry.parent)
+  is_same_program = parent.entry.image == @entry.image and parent.after.resident() > 0
+  if @entry.is_bare_fork and is_same_program { parent } else { none }
+}
+
+fn Sample.holding(self, origin: Sample?) -> Holding {
+  mapped = min(@before.mapped, @after.mapped)
+  resident = @after.anonymous + mapped
+  is_borrowed = origin is some(parent) and @may_borrow_from(parent)
+  most = if is_borrowed { min(resident, @touched()) } else { resident }
+
+  // A page that it has given up since its sharing was read, or that it mapped after the reading
+  // began, may have been counted in full for the others.
+  unsettled = max(@sharing.resident - @after.resident(), 0) + (@after.mapped - mapped)
+  private = (@sharing.private - unsettled).clamp(0, most)
+  Holding {
+    resident,
+    made: @made(origin),
+    private,
+    share: (@sharing.share - unsettled).clamp(0, most),
+    shared: if is_borrowed { 0 } else { resident - private },
+    shared_mapped: if is_borrowed { 0 } else { max(mapped - private, 0) },
+  }
+}
+
+// A fork can't have inherited more than its parent has ever had. Its page faults are a second
+// opinion, since its parent may only have adopted it.
+fn Sample.made(self, origin: Sample?) -> Kilobytes {
+  if not @entry.is_bare_fork { return @after.anonymous }
+  parent = origin else return 0
+  (@after.anonymous - parent.after.high_water).clamp(0, @touched())
+}
+
+// What its page faults come to, if none of them was for a huge page.
+fn Sample.touched(self) -> Kilobytes { @entry.page_faults * page_kilobytes }
+
+// A child of vfork or posix_spawn uses its parent's page tables until it runs its program, and then
+// both show the same pages as private. It can be told by having just as much mapped as its parent,
+// since an ordinary fork starts with next to nothing mapped.
+fn Sample.may_borrow_from(self, parent: Sample) -> Bool {
+  min(@before.mapped, @after.mapped) <= max(parent.before.mapped, parent.after.mapped)
+    and min(parent.before.mapped, parent.after.mapped) <= max(@before.mapped, @after.mapped)
+}

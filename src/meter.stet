@@ -1,0 +1,116 @@
+// Takes close readings of jobs, which find out what their processes share. One can take seconds, so
+// they're taken beside the daemon's loop, which orders them and later collects them.
+import cores
+import semaphore
+import tasks
+import ./footprint { Sample }
+import ./procfs { Entry, Pid, Sharing, Usage }
+import ./schedule { JobId }
+import ./sizes { Kilobytes }
+
+// How many processes' sharing may be read at once. Each takes a thread and an open file. The jobs
+// take turns, a process at a time.
+pub const max_reads = 8
+
+// `attempt` is how often the job has been started.
+pub data Subject { job: JobId, attempt: Size }
+
+// `samples` is the quick reading that the close one begins with.
+pub data Order { subject: Subject, samples: List<Sample> }
+
+// `problem` says why a process's share was left out, if one was.
+pub data Reading { subject: Subject, size: Kilobytes, problem: Text? }
+
+const ordered = tasks.Notify.new()
+const delivered = tasks.Notify.new()
+
+pub shared port Meter = Desk { order, next_order, deliver, next_reading, release }
+
+default Meter = Desk {}
+
+shared port Reads = semaphore.Semaphore
+
+pub type Desk {
+  busy: Set<Subject> = Set(),
+  orders: Deque<Order> = Deque(),
+  readings: Deque<Reading> = Deque(),
+}
+
+// The order is ignored if the meter is still busy with that attempt.
+pub fn Desk.order(edit self, take order: Order) {
+  if not @busy.add(order.subject) { return }
+  @orders.push_back(order)
+  ordered.wake_all()
+}
+
+pub fn Desk.next_order(edit self) -> Order? { @orders.pop_front() }
+
+pub fn Desk.deliver(edit self, take reading: Reading) {
+  @readings.push_back(reading)
+  delivered.wake_all()
+}
+
+pub fn Desk.next_reading(edit self) -> Reading? { @readings.pop_front() }
+
+pub fn Desk.release(edit self, subject: Subject) { @busy.swap_remove(subject) }
+
+// Carries out orders for as long as `work` runs.
+pub fn run_beside(work: fn()) {
+  tasks.cancel_when(work, () => with Reads = semaphore.Semaphore.new(max_reads) {
+    tasks.workers(
+      max_tasks: tasks.unlimited,
+      () => ordered.wait_for_item(() => Meter.next_order()),
+      order => carry_out(order),
+    )
+  })
+}
+
+// Cuts `wait` short when a reading is delivered.
+pub fn until_reading(wait: fn()) { tasks.cancel_on_wake(delivered, wait) }
+
+fn carry_out(order: Order) {
+  start = Clock.monotonic()
+  reading = read_closely(order)
+  if not tasks.is_canceled() { Meter.deliver(reading) }
+
+  // A process can't map memory or fork while it's being read, so it's left alone for as long again.
+  _ = tasks.sleep(Clock.monotonic() - start)
+  Meter.release(order.subject)
+}
+
+fn read_closely(order: Order) -> Reading {
+  var samples = copy order.samples, failures = Map<Pid, Text>()
+  for edit sample in samples {
+    pid = sample.entry.identity.pid
+    sample.sharing = read_sharing(pid) catch e {
+      failures[pid] = "{e}"
+      Sharing {}
+    }
+  }
+
+  var lasting = List<Sample>(), problem: Text? = none
+  for sample in samples {
+    after = usage_now(sample.entry) catch e {
+      problem = "{e}"
+      continue
+    }
+
+    // It's no surprise if a process that has gone couldn't be read.
+    if after.resident() == 0 { continue }
+    if failures.get(sample.entry.identity.pid) is some(why) { problem = why }
+    lasting.push(Sample { ..sample, after })
+  }
+
+  Reading { subject: order.subject, size: footprint.size(lasting), problem }
+}
+
+fn read_sharing(pid: Pid) -> Sharing {
+  semaphore.with_permit(Reads, () => cores.without_blocking(() => procfs.sharing(pid)))
+}
+
+// It's all 0 if the process has exited, or has run another program, since `entry` was read.
+fn usage_now(entry: Entry) -> Usage {
+  usage = procfs.usage(entry.identity.pid)
+  now = procfs.process(entry.identity.pid) else return Usage {}
+  if now.identity == entry.identity and now.image == entry.image { usage } else { Usage {} }
+}

@@ -1,0 +1,59 @@
+import io
+import sim
+import system { FakeDisk }
+import ./fake_proc { FakeProcessFiles, bare_fork, hide, show }
+
+with Fs, Disk, FileInfo, FileControl = FakeDisk.new()
+
+const first_attempt = Subject { job: 1, attempt: 1 }
+
+// Process 7 and its fork, process 8, share 600K, and each has 100K of its own.
+const parent = FakeProcessFiles { pid: 7, group: 7, kilobytes: 700, shared: 600, mapped: 5 }
+const worker = FakeProcessFiles { ..parent, pid: 8, parent: 7, flags: bare_fork, mapped: 1 }
+
+fn order_for(subject: Subject) -> Order {
+  show(parent)
+  show(worker)
+  samples = procfs.processes().map(entry => Sample.quick(entry, procfs.usage(entry.identity.pid)))
+  Order { subject, samples }
+}
+
+fn readings_of(orders: [Order]) -> List<Reading> {
+  for order in orders { Meter.order(order) }
+  run_beside(() => _ = tasks.sleep(10s))
+  var readings = List<Reading>()
+  while Meter.next_reading() is some(reading) { readings.push(reading) }
+  readings
+}
+
+test "a close reading counts what's shared once" {
+  expect readings_of([order_for(first_attempt)])
+    == [Reading { subject: first_attempt, size: 800, problem: none }]
+}
+
+test "an attempt has one reading under way at a time, however many others have theirs" {
+  orders = List.filled_by(2 * max_reads, at => order_for(Subject { job: at / 2, attempt: at % 2 }))
+  readings = simulate(only: [], () => readings_of(orders + orders))
+  expect readings.size == orders.size and readings.all(each => each.size == 800)
+  expect readings_of(orders).size == orders.size
+}
+
+test "a process that exits, runs a program or loses its ID in a reading is left out" {
+  order = order_for(first_attempt)
+  match each(0..4) {
+    0 => hide(8)
+    1 => show(FakeProcessFiles { ..worker, state: "Z" })
+    2 => show(FakeProcessFiles { ..worker, image: 99 })
+    else => show(FakeProcessFiles { ..worker, start_time: 900 })
+  }
+
+  if each(false, true) { io.remove("/proc/8/smaps_rollup") }
+  expect readings_of([order]) == [Reading { subject: first_attempt, size: 700, problem: none }]
+}
+
+test "a share that can't be read is left out, and the reading says why" {
+  order = order_for(first_attempt)
+  io.save("/proc/8/{each("smaps_rollup", "status")}", "Rss: 9 MB\nVmRSS: 9 kB\nRssAnon: 9 MB\n")
+  [reading] = readings_of([order]) else panic("there's one order")
+  expect reading.size <= 800 and reading.problem is some(why) and why.contains("unit isn't kB")
+}
