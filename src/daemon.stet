@@ -9,6 +9,7 @@ import sockets
 import tasks
 import unix
 import ./accounts
+import ./meter
 import ./protocol { Reply, Request }
 import ./report
 import ./runner { Runner }
@@ -25,7 +26,7 @@ const client_limits = conns.Limits {
 }
 
 // For the daemon's own streams, lock and socket, for starting a job and for reading /proc.
-const spare_files = 32
+const spare_files = 24 + meter.max_reads
 
 // A client whose request is still arriving.
 type Client { peer: sockets.Credentials, received: List<u8> = [] }
@@ -78,7 +79,7 @@ pub fn serve(folder: Path, budget: Allowance) {
   logging.log(:info, "serving", numbers: [("budget_kb", budget), ("max_jobs", capacity)])
 
   var daemon = Daemon.new(budget, capacity)
-  daemon.run(listener)
+  meter.run_beside(() => daemon.run(listener))
   Net.close(listener)
   daemon.shut_down()
 }
@@ -105,18 +106,19 @@ fn Daemon.run(edit self, listener: net.Conn) {
 // The polls go on, since a job can still overrun while it cleans up.
 fn Daemon.shut_down(edit self) {
   @runner.begin_shutdown()
-  tasks.uncanceled(runner.grace, () => {
+  tasks.uncanceled(runner.grace, () => meter.run_beside(() => {
     while @runner.has_commands() and not tasks.is_canceled() {
       tasks.limit_waits(@next_poll - Clock.monotonic(), () => @runner.wait_in_shutdown())
       @poll_if_due()
     }
-  })
+  }))
 
   @runner.finish_shutdown()
 }
 
 // Call it after each piece of work, so that a crowd of jobs or clients can't hide an overrun.
 fn Daemon.poll_if_due(edit self) {
+  while @runner.take_reading() {}
   if Clock.monotonic() < @next_poll { return }
 
   @runner.poll()

@@ -1,10 +1,6 @@
 // Works out which processes belong to one attempt of a job. That's its process group, and also
 // whatever has left the group, as `timeout` and `setsid` do, since that memory is the job's too.
 import ./procfs { Entry, Identity, Pid }
-import ./sizes { Kilobytes }
-
-// The smallest page that Linux uses.
-const page_kilobytes = 4
 
 // All of the machine's processes, from one pass over /proc.
 pub type Snapshot {
@@ -35,7 +31,7 @@ pub fn Snapshot.new(entries: [Entry]) -> Snapshot {
   }
 }
 
-fn Snapshot.find(self, identity: Identity) -> Entry? {
+pub fn Snapshot.find(self, identity: Identity) -> Entry? {
   entry = try @by_pid.get(identity.pid)
   if entry.identity == identity { entry } else { none }
 }
@@ -52,8 +48,6 @@ pub type Family {
   tracker: Identity? = none,
   // The processes that were alive in the last snapshot.
   pub readonly alive: Set<Identity> = Set(),
-  // Those of them that were seen for the first time, and were forks that hadn't run a program.
-  new_forks: Map<Pid, Entry> = Map(),
 }
   claim if @leader is none { @tracker is none }
   claim every method { @group == old @group }
@@ -113,14 +107,9 @@ pub fn Family.update(edit self, snapshot: Snapshot) {
     every _, entry in snapshot.by_pid { entry.group != @group }
   }
 
-  // A process is only taken for a new fork once.
-  claim every pid, fork in @new_forks {
-    snapshot.by_pid.get(pid) == fork and fork.is_bare_fork and not (old @alive).has(fork.identity)
-  }
-
   @find_leader(snapshot)
 
-  var alive = Set<Identity>(), new_forks = Map<Pid, Entry>()
+  var alive = Set<Identity>()
   roots = @roots(snapshot)
   var pending = copy roots, visited = Set<Pid>()
   while pending.pop() is some(entry) {
@@ -143,54 +132,12 @@ pub fn Family.update(edit self, snapshot: Snapshot) {
 
     if not visited.add(entry.identity.pid) { continue }
     pending.append(snapshot.children(entry.identity.pid))
-    if entry.has_exited { continue }
-
-    alive.add(entry.identity)
-    if entry.is_bare_fork and not @alive.has(entry.identity) {
-      new_forks[entry.identity.pid] = entry
-    }
+    if not entry.has_exited { alive.add(entry.identity) }
   }
 
   @alive = alive
-  @new_forks = new_forks
   is_id_free = not snapshot.by_group.has(@group) and not snapshot.by_pid.has(@group)
   if is_id_free and not @alive.is_empty() { @has_group_ended = true }
-}
-
-// Adds up the job's size from the resident sizes of its processes.
-pub fn Family.size(self, sizes: Map<Pid, Kilobytes>) -> Kilobytes {
-  // It's never more than was seen, and only a new fork counts for less than its whole size.
-  claim result <= sizes.entry_list().sum(each => each.value)
-  claim result >= sizes.entry_list().sum(each => @least_share(each.key, each.value, sizes))
-
-  largest =
-    sizes.filter_map((pid, size) => if @new_forks.has(pid) { none } else { size }).max() else 0
-  sizes.entry_list().sum(each => {
-    fork = @new_forks.get(each.key) else return each.value
-
-    // If its parent has gone, it may have been forked from any of the job's processes.
-    inherited = if sizes.get(fork.parent) is some(size) and size > 0 { size } else { largest }
-    own_part(each.value, inherited, fork.page_faults)
-  })
-}
-
-// A new fork counts at least for the pages that it has touched, and for its growth over its parent.
-spec fn Family.least_share(self, pid: Pid, size: Kilobytes, sizes: Map<Pid, Kilobytes>) -> Int {
-  fork = @new_forks.get(pid) else return size
-  parents_size = sizes.get(fork.parent) else 0
-  max(min(size, 4 * fork.page_faults), if parents_size > 0 { size - parents_size } else { 0 })
-}
-
-// Between fork and exec, a child shows all of its parent's memory as its own, so its whole size
-// would double that of a job that only runs a small command. But a worker may end before the next
-// poll, so it can't be left out either. This is the part that it has taken since the fork. Its
-// growth misses the inherited pages that it has rewritten, and its faults miss most of a huge page.
-fn own_part(size: Kilobytes, inherited: Kilobytes, page_faults: Size) -> Kilobytes {
-  claim size - inherited <= result <= size
-  claim result >= min(size, 4 * page_faults)
-  claim if size <= inherited { result <= 4 * page_faults }
-
-  min(size, max(size - inherited, page_faults * page_kilobytes))
 }
 
 fn Family.find_leader(edit self, snapshot: Snapshot) {

@@ -62,46 +62,6 @@ test "a stranger's group that gets the job's old ID isn't part of it, even witho
   expect family.see([stuck, process(30, 11, 21, 900)]) == [23]
 }
 
-test "a fork only counts in full once it has lasted, or has run a program" {
-  var family = Family.new(daemon_pid, 21)
-  entries = [Entry { ..process(22, 21, 21), is_bare_fork: true }, process(23, 21, 21)]
-  expect family.see([job_tracker, job_leader] + entries) == [21, 22, 23]
-  sizes = Map<Pid, Kilobytes>.of_pairs([(21, 100), (22, 20), (23, 3)])
-  expect family.size(sizes) == 103
-  _ = family.see([job_tracker, job_leader] + entries)
-  expect family.size(sizes) == 123
-}
-
-fn fork(pid: Pid, parent: Pid, page_faults: Size) -> Entry {
-  Entry { ..process(pid, parent, 21), is_bare_fork: true, page_faults }
-}
-
-// Returns the size of a job whose leader has 1,000K, the first time that these are seen with it.
-fn size_with(processes: [(Entry, Kilobytes)]) -> Kilobytes {
-  var family = Family.new(daemon_pid, 21)
-  _ = family.see([job_tracker, job_leader] + processes.map(((entry, _)) => entry))
-  var sizes = Map.of(processes, ((entry, size)) => (entry.identity.pid, size))
-  sizes[21] = 1000
-  family.size(sizes)
-}
-
-test "a new fork counts for what it has taken since the fork" {
-  expect size_with([(fork(22, 21, 0), 1000)]) == 1000    // It's about to run a program.
-  expect size_with([(fork(22, 21, 2), 5096)]) == 5096    // It has taken two huge pages.
-  expect size_with([(fork(22, 21, 200), 1000)]) == 1800  // It has rewritten what it inherited.
-  expect size_with([(fork(22, 21, 9000), 300)]) == 1300  // It has freed most of what it took.
-}
-
-test "a new fork is compared with its own parent" {
-  expect size_with([(process(22, 21, 21), 100), (fork(23, 22, 0), 700)]) == 1700
-  expect size_with([(fork(22, 21, 0), 3000), (fork(23, 22, 0), 3000)]) == 3000
-}
-
-test "a new fork whose parent has gone is compared with the job's largest process" {
-  parent = each(job_tracker.identity.pid, 22)
-  expect size_with([(process(22, 21, 21), 0), (fork(23, parent, 0), 1200)]) == 1200
-}
-
 // A snapshot isn't atomic, so a reused ID can make two processes look like each other's parent.
 test "a cycle of parents is counted once" {
   var family = Family.new(daemon_pid, 21)

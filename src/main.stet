@@ -16,7 +16,8 @@ import ./sizes { Allowance }
 // slipped in as a new job.
 claim never uses Exec.spawn except [runner.Runner.start_next]
 claim never uses ProcessControl.signal_exact except [runner.Runner.kill]
-claim never uses schedule.Schedule.observe except [runner.Runner.check_size]
+claim never uses schedule.Schedule.observe except [runner.Runner.enforce]
+claim never uses runner.Runner.enforce except [runner.Runner.check_size, runner.Runner.take_reading]
 claim never uses schedule.Schedule.cancel except [daemon.Daemon.carry_out]
 claim never uses schedule.Schedule.submit except [daemon.Daemon.carry_out]
 

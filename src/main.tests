@@ -221,14 +221,23 @@ test "a job that goes over its grant is killed within a quarter of a second" {
   })
 }
 
-test "a fork's whole size counts within half a second" {
+// Job 1's first process and a fork of it each have 600K, and share this much of it.
+fn show_a_fork(shared: Int) {
+  group = first_leader()
+  leader = FakeProcessFiles { pid: group, group, kilobytes: 600, mapped: 9, shared }
+  show(leader)
+  show(FakeProcessFiles { ..leader, pid: 77, parent: group, mapped: 1, flags: bare_fork })
+}
+
+test "what a fork has rewritten counts within a third of a second, and what it shares counts once" {
   with_queue(_ => {
     _ = run_command("submit -g 1M align")
     wait(1s + each(0..5) * 55ms)
-    group = first_leader()
-    show(FakeProcessFiles { pid: group, group, kilobytes: 600 })
-    show(FakeProcessFiles { pid: 77, parent: group, group, kilobytes: 600, flags: bare_fork })
-    wait(510ms)
+    show_a_fork(shared: 176)
+    wait(2s)
+    expect not Exec.signals.has(:kill) and run_command("list").stdout.contains(" 1M  1.0M ")
+    show_a_fork(shared: 174)
+    wait(330ms)
     expect Exec.signals.has(:kill)
   })
 }
@@ -269,6 +278,20 @@ test "an overrun is killed at any point of a grace period, whatever began it" {
     if not is_canceled or each(false, true) { queue.signal(signals[each(0..3)]) }
     wait(each(0..6) * 930ms)
     expect_an_overrun_is_killed()
+  })
+}
+
+test "close readings go on while the daemon is stopping" {
+  with_queue(queue => {
+    start_deaf_job()
+    show_a_fork(shared: 600)
+    wait(1s + each(0..5) * 55ms)
+    queue.signal(:term)
+    wait(1s)
+    expect not Exec.signals.has(:kill)
+    show_a_fork(shared: 0)
+    wait(330ms)
+    expect Exec.signals.has(:kill)
   })
 }
 

@@ -18,7 +18,7 @@ pub data Subject { job: JobId, attempt: Size }
 // `samples` is the quick reading that the close one begins with.
 pub data Order { subject: Subject, samples: List<Sample> }
 
-// `problem` says why a process's share was left out, if one was.
+// `problem` says why a process was left out, if one was.
 pub data Reading { subject: Subject, size: Kilobytes, problem: Text? }
 
 const ordered = tasks.Notify.new()
@@ -97,8 +97,10 @@ fn read_closely(order: Order) -> Reading {
 
     // It's no surprise if a process that has gone couldn't be read.
     if after.resident() == 0 { continue }
-    if failures.get(sample.entry.identity.pid) is some(why) { problem = why }
-    lasting.push(Sample { ..sample, after })
+    match failures.get(sample.entry.identity.pid) {
+      some(why) => problem = why
+      none => lasting.push(Sample { ..sample, after })
+    }
   }
 
   Reading { subject: order.subject, size: footprint.size(lasting), problem }

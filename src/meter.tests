@@ -51,9 +51,9 @@ test "a process that exits, runs a program or loses its ID in a reading is left 
   expect readings_of([order]) == [Reading { subject: first_attempt, size: 700, problem: none }]
 }
 
-test "a share that can't be read is left out, and the reading says why" {
+test "a process whose sizes can't be read is left out, and the reading says why" {
   order = order_for(first_attempt)
   io.save("/proc/8/{each("smaps_rollup", "status")}", "Rss: 9 MB\nVmRSS: 9 kB\nRssAnon: 9 MB\n")
   [reading] = readings_of([order]) else panic("there's one order")
-  expect reading.size <= 800 and reading.problem is some(why) and why.contains("unit isn't kB")
+  expect reading.size == 700 and reading.problem is some(why) and why.contains("unit isn't kB")
 }

@@ -84,8 +84,6 @@ fn parse_stat(pid: Pid, stat: [u8]) -> Entry? {
   }
 }
 
-pub fn resident_size(pid: Pid) -> Kilobytes { usage(pid).resident() }
-
 // It's all 0 for a process that has exited or has already given up its memory.
 pub fn usage(pid: Pid) -> Usage {
   (_, status) = find_status(pid) else return Usage {}

@@ -6,9 +6,11 @@ import system { LogField, LogRecord }
 import unix
 import ./accounts { Account }
 import ./family { Family, Snapshot }
+import ./footprint { Sample }
 import ./job { Exit, Outcome, UserId }
 import ./launch { Launch }
-import ./procfs { Pid }
+import ./meter { Meter, Order, Subject }
+import ./procfs
 import ./schedule { Capacity, JobId, Schedule, any_number, changes_only, keeps_each_job }
 import ./sizes { Allowance, Kilobytes }
 
@@ -22,6 +24,9 @@ pub const grace = 5s
 pub const files_per_job = 3
 
 const max_complaint_bytes = 1000
+
+// A close reading slows a job down, so it isn't taken just to raise the peak by this much and 1%.
+const peak_tolerance: Kilobytes = 4 << 10
 
 // One run of a job's command. It lasts until the last of its processes has exited.
 type Attempt {
@@ -161,7 +166,7 @@ pub fn Runner.has_commands(self) -> Bool { not @commands.is_empty() }
 
 // Stands in for `wait` after `begin_shutdown`, when recording an exit could only requeue its job.
 pub fn Runner.wait_in_shutdown(edit self) {
-  @commands.wait()
+  meter.until_reading(() => @commands.wait())
   while @commands.next() is not none {}
 }
 
@@ -200,9 +205,10 @@ fn Runner.new_family(self, id: JobId) -> Family? {
   if leader == 0 { none } else { Family.new(Process.pid(), leader) }
 }
 
-// Waits until a command exits or complains, or the task is canceled, and records what happened.
+// Waits until a command exits or complains, a close reading is ready or the task is canceled, and
+// records what the commands have done.
 pub fn Runner.wait(edit self) {
-  @commands.wait()
+  meter.until_reading(() => @commands.wait())
   while @commands.next() is some(event) {
     match event {
       :error(id, bytes) => {
@@ -290,70 +296,130 @@ fn Runner.check(edit self, id: JobId, snapshot: Snapshot) {
   claim keeps_others(id, old @attempts, @attempts)
 
   if edit @attempts[id].family is some(members) { members.update(snapshot) }
-  if @attempts[id].exit is some(exit) { @finish_if_gone(id, exit) } else { @check_size(id) }
+  if @attempts[id].exit is some(exit) {
+    @finish_if_gone(id, exit)
+  } else {
+    @check_size(id, snapshot)
+  }
 }
 
-fn Runner.check_size(edit self, id: JobId) {
-  // A job is killed exactly when the size that has just been measured is over its grant.
-  claim before Schedule.observe(_, observed, size) {
-    observed == id and last Runner.measure returned measured and measured == size
+// Takes a quick reading, and orders a close one if that leaves the job's size in doubt.
+fn Runner.check_size(edit self, id: JobId, snapshot: Snapshot) {
+  require @attempts.has(id)
+
+  claim before footprint.size(samples) {
+    last Runner.measure(_, id) returned taken and taken == samples
   }
 
-  claim last Runner.measure returned size
-    and (Runner.kill called) == (size > @schedule.job(id).grant)
-  claim before Runner.kill(_, killed) { killed == id }
+  claim before Runner.enforce(_, enforced, size) {
+    enforced == id and last footprint.size returned measured and measured == size
+  }
+
+  claim Runner.enforce called
   claim changes_only(id, old @schedule.jobs, @schedule.jobs)
   claim keeps_others(id, old @attempts, @attempts)
 
-  size = @measure(id)
-  was_running = @schedule.job(id).state is :running
-  if not @schedule.observe(id, size) { return }
+  // If its processes add up to more than its grant, it's either killed or looked at closely.
+  claim last Runner.measure returned samples
+    and if samples.sum(each => each.after.resident()) > @schedule.job(id).grant {
+      Runner.kill called or Meter.order called
+    }
 
-  // There's no grace period, since a job that's ballooning would use it to take more.
-  @kill(id)
-  if was_running { @log(:warn, "overrun", id, [("size_kb", size)]) }
+  samples = @measure(id, snapshot)
+  size = footprint.size(samples)
+  @enforce(id, size)
+
+  subject = @schedule.job(id)
+  most = samples.sum(each => each.after.resident())
+  is_in_doubt = most > subject.grant or most - subject.peak > peak_tolerance + most / 100
+  if size <= subject.grant and is_in_doubt {
+    Meter.order(Order { subject: Subject { job: id, attempt: subject.starts }, samples })
+  }
 }
 
 // A process whose size can't be read is left out, so the total is never more than was really seen.
-fn Runner.measure(edit self, id: JobId) -> Kilobytes {
+fn Runner.measure(edit self, id: JobId, snapshot: Snapshot) -> List<Sample> {
   require @attempts.has(id)
 
   claim identical(@schedule, old @schedule)
   claim keeps_others(id, old @attempts, @attempts)
 
   // Each size was read for one of the job's own processes.
-  claim before Family.size(members, sizes) {
-    every pid, size in sizes {
-      procfs.resident_size(pid) returned size and members.alive.any(member => member.pid == pid)
-    }
+  claim every sample in result {
+    (old @attempts)[id].family is some(members)
+      and members.alive.has(sample.entry.identity)
+      and any procfs.usage(pid) returned usage {
+        pid == sample.entry.identity.pid and sample == Sample.quick(sample.entry, usage)
+      }
   }
 
   // None of them is left out, unless its size couldn't be read.
-  claim before Family.size(members, sizes) {
+  claim if (old @attempts)[id].family is some(members) {
     every member in members.alive {
-      sizes.has(member.pid) or procfs.resident_size(member.pid) failed _
+      result.any(sample => sample.entry.identity == member) or procfs.usage(member.pid) failed _
     }
-  }
-
-  claim if (old @attempts)[id].family is not none {
-    last Family.size returned size and size == result
   }
 
   edit attempt = @attempts[id]
-  members = attempt.family else return 0
-  var sizes = Map<Pid, Kilobytes>()
+  members = attempt.family else return []
+  var samples = List<Sample>(), problem: Text? = none
   for member in members.alive {
-    sizes[member.pid] = procfs.resident_size(member.pid) catch e {
-      if not attempt.has_warned {
-        logging.log(:error, "can't measure a process", [("reason", "{e}")], [("job", id)])
-      }
-
-      attempt.has_warned = true
+    entry = snapshot.find(member) else panic("the family has just been updated from this snapshot")
+    usage = procfs.usage(member.pid) catch e {
+      problem = "{e}"
       continue
     }
+
+    samples.push(Sample.quick(entry, usage))
   }
 
-  members.size(sizes)
+  if problem is some(why) { attempt.warn_once(id, why) }
+  samples
+}
+
+fn Attempt.warn_once(edit self, id: JobId, why: Str) {
+  if not @has_warned {
+    logging.log(:error, "can't measure a process", [("reason", "{why}")], [("job", id)])
+  }
+
+  @has_warned = true
+}
+
+// Acts on the next close reading, and returns false if none is ready.
+pub fn Runner.take_reading(edit self) -> Bool {
+  // A reading is only held against the attempt that it was taken of.
+  claim before Runner.enforce(_, id, size) {
+    last Meter.next_reading returned some(reading)
+      and reading.subject == Subject { job: id, attempt: (old @schedule).job(id).starts }
+      and reading.size == size
+  }
+
+  reading = Meter.next_reading() else return false
+  id = reading.subject.job
+  edit attempt = @attempts.get(id) else return true
+  if attempt.exit is not none or reading.subject.attempt != @schedule.job(id).starts { return true }
+
+  if reading.problem is some(why) { attempt.warn_once(id, why) }
+  @enforce(id, reading.size)
+  true
+}
+
+fn Runner.enforce(edit self, id: JobId, size: Kilobytes) {
+  require @attempts.has(id)
+
+  // A job is killed exactly when the size that has been measured is over its grant.
+  claim before Schedule.observe(_, observed, seen) { observed == id and seen == size }
+  claim (Runner.kill called) == (size > @schedule.job(id).grant)
+  claim before Runner.kill(_, killed) { killed == id }
+  claim changes_only(id, old @schedule.jobs, @schedule.jobs)
+  claim identical(@attempts, old @attempts)
+
+  was_running = @schedule.job(id).state is :running
+  if not @schedule.observe(id, size) { return }
+
+  // There's no grace period, since a job that's ballooning would use it to take more.
+  @kill(id)
+  if was_running { @log(:warn, "overrun", id, [("size_kb", size)]) }
 }
 
 // A command is reported as exited even if some of its processes couldn't be killed in time, as when

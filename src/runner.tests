@@ -31,7 +31,7 @@ fn Runner.add(edit self, program: Str, grant: Allowance) -> JobId {
   })
 }
 
-fn Runner.leader(self, id: JobId) -> Pid? { Exec.pid(try @commands.child(id)) }
+fn Runner.leader(self, id: JobId) -> Int? { Exec.pid(try @commands.child(id)) }
 
 // Runs the queue for a while. Each command's first process has `size` for as long as it lives.
 fn Runner.run_for(edit self, time: Duration, size: Int = 1) {
@@ -39,7 +39,8 @@ fn Runner.run_for(edit self, time: Duration, size: Int = 1) {
   for _ in 0..time.ms() / poll_interval.ms() {
     while @start_next() {}
     leaders = @attempts.keys().filter_map(id => @leader(id))
-    tasks.limit_waits(poll_interval, () => @wait())
+    meter.run_beside(() => tasks.limit_waits(poll_interval, () => @wait()))
+    while @take_reading() {}
     for pid in leaders {
       if Children.is_running(pid) {
         show(FakeProcessFiles { pid, group: pid, kilobytes: size })
@@ -212,6 +213,39 @@ test "forks that only show their parent's memory don't stop a job" {
   _ = runner.add("long", 10)
   runner.run_with_brief_forks(8)
   expect runner.state(1) == :running and runner.schedule.job(1).peak == 8
+}
+
+test "a close reading of an earlier attempt isn't held against a retry" {
+  var runner = Runner.new(100)
+  _ = runner.add("long", 10)
+  runner.run_for(500ms, size: 11)
+  runner.run_for(1s)
+  expect runner.state(1) == :running and Exec.calls.size == 2
+  for attempt in [1, 2] {
+    Meter.deliver(meter.Reading { subject: Subject { job: 1, attempt }, size: 21, problem: none })
+    expect runner.take_reading()
+    expect runner.state(1) == if attempt == 1 { :running } else { :stopping(:overrun) }
+  }
+}
+
+test "a share with a bad unit stops no job, and is logged once" {
+  var runner = Runner.new(100)
+  _ = runner.add("long", 10)
+  runner.run_for(1s)
+  group = runner.leader(1) else panic("it's running")
+  show(FakeProcessFiles {
+    pid: 77,
+    parent: group,
+    group,
+    kilobytes: 8,
+    mapped: 1,
+    flags: bare_fork,
+  })
+
+  io.save("/proc/77/smaps_rollup", "Rss: 8 kB\nPss: 8 MB\nPrivate_Clean: 0 kB\nPrivate_Dirty: 8 kB")
+  runner.run_for(10s, size: 8)
+  expect Exec.signal never called
+  expect logged("its unit isn't kB").size == 1
 }
 
 test "a size with a bad unit stops no job, and doesn't hide the other processes' overrun" {
