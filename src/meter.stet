@@ -12,6 +12,8 @@ import ./sizes { Kilobytes }
 // take turns, a process at a time.
 pub const max_reads = 8
 
+const first_interim = 4
+
 // `attempt` is how often the job has been started.
 pub data Subject { job: JobId, attempt: Size }
 
@@ -70,24 +72,36 @@ pub fn until_reading(wait: fn()) { tasks.cancel_on_wake(delivered, wait) }
 
 fn carry_out(order: Order) {
   start = Clock.monotonic()
-  reading = read_closely(order)
-  if not tasks.is_canceled() { Meter.deliver(reading) }
+  read_closely(order)
 
   // A process can't map memory or fork while it's being read, so it's left alone for as long again.
   _ = tasks.sleep(Clock.monotonic() - start)
   Meter.release(order.subject)
 }
 
-fn read_closely(order: Order) -> Reading {
-  var samples = copy order.samples, failures = Map<Pid, Text>()
-  for edit sample in samples {
-    pid = sample.entry.identity.pid
-    sample.sharing = read_sharing(pid) catch e {
+// A worker only counts if it's still there when the sizes are settled, and it may not outlast a
+// long reading. So the youngest go first, and there's an interim reading each time the count has
+// doubled.
+fn read_closely(order: Order) {
+  var samples = order.samples.sorted_by(each => -each.entry.identity.start_time)
+  var failures = Map<Pid, Text>(), next_interim = first_interim
+  for count in 1..=samples.size {
+    pid = samples[count - 1].entry.identity.pid
+    samples[count - 1].sharing = read_sharing(pid) catch e {
       failures[pid] = "{e}"
       Sharing {}
     }
-  }
 
+    if count < min(next_interim, samples.size) { continue }
+    reading = settle(order.subject, samples, failures)
+    if tasks.is_canceled() { return }
+    Meter.deliver(reading)
+    next_interim *= 2
+  }
+}
+
+// `failures` says why some processes' sharing couldn't be read.
+fn settle(subject: Subject, samples: [Sample], failures: Map<Pid, Text>) -> Reading {
   var lasting = List<Sample>(), problem: Text? = none
   for sample in samples {
     after = usage_now(sample.entry) catch e {
@@ -103,7 +117,7 @@ fn read_closely(order: Order) -> Reading {
     }
   }
 
-  Reading { subject: order.subject, size: footprint.size(lasting), problem }
+  Reading { subject, size: footprint.size(lasting), problem }
 }
 
 fn read_sharing(pid: Pid) -> Sharing {

@@ -14,6 +14,10 @@ const worker = FakeProcessFiles { ..parent, pid: 8, parent: 7, flags: bare_fork,
 fn order_for(subject: Subject) -> Order {
   show(parent)
   show(worker)
+  order_of_all(subject)
+}
+
+fn order_of_all(subject: Subject) -> Order {
   samples = procfs.processes().map(entry => Sample.quick(entry, procfs.usage(entry.identity.pid)))
   Order { subject, samples }
 }
@@ -36,6 +40,23 @@ test "an attempt has one reading under way at a time, however many others have t
   readings = simulate(only: [], () => readings_of(orders + orders))
   expect readings.size == orders.size and readings.all(each => each.size == 800)
   expect readings_of(orders).size == orders.size
+}
+
+test "a long reading reports what it has found so far, beginning with the youngest workers" {
+  show(FakeProcessFiles { ..parent, kilobytes: 600, sharers: 9 })
+  for age in 1..=8 {
+    show(FakeProcessFiles {
+      ..worker,
+      pid: 10 + age,
+      start_time: 600 - age,
+      kilobytes: 600 + age,
+      sharers: 9,
+    })
+  }
+
+  // Each worker has as many private kilobytes as its age. A worker that's unread has 608K at most.
+  sizes = readings_of([order_of_all(first_attempt)]).map(each => each.size)
+  expect sizes == [608 + (1 + 2 + 3 + 4), 600 + 36, 600 + 36]
 }
 
 test "a process that exits, runs a program or loses its ID in a reading is left out" {

@@ -9,7 +9,7 @@ import stat
 import sys
 
 sys.dont_write_bytecode = True
-from queue_harness import memq, read, serving, submit, wait_until
+from queue_harness import memq, read, serving, submit, submit_python, wait_until
 
 
 def mode(path):
@@ -63,9 +63,23 @@ def an_overrun_is_seen_while_jobs_and_clients_take_all_they_can(limit):
     os.remove("go")
 
 
+def close_readings_have_files_to_spare():
+    script = "x = fill(100); run_workers(8, lambda: time.sleep(3))"
+    with serving("100G", preexec_fn=open_files(160 + 3 * 12)), contextlib.ExitStack() as clients:
+        blocker = submit("100G", "sleep", "60")
+        for _ in range(16):
+            submit_python("200M", script)
+        memq("cancel", blocker)
+        for _ in range(140):
+            clients.enter_context(socket.socket(socket.AF_UNIX)).connect("queue/socket")
+        wait_until(lambda: read("log").count("finished: exited(0)") == 16, "all the jobs end", 60)
+        assert "error: " not in read("log") and "overrun" not in read("log"), read("log")
+
+
 for umask in [0o000, 0o002, 0o022, 0o027, 0o077]:
     other_users_can_reach_the_socket_and_nothing_else(umask)
 a_folder_that_exists_keeps_its_permissions()
 jobs_wait_when_the_daemon_is_short_of_files()
 for limit in [192, 193, 257, 1024]:
     an_overrun_is_seen_while_jobs_and_clients_take_all_they_can(limit)
+close_readings_have_files_to_spare()
