@@ -1,7 +1,7 @@
 # Notes
 
 ## Open questions
-- **Should shared pages count once?** A job's size is the sum of its processes' `VmRSS`, so a page that forked workers share counts once for each of them. But a fork that's only seen once counts for just what it has taken since the fork, so short-lived workers aren't charged for what they share. A pool of 16 idle workers forked from a 100M parent measures 1.9G, and fails.
+- **Which gives way when /proc can't settle a job's size, rule 8 or rule 9?** Rule 9 does, as the ticket says to count less. So a large job can stay over its grant unseen, if all of its excess is pages that very brief workers have rewritten. README.md gives the limits, and the two rare cases in which a page may still count twice. Only a control group for each job would give an exact size.
 
 ## Rules that must always hold
 1. The grants of the running jobs never add up to more than the budget.
@@ -11,6 +11,8 @@
 5. My job is only stopped for memory if it was really seen over its grant. A size with a missing or malformed unit is rejected, and never guessed at.
 6. My job runs as me, and only I or root can cancel it.
 7. A job is never listed as `done` if the queue killed any process of its last attempt.
+8. Memory that my job's processes share is counted once, so forking alone never gets my job stopped.
+9. A job that stays over its grant is still stopped, however it spreads that memory over its processes.
 
 ## Other rules
 - Jobs start strictly in order, so a small job never passes a large one that doesn't fit yet.
@@ -22,8 +24,10 @@
 - A grant that's over the whole budget is refused when it's submitted.
 - A job may use exactly its grant. Only a larger size is an overrun, and swapped-out memory doesn't count.
 - A job's size also includes its descendants that have left its process group, as under `timeout` or `setsid`. Once the job has outlived its group, a new group with the same ID isn't the job's.
-- A fork that hasn't run a program of its own counts in full from the second time that it's seen, since until its exec it shows its parent's memory too. The first time, it counts for what it has taken since the fork: its growth over its parent, or 4K for each of its page faults if that's more, but never more than its size.
-- A process whose size is rejected is left out of its job's total, and that's logged once for each attempt.
+- A job's size is the resident memory that its processes hold between them, including mapped files. A page that several of them share counts once, and a page that a worker has rewritten is that worker's own. A page that's also shared outside the job may count in whole or in part.
+- Where processes come and go so that a reading can't settle the size, it counts less rather than more.
+- Measuring one job doesn't hold up the watching of the others, or the answers to clients.
+- A process whose size is rejected, or can't be read, is left out of that reading, and that's logged once for each attempt.
 - An overrun gets SIGKILL at once. A cancel, or the daemon's shutdown, sends SIGTERM, and SIGKILL 5 seconds later, or as soon as the job overruns.
 - When a job's first process exits, or is killed by something other than the queue, its other processes get 5 seconds to end. Meanwhile the job is `running`, keeps its grant, and can overrun or be canceled. If they all end in time, it ends as its first process did, whatever their exit codes. Otherwise they get SIGKILL, the log says so, and the job is listed as `error`, with no retry.
 - A requeued job keeps its number and its place in the order. Its peak is the largest size seen in any attempt, and is shown rounded up.
