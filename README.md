@@ -42,8 +42,9 @@ The readings have limits, so leave some of the machine's memory out of the budge
 
 - A spike that falls between two readings isn't seen, so a job that's only over now and then can last longer.
 - A worker that starts or ends during a close reading may be left out of it, along with its part of what's shared. So if a job's workers keep being replaced before a close reading can finish, the pages that they've rewritten, or that they share, may never be counted in full. The job still counts for at least its quick reading.
+- While a process is mapping or unmapping pages, 16 times the change during a close reading is left out of its mapped pages, since others may just have had them.
 - A fork that has exactly as much of files mapped as its parent is taken for a child of `vfork`, which borrows its parent's memory. It adds at most 4K for each of its page faults.
-- In two rare cases /proc can't show that a page is being counted twice. One is when processes swap some shared mapped pages for others during a reading. The other is a process that's made by `clone(CLONE_VM)` without being a thread, and then takes memory.
+- In two rare cases /proc can't show that a page is being counted twice. One is when a process swaps some shared mapped pages for about as many others during a reading. The other is a process that's made by `clone(CLONE_VM)` without being a thread, and then takes memory.
 
 ## What's proved
 - **The budget.** The grants of the running jobs, and of those that are still stopping, never add up to more than the budget. No command is started unless the schedule has just admitted it.
@@ -51,8 +52,8 @@ The readings have limits, so leave some of the machine's memory out of the budge
 - **Retries.** A number names the same job for as long as the daemon runs. Each time that job is requeued, its grant is exactly doubled, and that happens at most twice. When an attempt that overran ends, the job is requeued if it has a retry left and the doubled grant is within the budget, and is otherwise failed, unless it was canceled.
 - **No retry beside its last attempt.** A job keeps its grant, and can't start again, until its command has exited and a later listing of /proc shows none of its processes alive. Those are its process group, its known descendants, and the orphans of its tracker. Finding the group and the tracker is only tested.
 - **Overruns.** Each time the daemon acts on a reading, it decides to kill the job exactly if the size is over its grant. A close reading is only held against the attempt that it was ordered for. If the sizes that could be read for a job's processes add up to more than its grant, the job is killed or a close reading is ordered. That the daemon keeps measuring, carries out those orders and leaves out strangers' processes is only tested.
-- **Sizes.** A reading is never more than the sum of the processes' sizes. It's never less than the largest that lasted through it, or than all that those which are separate programs have allocated. That a shared page counts once, and that what forks hold adds up, are only tested.
-- **Killed work.** A job is only listed as `done` if it exited with 0 without being stopped, and isn't marked as having had its leftovers killed. The daemon only kills a job's processes once it's stopping or has that mark, which its attempt never loses. Marking it when its tracker does the killing, and the 5 seconds, are only tested.
+- **Sizes.** A reading is never more than the sum of the processes' sizes. It's never less than what any one of them held at both its start and its end, or than the allocated memory of all those that are separate programs. That a shared page counts once, and that what forks hold adds up, are only tested.
+- **Killed work.** A job is never listed as `done` if it was canceled, if its last attempt overran, or if the daemon killed what that attempt left running. It's usually the tracker that kills leftovers. Learning that it has, and the 5 seconds, are only tested.
 - **The parser** accepts a line of /proc exactly when it's a name, a colon, a number and ` kB`, and returns that number.
 - **Users.** Each attempt asks to run as the user who submitted the job. Only that user, or root, can cancel it, and a canceled job never starts again. Finding out who sent a request, their other groups, and who owns a job that the daemon's own user submitted are only tested.
 

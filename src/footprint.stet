@@ -7,6 +7,11 @@ import ./sizes { Kilobytes }
 // The smallest page that Linux uses.
 const page_kilobytes = 4
 
+// A process that maps a file over and over replaces far more pages in a reading than its size
+// shows. One that only works through a file grows little in that time, and so loses little by this
+// margin.
+const turnover_per_change = 16
+
 // One process's part of a reading. A close reading takes every process's `before`, then every
 // `sharing`, and then every `after`. A quick one only takes their usage, once.
 pub data Sample { entry: Entry, before: Usage, sharing: Sharing, after: Usage }
@@ -21,7 +26,7 @@ type Holding {
   made: Kilobytes,  // the anonymous pages that it didn't inherit
   private: Kilobytes,
   share: Kilobytes,
-  // These are among its other pages, and can't be another process's private ones.
+  // Its other pages, and the mapped ones among them. No other process has these as private ones.
   shared: Kilobytes,
   shared_mapped: Kilobytes,
 }
@@ -53,7 +58,7 @@ pub fn size(samples: [Sample]) -> Kilobytes {
 }
 
 // This is exact after a close reading of a job that kept still. But it misses the shares of forks
-// that came or went meanwhile, which the other two make up for.
+// that came or went meanwhile, which the other two partly make up for.
 fn by_shares(holdings: [Holding]) -> Kilobytes {
   claim result <= holdings.sum(each => each.resident)
 
@@ -83,23 +88,29 @@ fn Sample.origin(self, by_pid: Map<Pid, Sample>) -> Sample? {
 }
 
 fn Sample.holding(self, origin: Sample?) -> Holding {
-  mapped = min(@before.mapped, @after.mapped)
-  resident = @after.anonymous + mapped
+  mapped = @lasting_mapped()
+  lasting = @after.anonymous + mapped
   is_borrowed = origin is some(parent) and @may_borrow_from(parent)
-  most = if is_borrowed { min(resident, @touched()) } else { resident }
+  most = if is_borrowed { min(lasting, @touched()) } else { lasting }
 
   // A page that it has given up since its sharing was read, or that it mapped after the reading
   // began, may have been counted in full for the others.
   unsettled = max(@sharing.resident - @after.resident(), 0) + (@after.mapped - mapped)
   private = (@sharing.private - unsettled).clamp(0, most)
   Holding {
-    resident,
+    resident: @after.anonymous + min(@before.mapped, @after.mapped),
     made: @made(origin),
     private,
     share: (@sharing.share - unsettled).clamp(0, most),
-    shared: if is_borrowed { 0 } else { resident - private },
+    shared: if is_borrowed { 0 } else { lasting - private },
     shared_mapped: if is_borrowed { 0 } else { max(mapped - private, 0) },
   }
+}
+
+// How much it's taken to have kept mapped throughout the reading.
+fn Sample.lasting_mapped(self) -> Kilobytes {
+  change = (@after.mapped - @before.mapped).abs()
+  max(@after.mapped - change * turnover_per_change, 0)
 }
 
 // A fork can't have inherited more than its parent has ever had. Its page faults are a second

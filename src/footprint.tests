@@ -235,3 +235,19 @@ test "forks that are larger than their parent may still share it all" {
   workers = [2, 3].map(pid => amid_brief_forks(pid, 5000).forked(page_faults))
   expect size([parent] + workers) == 5003
 }
+
+// It has 1,000K of files to itself when its sharing is read.
+fn mapper(pid: Pid, before: Kilobytes, after: Kilobytes) -> Sample {
+  Sample {
+    entry: Entry { identity: Identity { pid, start_time: 0 }, parent: 0, group: 0 },
+    before: Usage { mapped: before },
+    sharing: Sharing { resident: 1000, private: 1000, share: 1000 },
+    after: Usage { mapped: after },
+  }
+}
+
+test "workers that may have taken turns with one file don't add up, and steady readers do" {
+  expect size([mapper(1, 1000, 900), mapper(2, 900, 1000)]) == 900
+  expect size([mapper(1, 1000, 1000), mapper(2, 1000, 1000)]) == 2000
+  expect size([mapper(1, 999, 1000), mapper(2, 999, 1000)]) == 2000 - 2 * 16
+}

@@ -12,6 +12,7 @@ import ./sizes { Kilobytes }
 // take turns, a process at a time.
 pub const max_reads = 8
 
+// How many processes are read before the first interim reading.
 const first_interim = 4
 
 // `attempt` is how often the job has been started.

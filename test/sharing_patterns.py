@@ -68,6 +68,28 @@ def shared_memory_counts_once():
         assert 100 <= peak_megabytes(job) <= 150, (script, peak_megabytes(job))
 
 
+def a_file_that_workers_keep_mapping_counts_once():
+    script = """
+file = tempfile.TemporaryFile(dir=".")
+file.truncate(200 << 20)
+run_workers(3, lambda: repeat_for(5, lambda: read_all(mmap.mmap(file.fileno(), 0))))
+"""
+    job = submit_python("250M", TOOLS + script)
+    assert outcome(job) == "exited with code 0", outcome(job)
+
+
+def files_that_workers_are_still_reading_add_up():
+    script = """
+def work():
+    file = tempfile.TemporaryFile(dir=".")
+    file.truncate(100 << 20)
+    memory = mmap.mmap(file.fileno(), 0)
+    for at in range(0, len(memory), 64 << 10): memory[at]; time.sleep(0.002)
+run_workers(4, work)
+"""
+    assert outcome(submit_python("170M", TOOLS + script)).startswith("failed ")
+
+
 def memory_that_is_spread_out_adds_up():
     for spreading, holding in itertools.product(SPREADING, HOLDING):
         job = submit_python("170M", f"{TOOLS}def hold(): {holding}\n{spreading}")
@@ -75,7 +97,12 @@ def memory_that_is_spread_out_adds_up():
         assert peak_megabytes(job) <= 240, (spreading, holding, peak_megabytes(job))
 
 
-for case, budget in [(shared_memory_counts_once, "450M"), (memory_that_is_spread_out_adds_up, "170M")]:
+for case, budget in [
+    (shared_memory_counts_once, "450M"),
+    (a_file_that_workers_keep_mapping_counts_once, "250M"),
+    (files_that_workers_are_still_reading_add_up, "170M"),
+    (memory_that_is_spread_out_adds_up, "170M"),
+]:
     with serving(budget):
         case()
         assert "error: can't" not in read("log"), read("log")
