@@ -34,14 +34,14 @@ Then anyone on the machine can use it:
 ## How a job is measured
 A job's size is the resident memory that its processes hold between them, including mapped files. A page that they share counts once, and a page that a worker has rewritten is that worker's own. A page that's also shared outside the job, such as a library's, may count in part. A job is killed at the first reading that finds it over its grant.
 
-- **A quick reading** is taken of every job about four times a second. It counts what the job is sure to hold: all that separate programs have allocated, and what forks have taken beyond their parent's peak, or else its largest process.
+- **A quick reading** is taken of every job about four times a second. It counts what the job is sure to hold: all that separate programs have allocated, and what forks have taken beyond their parent's peak or were once found to have to themselves, or else its largest process.
 - **A close reading** follows if the job might be over its grant, or might have passed its peak by more than 4M and 1%. It finds out what's shared, and so catches rewritten pages. It takes about 5 ms for each gigabyte of each process, and longer on a busy machine, so a 4G job with 48 workers takes a second. The job is then left alone for as long again. Such an overrun is thus seen within a quarter of a second and three readings' time, or about 3 seconds for that job.
 - Close readings hold up neither clients nor quick readings. Up to 8 run at once, and beyond that the jobs take turns, a process at a time.
 
 The readings have limits, so leave some of the machine's memory out of the budget.
 
 - A spike that falls between two readings isn't seen, so a job that's only over now and then can last longer.
-- A worker that starts or ends during a close reading may be left out of it, along with its part of what's shared. So if a job's workers keep being replaced before a close reading can finish, the pages that they've rewritten, or that they share, may never be counted in full. The job still counts for at least its quick reading.
+- A worker that starts or ends during a close reading may be left out of it, along with its part of what's shared. So if a job's workers keep being replaced before a close reading can finish, the pages that they've rewritten, or that they share, may never be counted in full. A lasting worker's rewritten pages count for good once it's read at a moment when it has no such forks of its own, which can take ten seconds or more on a busy machine. The job still counts for at least its quick reading.
 - While a process is mapping or unmapping pages, 16 times the change during a close reading is left out of its mapped pages, since others may just have had them.
 - A fork that has exactly as much of files mapped as its parent is taken for a child of `vfork`, which borrows its parent's memory. It adds at most 4K for each of its page faults.
 - In two rare cases /proc can't show that a page is being counted twice. One is when a process swaps some shared mapped pages for about as many others during a reading. The other is a process that's made by `clone(CLONE_VM)` without being a thread, and then takes memory.

@@ -20,6 +20,7 @@ pub data FakeProcessFiles {
   mapped: Int = 0,                // This much of `kilobytes` is files.
   shared: Int = 0,                // This much of it is shared, by `sharers` processes.
   sharers: Int = 2,
+  swapped: Int = 0,
 }
 
 pub fn FakeProcessFiles.stat(self) -> Text {
@@ -43,6 +44,7 @@ pub fn FakeProcessFiles.rollup(self) -> Text {
   "5623c7489000-7ffffabfe000 ---p 00000000 00:00 0      [rollup]\n"
     + "Rss:     {@kilobytes} kB\nPss_Dirty:     7 kB\nPss:     {private + @shared / @sharers} kB\n"
     + "Private_Clean:     {private / 3} kB\nPrivate_Dirty:     {private - private / 3} kB\n"
+    + "Swap:     {@swapped} kB\nSwapPss:     0 kB\n"
 }
 
 pub fn show(process: FakeProcessFiles) {

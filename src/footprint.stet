@@ -1,7 +1,7 @@
 // Works out a job's size: the resident memory that its processes hold between them, with each page
 // counted once. /proc shows one process at a time, while they all run on. So this finds several
 // amounts that the job is sure to hold, and takes the largest.
-import ./procfs { Entry, Pid, Sharing, Usage }
+import ./procfs { Entry, Identity, Pid, Sharing, Usage }
 import ./sizes { Kilobytes }
 
 // The smallest page that Linux uses.
@@ -14,16 +14,25 @@ const turnover_per_change = 16
 
 // One process's part of a reading. A close reading takes every process's `before`, then every
 // `sharing`, and then every `after`. A quick one only takes their usage, once.
-pub data Sample { entry: Entry, before: Usage, sharing: Sharing, after: Usage }
-
-pub fn Sample.quick(entry: Entry, usage: Usage) -> Sample {
-  Sample { entry, before: usage, sharing: Sharing {}, after: usage }
+pub data Sample {
+  entry: Entry,
+  before: Usage,
+  sharing: Sharing,
+  after: Usage,
+  most_inherited: Kilobytes? = none,  // This is what earlier readings have found.
 }
+
+pub fn Sample.quick(entry: Entry, usage: Usage, most_inherited: Kilobytes? = none) -> Sample {
+  Sample { entry, before: usage, sharing: Sharing {}, after: usage, most_inherited }
+}
+
+// The most that each fork can still have in common with older processes.
+pub type Inheritances = Map<Identity, Kilobytes>
 
 // What a process is sure to have held at the end of a reading.
 type Holding {
   resident: Kilobytes,
-  made: Kilobytes,  // the anonymous pages that it didn't inherit
+  made: Kilobytes,  // the anonymous pages that no older process has
   private: Kilobytes,
   share: Kilobytes,
   // Its other pages, and the mapped ones among them. No other process has these as private ones.
@@ -72,12 +81,28 @@ fn by_private_pages(holdings: [Holding]) -> Kilobytes {
   holdings.sum(each => each.private) + (holdings.map(each => each.shared).max() else 0)
 }
 
-// Only one process made each anonymous page, whoever has inherited it since.
+// Each anonymous page counts for the oldest process that has it, whoever has inherited it since.
 fn by_makers(holdings: [Holding]) -> Kilobytes {
   claim holdings.sum(each => each.made) <= result <= holdings.sum(each => each.resident)
 
   holdings.sum(each => max(each.made, each.private))
     + (holdings.map(each => each.shared_mapped).max() else 0)
+}
+
+// A page that a fork has once had to itself can never go back to an older process. So one glimpse
+// of a worker between its own brief forks is enough to count its pages from then on.
+pub fn inheritances(samples: [Sample]) -> Inheritances {
+  by_pid = Map.of(samples, each => (each.entry.identity.pid, each))
+  var found = Inheritances()
+  for each in samples {
+    if each.most_inherited is some(known) { found[each.entry.identity] = known }
+    if each.sharing.resident == 0 or each.is_borrowed(each.origin(by_pid)) { continue }
+
+    not_private = max(each.sharing.resident - each.sharing.private, 0) + each.sharing.swapped
+    found[each.entry.identity] = min(not_private, each.most_inherited else not_private)
+  }
+
+  found
 }
 
 // The process that it was forked from, unless that has gone or has run another program.
@@ -90,7 +115,7 @@ fn Sample.origin(self, by_pid: Map<Pid, Sample>) -> Sample? {
 fn Sample.holding(self, origin: Sample?) -> Holding {
   mapped = @lasting_mapped()
   lasting = @after.anonymous + mapped
-  is_borrowed = origin is some(parent) and @may_borrow_from(parent)
+  is_borrowed = @is_borrowed(origin)
   most = if is_borrowed { min(lasting, @touched()) } else { lasting }
 
   // A page that it has given up since its sharing was read, or that it mapped after the reading
@@ -113,12 +138,15 @@ fn Sample.lasting_mapped(self) -> Kilobytes {
   max(@after.mapped - change * turnover_per_change, 0)
 }
 
-// A fork can't have inherited more than its parent has ever had. Its page faults are a second
-// opinion, since its parent may only have adopted it.
 fn Sample.made(self, origin: Sample?) -> Kilobytes {
   if not @entry.is_bare_fork { return @after.anonymous }
-  parent = origin else return 0
-  (@after.anonymous - parent.after.high_water).clamp(0, @touched())
+
+  known = max(@after.anonymous - (@most_inherited else @after.anonymous), 0)
+  parent = origin else return known
+
+  // A fork can't have inherited more than its parent has ever had. Its page faults are a second
+  // opinion, since its parent may only have adopted it.
+  max(known, (@after.anonymous - parent.after.high_water).clamp(0, @touched()))
 }
 
 // What its page faults come to, if none of them was for a huge page.
@@ -127,7 +155,8 @@ fn Sample.touched(self) -> Kilobytes { @entry.page_faults * page_kilobytes }
 // A child of vfork or posix_spawn uses its parent's page tables until it runs its program, and then
 // both show the same pages as private. It can be told by having just as much mapped as its parent,
 // since an ordinary fork starts with next to nothing mapped.
-fn Sample.may_borrow_from(self, parent: Sample) -> Bool {
+fn Sample.is_borrowed(self, origin: Sample?) -> Bool {
+  parent = origin else return false
   min(@before.mapped, @after.mapped) <= max(parent.before.mapped, parent.after.mapped)
     and min(parent.before.mapped, parent.after.mapped) <= max(@before.mapped, @after.mapped)
 }

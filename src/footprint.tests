@@ -14,12 +14,18 @@ data Step { who: Who, action: Action }
 data PageTable {
   anonymous: Map<Slot, Int> = Map(),  // Each page has a number from 100 up.
   files: Set<Slot> = Set(),
+  own_file: Kilobytes = 1,  // It's under a page, and no two tables in use have the same amount.
   high_water: Kilobytes = 0,
 }
 
 data Task { entry: Entry, table: Int, is_borrowing: Bool = false }
 
-type Model { tasks: List<Task> = [], tables: Map<Int, PageTable> = Map(), last_number: Int = 100 }
+type Model {
+  tasks: List<Task> = [],
+  tables: Map<Int, PageTable> = Map(),
+  last_number: Int = 100,
+  inheritances: Inheritances = Map(),
+}
 
 fn Model.new() -> Model {
   first = Entry { identity: Identity { pid: 2, start_time: 0 }, parent: 1, group: 2, image: 2 }
@@ -37,7 +43,7 @@ fn Model.carry_out(edit self, step: Step) {
   match step.action {
     :exit => if @tasks.size > 1 { @tasks.remove(at) }
     :run_program => {
-      @tables[number] = PageTable {}
+      @tables[number] = @new_table()
       @tasks[at] = Task {
         entry: Entry { ..task.entry, is_bare_fork: false, image: number },
         table: number,
@@ -45,7 +51,7 @@ fn Model.carry_out(edit self, step: Step) {
     }
     _ if task.is_borrowing => {}
     :fork => {
-      @tables[number] = PageTable { anonymous: @tables[task.table].anonymous }
+      @tables[number] = PageTable { ..@new_table(), anonymous: @tables[task.table].anonymous }
       @add_child(task.entry, number)
     }
     :vfork => if @tasks.count(each => each.table == task.table) == 1 {
@@ -90,19 +96,22 @@ fn Model.pages(self, table: Int) -> List<Int> {
 
 fn Model.tables_in_use(self) -> List<Int> { Set.of(@tasks.map(task => task.table)).keys() }
 
-// Each table also has a little of a file that's its own, so that no two have just as much mapped.
-fn own_file(table: Int) -> Kilobytes { table % page }
+fn Model.new_table(self) -> PageTable {
+  var own_file = 1
+  while @tasks.any(task => @tables[task.table].own_file == own_file) { own_file += 1 }
+  PageTable { own_file }
+}
 
 fn Model.true_size(self) -> Kilobytes {
   Set.of(@tables_in_use().flat_map(table => @pages(table))).size * page
-    + @tables_in_use().sum(own_file)
+    + @tables_in_use().sum(table => @tables[table].own_file)
 }
 
 fn Model.usage(self, task: Task) -> Usage {
   table = @tables[task.table]
   Usage {
     anonymous: table.anonymous.size * page,
-    mapped: table.files.size * page + own_file(task.table),
+    mapped: table.files.size * page + table.own_file,
     high_water: table.high_water,
   }
 }
@@ -111,13 +120,13 @@ fn Model.sharing(self, task: Task) -> Sharing {
   sharers = @pages(task.table).map(each => @tables_in_use().count(table => @pages(table).has(each)))
   Sharing {
     resident: @usage(task).resident(),
-    private: sharers.count(count => count == 1) * page + own_file(task.table),
-    share: sharers.sum(count => page / count) + own_file(task.table),
+    private: sharers.count(count => count == 1) * page + @tables[task.table].own_file,
+    share: sharers.sum(count => page / count) + @tables[task.table].own_file,
   }
 }
 
 fn Model.quick_reading(self) -> List<Sample> {
-  @tasks.map(task => Sample.quick(task.entry, @usage(task)))
+  @tasks.map(task => Sample.quick(task.entry, @usage(task), @inheritances.get(task.entry.identity)))
 }
 
 // Each of the steps comes just before the turn of the process that it's paired with, or at the end.
@@ -168,6 +177,18 @@ test "a job is never taken to hold more than it does, whatever happens while it'
   }))
 
   expect size(samples) <= model.true_size()
+}
+
+test "what earlier readings have found never makes a page count twice" (
+  rounds: List<(List<Step>, List<(Who, Step)>)>,
+) {
+  var model = model_after([step(0, :fork), step(1, :write(0))])
+  for (steps, meanwhile) in rounds {
+    for each in steps { model.carry_out(each) }
+    expect size(model.quick_reading()) <= model.true_size()
+    expect size(model.close_reading([])) == model.true_size()
+    model.inheritances = inheritances(model.close_reading(meanwhile))
+  }
 }
 
 fn step(who: Who, action: Action) -> Step { Step { who, action } }
@@ -221,6 +242,12 @@ test "brief forks don't hide what workers have taken beyond all that their paren
 test "a parent's brief forks don't hide what a worker has rewritten" {
   worker = amid_brief_forks(2, 1000, private: 700).forked(1)
   expect size([amid_brief_forks(1, 1000), worker]) == 1701
+}
+
+test "a fork's swapped pages may still be inherited ones" {
+  var worker = amid_brief_forks(2, 1000, private: 700).forked(1)
+  worker.sharing.swapped = 5000
+  expect inheritances([worker]).values() == [5302]
 }
 
 test "forks that are larger than their parent may still share it all" {

@@ -3,7 +3,7 @@
 import cores
 import semaphore
 import tasks
-import ./footprint { Sample }
+import ./footprint { Inheritances, Sample }
 import ./procfs { Entry, Pid, Sharing, Usage }
 import ./schedule { JobId }
 import ./sizes { Kilobytes }
@@ -22,7 +22,12 @@ pub data Subject { job: JobId, attempt: Size }
 pub data Order { subject: Subject, samples: List<Sample> }
 
 // `problem` says why a process was left out, if one was.
-pub data Reading { subject: Subject, size: Kilobytes, problem: Text? }
+pub data Reading {
+  subject: Subject,
+  size: Kilobytes,
+  problem: Text?,
+  inheritances: Inheritances = Map(),
+}
 
 const ordered = tasks.Notify.new()
 const delivered = tasks.Notify.new()
@@ -118,7 +123,12 @@ fn settle(subject: Subject, samples: [Sample], failures: Map<Pid, Text>) -> Read
     }
   }
 
-  Reading { subject, size: footprint.size(lasting), problem }
+  Reading {
+    subject,
+    size: footprint.size(lasting),
+    problem,
+    inheritances: footprint.inheritances(lasting),
+  }
 }
 
 fn read_sharing(pid: Pid) -> Sharing {

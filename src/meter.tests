@@ -32,7 +32,8 @@ fn readings_of(orders: [Order]) -> List<Reading> {
 
 test "a close reading counts what's shared once" {
   expect readings_of([order_for(first_attempt)])
-    == [Reading { subject: first_attempt, size: 800, problem: none }]
+      is [Reading { size: 800, problem: none, subject, .. }]
+    and subject == first_attempt
 }
 
 test "an attempt has one reading under way at a time, however many others have theirs" {
@@ -69,7 +70,7 @@ test "a process that exits, runs a program or loses its ID in a reading is left 
   }
 
   if each(false, true) { io.remove("/proc/8/smaps_rollup") }
-  expect readings_of([order]) == [Reading { subject: first_attempt, size: 700, problem: none }]
+  expect readings_of([order]) is [Reading { size: 700, problem: none, .. }]
 }
 
 test "a process whose sizes can't be read is left out, and the reading says why" {

@@ -35,6 +35,7 @@ pub data Sharing {
   resident: Kilobytes = 0,
   private: Kilobytes = 0,  // No other process has these pages.
   share: Kilobytes = 0,    // Each page is divided equally among all the processes that have it.
+  swapped: Kilobytes = 0,  // These pages aren't resident, and may be shared when they come back.
 }
 
 pub data Malformed { pid: Pid, why: LogLine }
@@ -103,6 +104,7 @@ pub fn sharing(pid: Pid) -> Sharing {
     resident: size_in(pid, rollup, "Rss"),
     private: size_in(pid, rollup, "Private_Clean") + size_in(pid, rollup, "Private_Dirty"),
     share: size_in(pid, rollup, "Pss"),
+    swapped: size_in(pid, rollup, "Swap"),
   }
 }
 

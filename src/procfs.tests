@@ -19,9 +19,18 @@ test "a fork is known by its flags, and has its own page faults and its parent's
 }
 
 test "a process's memory is told apart by its kind, and by who else has it" {
-  show(FakeProcessFiles { pid: 7, group: 7, kilobytes: 900, mapped: 100, shared: 600, sharers: 3 })
+  show(FakeProcessFiles {
+    pid: 7,
+    group: 7,
+    kilobytes: 900,
+    mapped: 100,
+    shared: 600,
+    sharers: 3,
+    swapped: 50,
+  })
+
   expect usage(7) == Usage { anonymous: 800, mapped: 100, high_water: 99_999_999 }
-  expect sharing(7) == Sharing { resident: 900, private: 300, share: 500 }
+  expect sharing(7) == Sharing { resident: 900, private: 300, share: 500, swapped: 50 }
 }
 
 test "a zombie has exited, and has no size" {
@@ -61,7 +70,7 @@ test "a size with a bad unit is rejected, and isn't taken for 0" {
 }
 
 test "a share with a bad unit is rejected too" {
-  spoil("smaps_rollup", each("Rss", "Pss", "Private_Clean", "Private_Dirty"))
+  spoil("smaps_rollup", each("Rss", "Pss", "Private_Clean", "Private_Dirty", "Swap"))
   expect sharing(7) fails Malformed { pid: 7, .. }
 }
 

@@ -6,7 +6,7 @@ import system { LogField, LogRecord }
 import unix
 import ./accounts { Account }
 import ./family { Family, Snapshot }
-import ./footprint { Sample }
+import ./footprint { Inheritances, Sample }
 import ./job { Exit, Outcome, UserId }
 import ./launch { Launch }
 import ./meter { Meter, Order, Subject }
@@ -35,6 +35,7 @@ type Attempt {
   killed_leftovers: Bool = false,
   complaint: List<u8> = [],
   has_warned: Bool = false,
+  inheritances: Inheritances = Map(),  // from the last close reading
 }
 
 // Whether the command's exit has been reported, and the snapshot has none of its processes alive.
@@ -349,7 +350,12 @@ fn Runner.measure(edit self, id: JobId, snapshot: Snapshot) -> List<Sample> {
     (old @attempts)[id].family is some(members)
       and members.alive.has(sample.entry.identity)
       and any procfs.usage(pid) returned usage {
-        pid == sample.entry.identity.pid and sample == Sample.quick(sample.entry, usage)
+        pid == sample.entry.identity.pid
+          and sample == Sample.quick(
+            sample.entry,
+            usage,
+            (old @attempts)[id].inheritances.get(sample.entry.identity),
+          )
       }
   }
 
@@ -370,7 +376,7 @@ fn Runner.measure(edit self, id: JobId, snapshot: Snapshot) -> List<Sample> {
       continue
     }
 
-    samples.push(Sample.quick(entry, usage))
+    samples.push(Sample.quick(entry, usage, attempt.inheritances.get(member)))
   }
 
   if problem is some(why) { attempt.warn_once(id, why) }
@@ -400,6 +406,7 @@ pub fn Runner.take_reading(edit self) -> Bool {
   if attempt.exit is not none or reading.subject.attempt != @schedule.job(id).starts { return true }
 
   if reading.problem is some(why) { attempt.warn_once(id, why) }
+  attempt.inheritances = reading.inheritances
   @enforce(id, reading.size)
   true
 }

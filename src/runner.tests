@@ -215,6 +215,33 @@ test "forks that only show their parent's memory don't stop a job" {
   expect runner.state(1) == :running and runner.schedule.job(1).peak == 8
 }
 
+test "workers add up even if each is only once seen without forks of its own" {
+  var runner = Runner.new(100)
+  _ = runner.add("long", 25)
+  runner.run_for(1s)
+  group = runner.leader(1) else panic("it's running")
+  for glimpsed in [77, 0, 78, 0, 79] {
+    expect logged("overrun").is_empty()
+    for pid in 77..=79 {
+      shared = if pid == glimpsed { 1 } else { 11 }
+      show(FakeProcessFiles {
+        pid,
+        parent: group,
+        group,
+        kilobytes: 11,
+        mapped: 1,
+        flags: bare_fork,
+        shared,
+        sharers: 99,
+      })
+    }
+
+    runner.run_for(2s)
+  }
+
+  expect logged("overrun job=1 grant_kb=25").size == 1
+}
+
 test "a close reading of an earlier attempt isn't held against a retry" {
   var runner = Runner.new(100)
   _ = runner.add("long", 10)

@@ -31,8 +31,8 @@ def wait_until(condition, what, seconds=30):
         time.sleep(0.05)
 
 
-def outcome(job):
-    wait_until(lambda: not memq("why", job).startswith(f"job {job} is "), f"job {job} ends")
+def outcome(job, seconds=30):
+    wait_until(lambda: not memq("why", job).startswith(f"job {job} is "), f"job {job} ends", seconds)
     return memq("why", job).strip().removeprefix(f"job {job} ")
 
 

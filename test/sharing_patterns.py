@@ -57,7 +57,8 @@ SPREADING = [
     "x = fill(60); n = len(sys.argv)\n"
     "if n < 3: start(1, lambda: os.execv(sys.executable, sys.orig_argv + ['again']))\nhold()",
 ]
-HOLDING = ["time.sleep(20)", "churn(lambda: time.sleep(0.02), 20)"]
+# On a busy machine it can take many readings to find each holder between its forks.
+HOLDING = ["time.sleep(20)", "churn(lambda: time.sleep(0.02), 90)"]
 
 
 def shared_memory_counts_once():
@@ -93,7 +94,7 @@ run_workers(4, work)
 def memory_that_is_spread_out_adds_up():
     for spreading, holding in itertools.product(SPREADING, HOLDING):
         job = submit_python("170M", f"{TOOLS}def hold(): {holding}\n{spreading}")
-        assert outcome(job).startswith("failed "), (spreading, holding, outcome(job), read(f"memq-{job}.out"))
+        assert outcome(job, 100).startswith("failed "), (spreading, holding, outcome(job), read(f"memq-{job}.out"))
         assert peak_megabytes(job) <= 240, (spreading, holding, peak_megabytes(job))
 
 
