@@ -161,7 +161,7 @@ def a_cancel_ends_a_job_that_ignores_sigterm():
 
 def a_job_is_cleaned_up_even_if_its_tracker_is_killed():
     job, pids = start_deaf_job("untracked")
-    wait_until(lambda: not re.search(rf"^ *{job} .* - +0 ", memq("list"), re.M), "it's measured")
+    outcome(submit("64M", "true"))  # This takes a poll, which finds both of the job's processes.
     os.kill(int(read(f"/proc/{pids[0]}/stat").split()[3]), signal.SIGKILL)
     outcome(job)
     assert not any(is_alive(pid) for pid in pids)
