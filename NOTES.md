@@ -1,7 +1,7 @@
 # Notes
 
 ## Open questions
-- **Which gives way when /proc can't settle a job's size, rule 8 or rule 9?** Rule 9 does, as the ticket says to count less. So a large job can stay over its grant unseen, if all of its excess is pages that very brief workers have rewritten. README.md gives the limits, and the two rare cases in which a page may still count twice. Only a control group for each job would give an exact size.
+None.
 
 ## Rules that must always hold
 1. The grants of the running jobs never add up to more than the budget.
@@ -12,10 +12,20 @@
 6. My job runs as me, and only I or root can cancel it.
 7. A job is never listed as `done` if the queue killed any process of its last attempt.
 8. Memory that my job's processes share is counted once, so forking alone never gets my job stopped.
-9. A job that stays over its grant is still stopped, however it spreads that memory over its processes.
+9. A job that stays over its grant is still stopped, however it spreads that memory over its processes. Where /proc can't settle its size, this gives way to rule 8, and the job counts for less.
+10. While my job is first in line, no job that passes it ever makes its reserved start later.
+11. My job is never stopped for time before its attempt has had its whole limit.
+12. A job that's stopped for time is never retried, or listed as `done`.
 
 ## Other rules
-- Jobs start strictly in order, so a small job never passes a large one that doesn't fit yet.
+- A time limit is optional. It's a whole number above 0 and then a lowercase s, m, h or d, up to 365d.
+- Each attempt gets the whole limit, which includes its leftovers' 5 seconds. At the limit it's stopped as by a cancel, and is then listed as `timeout`, whatever its exit code.
+- Whichever of an overrun and the limit the daemon sees first decides whether the job is retried. If it finds both at once, that's the limit. A cancel outranks both.
+- A job that has already ended when the daemon comes to stop it for time ends as it would with no limit.
+- A running or stopping job is due to be gone 5 seconds after its limit, even if it has been canceled or has overrun. One with no limit is never due.
+- The oldest waiting job is first in line, and starts as soon as it fits. Until then, its reserved start is the earliest moment at which it would fit, if every job stayed until it's due. That moment stays where it is if a job is overdue, so it can be in the past.
+- A later job passes if it has a limit, fits now, and is either due by the reserved start or leaves room for the first in line then. Nobody passes a job that has no reserved start. Waiting jobs are tried oldest first, and only the first in line is protected.
+- The list's TIME is how long the current or last attempt has run, rounded down. It's `-` for a job that's waiting or never started, which includes one whose first attempt couldn't start.
 - A job whose doubled grant is over the budget fails at once, with its peak size, even if it has retries left.
 - The queue doesn't outlive its daemon. Stopping the daemon stops the running jobs and forgets the waiting ones, and job numbers start again at 1.
 - A spike between two readings doesn't count, for an overrun or for the peak.
@@ -25,14 +35,13 @@
 - A job may use exactly its grant. Only a larger size is an overrun, and swapped-out memory doesn't count.
 - A job's size also includes its descendants that have left its process group, as under `timeout` or `setsid`. Once the job has outlived its group, a new group with the same ID isn't the job's.
 - A job's size is the resident memory that its processes hold between them, including mapped files. A page that several of them share counts once, and a page that a worker has rewritten is that worker's own. A page that's also shared outside the job may count in whole or in part.
-- Where processes come and go so that a reading can't settle the size, it counts less rather than more.
 - Measuring one job doesn't hold up the watching of the others, or the answers to clients.
 - A process whose size is rejected, or can't be read, is left out of that reading, and that's logged once for each attempt.
-- An overrun gets SIGKILL at once. A cancel, or the daemon's shutdown, sends SIGTERM, and SIGKILL 5 seconds later, or as soon as the job overruns.
-- When a job's first process exits, or is killed by something other than the queue, its other processes get 5 seconds to end. Meanwhile the job is `running`, keeps its grant, and can overrun or be canceled. If they all end in time, it ends as its first process did, whatever their exit codes. Otherwise they get SIGKILL, the log says so, and the job is listed as `error`, with no retry.
-- A requeued job keeps its number and its place in the order. Its peak is the largest size seen in any attempt, and is shown rounded up.
+- An overrun gets SIGKILL at once. A cancel, a time limit or the daemon's shutdown sends SIGTERM, and SIGKILL 5 seconds later, or as soon as the job overruns.
+- When a job's first process exits, or is killed by something other than the queue, its other processes get 5 seconds to end. Meanwhile the job is `running`, keeps its grant, and can overrun, run out of time or be canceled. If they all end in time, it ends as its first process did, whatever their exit codes. Otherwise they get SIGKILL, the log says so, and the job is listed as `error`, with no retry.
+- A requeued job keeps its number and its place in the order. Unless that makes it first in line, it has to earn its pass again, with its doubled grant. Its peak is the largest size seen in any attempt, and is shown rounded up.
 - Only an overrun is retried. A job that exits with an error, is killed by something else or can't start is listed as `error`.
-- A job that's canceled while it's stopping for an overrun isn't retried.
+- A job that's canceled while it's stopping for an overrun or for time isn't retried, and is listed as `canceled`.
 - A job's standard input is empty. It gets the daemon's resource limits and priority. It gets its submitter's groups, unless that's the daemon's own user, whose jobs get the daemon's groups.
 - A variable with a slash in its name isn't passed on. A job with more than about 14,000 variables can't start.
 - Where the list would show more than 200 characters of a command, it shows the first 197 and `...`. A character is a Unicode code point, and the quotes that the list adds count. Once a job has ended, the daemon keeps no more of its command than that.
