@@ -33,7 +33,7 @@ pub fn ask(folder: Path, request: Request) -> Reply {
   }
 
   // A job's variables may hold secrets, which a stranger's socket mustn't get.
-  if request is :submit(_, _) and not can_run_my_jobs(connection) {
+  if request is :submit(_, _) | :submit_timed(_, _, _) and not can_run_my_jobs(connection) {
     fail error.other(
       "the queue in {folder.display()} is neither yours nor root's, so it can't run your jobs"
     )

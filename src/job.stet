@@ -2,6 +2,7 @@
 must only panic explicitly
 
 import ./sizes { Allowance, Kilobytes }
+import ./times { Limit }
 
 pub const max_retries = 2
 
@@ -44,6 +45,7 @@ pub type Job {
   pub readonly title: Title,
   pub readonly declared: Allowance,
   pub readonly grant: Allowance,
+  pub readonly limit: Limit?,
   pub readonly retries: Size = 0,
   pub readonly starts: Size = 0,
   pub readonly peak: Kilobytes = 0,  // The largest size that was seen in any attempt.
@@ -69,8 +71,8 @@ pub type Job {
     if old @state is :stopping(:cancel) { @state is :stopping(:cancel) | :ended(:canceled) }
   }
 
-pub fn Job.new(owner: UserId, command: Str, grant: Allowance) -> Job {
-  Job { owner, title: title_of(command), declared: grant, grant }
+pub fn Job.new(owner: UserId, command: Str, grant: Allowance, limit: Limit?) -> Job {
+  Job { owner, title: title_of(command), declared: grant, grant, limit }
 }
 
 pub fn Job.is_active(self) -> Bool { @state is :running | :stopping(_) }

@@ -11,6 +11,7 @@ import ./protocol { Request }
 import ./runner
 import ./schedule
 import ./sizes { Allowance }
+import ./times { Limit }
 
 // Each of these has one route, whose claims can't be got around. So, for instance, a retry can't be
 // slipped in as a new job.
@@ -36,6 +37,7 @@ data Serve {
 
 data Submit {
   grant: SizeOption,  // the most memory that the job may use
+  time: TimeOption?,  // the longest that it may run, like 90m, which lets it pass larger jobs
 }
 
 data Listing {
@@ -45,7 +47,7 @@ data Listing {
 Action is cli.Cli
 Listing is cli.Cli { all as "-a --all" }
 Serve is cli.Cli { budget as "--budget SIZE" }
-Submit is cli.Cli { grant as "-g --grant SIZE" }
+Submit is cli.Cli { grant as "-g --grant SIZE", time as "-t --time LIMIT" }
 
 type SizeOption { kilobytes: Allowance }
 
@@ -56,6 +58,17 @@ SizeOption is Shown {
 SizeOption is FromText {
   misfit = "must be a whole number above 0 and then K, M, G or T, such as 512M"
   fn read(text: Str) -> SizeOption? { SizeOption { kilobytes: try sizes.parse(text) } }
+}
+
+type TimeOption { limit: Limit }
+
+TimeOption is Shown {
+  fn text(self) -> Text { "{@limit.seconds()}s" }
+}
+
+TimeOption is FromText {
+  misfit = "must be a whole number above 0 and then s, m, h or d, such as 90m, and at most 365d"
+  fn read(text: Str) -> TimeOption? { TimeOption { limit: try times.parse(text) } }
 }
 
 fn serve(folder: Path, budget: Allowance) -> u8 {
@@ -83,10 +96,14 @@ fn run(action: Action) -> u8 {
     :list(options) => ask(folder, :list(options.all))
     :why(id) => ask(folder, :why(id))
     :cancel(id) => ask(folder, :cancel(id))
-    :submit(command, arguments, options) => ask(
-      folder,
-      :submit(options.grant.kilobytes, client.launch_here([command] + arguments.texts())),
-    )
+    :submit(command, arguments, options) => {
+      launch = client.launch_here([command] + arguments.texts())
+      grant = options.grant.kilobytes
+      match options.time {
+        some(time) => ask(folder, :submit_timed(grant, launch, time.limit))
+        none => ask(folder, :submit(grant, launch))
+      }
+    }
   }
 }
 

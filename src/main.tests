@@ -64,6 +64,19 @@ test "a grant has to have a unit and to fit the budget" {
   })
 }
 
+test "a time limit has to be one whole number and a unit, and is listed" {
+  with_queue(_ => {
+    for limit in ["0s", "90", "1.5h", "1h30m", "366d"] {
+      expect run_command("submit -g 1M --time {limit} align").exit_code == 2
+    }
+
+    expect run_command("submit -g 1M --time 90m align").stdout == "1\n"
+    expect run_command("submit -t 365d -g 1M align -t 7").stdout == "2\n"
+    rows = run_command("list").stdout.lines()
+    expect rows[2].ends_with(" 1:30:00  align") and rows[3].ends_with(" 8760:00:00  align -t 7")
+  })
+}
+
 test "a second daemon refuses to start, since it would have a second budget" {
   with_queue(_ => {
     expect run_command("serve --budget 1G")
@@ -115,9 +128,9 @@ test "anyone can list the queue and see why a job is waiting" {
     _ = run_command("submit -g 512M sort")
     expect run_command("list").stdout == """
       256M free of 1G
-      JOB  USER  STATE    GRANT  PEAK  RETRIES  COMMAND
-        1  root  running   768M     -        0  align a.bam
-        2  root  waiting   512M     -        0  sort
+      JOB  USER  STATE    GRANT  PEAK  RETRIES  LIMIT  COMMAND
+        1  root  running   768M     -        0      -  align a.bam
+        2  root  waiting   512M     -        0      -  sort
 
       """
     expect run_command("why 2").stdout
@@ -176,7 +189,7 @@ test "a job and its variables aren't sent to a stranger's socket" {
   with_queue(_ => {
     stranger = sockets.Credentials { process: 9, user: 1001, group: 100 }
     Sockets.peer_credentials.answer_next(:known(stranger))
-    expect run_command("submit -g 1M align")
+    expect run_command(each("submit -g 1M align", "submit -g 1M -t 1h align"))
       == refusal("the queue in /run/memq is neither yours nor root's, so it can't run your jobs")
     expect Net.write never called
     expect run_command("list --all").stdout.lines().size == 2 and Net.write called

@@ -4,12 +4,15 @@ import bytes { Bytes }
 import ./launch { Launch }
 import ./schedule { JobId }
 import ./sizes { Allowance }
+import ./times { Limit }
 
 pub type Request =
   | submit(Allowance, Launch)
   | list(includes_ended: Bool)
   | why(JobId)
   | cancel(JobId)
+  // A daemon from before time limits refuses this, and still understands the others.
+  | submit_timed(Allowance, Launch, Limit)
 
 pub type Reply = done(output: Text) | refused(why: Text)
 

@@ -45,9 +45,9 @@ test "the list leaves out ended jobs unless it's asked for them" {
   queue.cancel(3, 1000)
   expect list(queue, false, Map.of_pairs([(1000, "ann")])) == """
     2M free of 4M
-    JOB  USER  STATE    GRANT  PEAK  RETRIES  COMMAND
-      2  ann   running     2M  700K        0  align
-      4  ann   waiting   512K     -        0  align
+    JOB  USER  STATE    GRANT  PEAK  RETRIES  LIMIT  COMMAND
+      2  ann   running     2M  700K        0      -  align
+      4  ann   waiting   512K     -        0      -  align
 
     """
   expect list(queue, true, Map())

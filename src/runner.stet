@@ -13,6 +13,7 @@ import ./meter { Meter, Order, Subject }
 import ./procfs
 import ./schedule { Capacity, JobId, Schedule, any_number, changes_only, keeps_each_job }
 import ./sizes { Allowance, Kilobytes }
+import ./times { Limit }
 
 pub const poll_interval = 250ms
 
@@ -119,15 +120,17 @@ pub fn Runner.submit(
   take account: Account,
   grant: Allowance,
   take command: Launch,
+  limit: Limit?,
 ) -> JobId {
   claim if succeeds {
     identical(@submissions[result], Submission { command: old command, account: old account })
   }
 
   claim if succeeds and old account is :other(user) { @schedule.job(result).owner == user.id }
+  claim if succeeds { @schedule.job(result).limit == limit }
 
   owner = account.user()
-  id = @schedule.submit(owner, command.command_line(), grant)
+  id = @schedule.submit(owner, command.command_line(), grant, limit)
   @submissions[id] = Submission { command, account }
   logging.log(:info, "submitted", numbers: [("job", id), ("user", owner), ("grant_kb", grant)])
   id

@@ -24,11 +24,9 @@ with Fs, Disk, FileInfo, FileControl = FakeDisk.new(),
 
 const ann = 1000
 
-fn Runner.add(edit self, program: Str, grant: Allowance) -> JobId {
-  @submit(:other(exec.User { id: ann, group: 100 }), grant, Launch {
-    words: [program],
-    folder: "/work",
-  })
+fn Runner.add(edit self, program: Str, grant: Allowance, limit: Limit? = none) -> JobId {
+  command = Launch { words: [program], folder: "/work" }
+  @submit(:other(exec.User { id: ann, group: 100 }), grant, command, limit)
 }
 
 fn Runner.leader(self, id: JobId) -> Int? { Exec.pid(try @commands.child(id)) }

@@ -3,6 +3,7 @@ must only panic explicitly
 
 import ./job { Exit, Job, UserId }
 import ./sizes { Allowance, Kilobytes }
+import ./times { Limit }
 
 // Jobs are numbered from 1, in the order that they were submitted.
 pub type JobId = Int
@@ -26,7 +27,8 @@ spec fn granted(jobs: [Job]) -> Int {
 pub spec fn is_step(before: Job, after: Job) -> Bool {
   is_requeued = before.state is not :waiting and after.state is :waiting
   is_started = before.state is :waiting and after.state is :running
-  is_same_job = after.owner == before.owner and after.title == before.title
+  is_same_job =
+    after.owner == before.owner and after.title == before.title and after.limit == before.limit
   is_counted = after.retries == before.retries + (if is_requeued { 1 } else { 0 })
     and after.starts == before.starts + (if is_started { 1 } else { 0 })
   is_allowed = match before.state {
@@ -91,15 +93,21 @@ pub fn Schedule.free(self) -> Kilobytes {
   free
 }
 
-pub fn Schedule.submit(edit self, owner: UserId, command: Str, grant: Allowance) -> JobId {
+pub fn Schedule.submit(
+  edit self,
+  owner: UserId,
+  command: Str,
+  grant: Allowance,
+  limit: Limit? = none,
+) -> JobId {
   claim fails == (grant > @budget)
   claim if fails { @jobs == old @jobs }
   claim if succeeds {
-    @jobs == old @jobs + [Job.new(owner, command, grant)] and result == @jobs.size
+    @jobs == old @jobs + [Job.new(owner, command, grant, limit)] and result == @jobs.size
   }
 
   if grant > @budget { fail Refusal.over_budget }
-  @jobs.push(Job.new(owner, command, grant))
+  @jobs.push(Job.new(owner, command, grant, limit))
   @jobs.size
 }
 
