@@ -184,7 +184,8 @@ fn Daemon.carry_out(edit self, request: Request, peer: sockets.Credentials) -> T
     :submit(grant, command) => "{@runner.submit(accounts.of_peer(peer), grant, command, none)}\n"
     :submit_timed(grant, command, limit) =>
       "{@runner.submit(accounts.of_peer(peer), grant, command, limit)}\n"
-    :list(includes_ended) => report.list(@runner.schedule, includes_ended, accounts.names())
+    :list(includes_ended) =>
+      report.list(@runner.schedule, includes_ended, accounts.names(), Clock.monotonic())
     :why(id) => report.why(@runner.schedule, id)
     :cancel(id) => {
       @runner.cancel(id, peer.user)

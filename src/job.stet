@@ -50,6 +50,9 @@ pub type Job {
   pub readonly starts: Size = 0,
   pub readonly peak: Kilobytes = 0,  // The largest size that was seen in any attempt.
   pub readonly state: State = :waiting,
+  // These are when its latest attempt was admitted, and when the latest one to end did so.
+  pub readonly started_at: MonotonicTime = MonotonicTime.distant_past(),
+  pub readonly ended_at: MonotonicTime = MonotonicTime.distant_past(),
 }
   // No job is retried more than twice, so no command is started more than three times.
   claim @retries <= 2 and @starts <= 3
@@ -82,10 +85,18 @@ pub fn Job.held(self) -> Kilobytes {
   if @is_active() { @grant } else { 0 }
 }
 
-pub fn Job.start(edit self) {
+// How long its current or last attempt has run. It's none if it's waiting, or has never started.
+pub fn Job.time_run(self, now: MonotonicTime) -> Duration? {
+  if @state is :waiting or @starts == 0 { return none }
+  if @state is :ended(:finished(:not_started(_))) and @starts == 1 { return none }
+  (if @is_active() { now } else { @ended_at }) - @started_at
+}
+
+pub fn Job.start(edit self, now: MonotonicTime) {
   require @state is :waiting
 
   @starts += 1
+  @started_at = now
   @state = :running
 }
 
@@ -104,7 +115,13 @@ pub fn Job.observe(edit self, size: Kilobytes) -> Bool {
 }
 
 // Ends the current attempt. Call it only once all of the attempt's processes have exited.
-pub fn Job.finish(edit self, exit: Exit, killed_leftovers: Bool, budget: Allowance) {
+pub fn Job.finish(
+  edit self,
+  exit: Exit,
+  ended_at: MonotonicTime,
+  killed_leftovers: Bool,
+  budget: Allowance,
+) {
   require @is_active()
 
   // A job is requeued exactly when it overran, has a retry left and could run with twice the grant.
@@ -117,6 +134,7 @@ pub fn Job.finish(edit self, exit: Exit, killed_leftovers: Bool, budget: Allowan
     @state == :ended(if killed_leftovers { :cut_short(exit) } else { :finished(exit) })
   }
 
+  @ended_at = ended_at
   match @state {
     :stopping(:overrun) => @retry_or_fail(budget)
     :stopping(:cancel) => @state = :ended(:canceled)

@@ -128,9 +128,9 @@ test "anyone can list the queue and see why a job is waiting" {
     _ = run_command("submit -g 512M sort")
     expect run_command("list").stdout == """
       256M free of 1G
-      JOB  USER  STATE    GRANT  PEAK  RETRIES  LIMIT  COMMAND
-        1  root  running   768M     -        0      -  align a.bam
-        2  root  waiting   512M     -        0      -  sort
+      JOB  USER  STATE    GRANT  PEAK  RETRIES     TIME  LIMIT  COMMAND
+        1  root  running   768M     -        0  0:00:00      -  align a.bam
+        2  root  waiting   512M     -        0        -      -  sort
 
       """
     expect run_command("why 2").stdout
@@ -139,6 +139,16 @@ test "anyone can list the queue and see why a job is waiting" {
     wait(1m)
     expect run_command("list").stdout.lines().size == 2
     expect run_command("list --all").stdout.count("done") == 2
+  })
+}
+
+test "a job's time ends when it exits, and not at the next poll" {
+  with_queue(_ => {
+    Exec.register("/bin/sh", Script { steps: [:sleep(1990ms)] }, ["brief"])
+    wait(each(0..5) * 55ms)
+    _ = run_command("submit -g 1M brief")
+    wait(1m)
+    expect run_command("list --all").stdout.contains(" 0:00:01 ")
   })
 }
 

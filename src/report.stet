@@ -7,9 +7,14 @@ import ./sizes { format, format_peak }
 import ./times
 
 // `names` gives users' names by their IDs.
-pub fn list(queue: Schedule, includes_ended: Bool, names: Map<UserId, Text>) -> Text {
+pub fn list(
+  queue: Schedule,
+  includes_ended: Bool,
+  names: Map<UserId, Text>,
+  now: MonotonicTime,
+) -> Text {
   var rows: List<List<Text>> = [
-    ["JOB", "USER", "STATE", "GRANT", "PEAK", "RETRIES", "LIMIT", "COMMAND"],
+    ["JOB", "USER", "STATE", "GRANT", "PEAK", "RETRIES", "TIME", "LIMIT", "COMMAND"],
   ]
   for at, each in queue.jobs {
     if each.state is :ended(_) and not includes_ended { continue }
@@ -20,13 +25,23 @@ pub fn list(queue: Schedule, includes_ended: Bool, names: Map<UserId, Text>) -> 
       format(each.grant),
       if each.peak == 0 { "-" } else { format_peak(each.peak) },
       "{each.retries}",
+      time_cell(each.time_run(now)),
       time_cell(each.limit),
       printf.replace_control_chars(each.title),
     ])
   }
 
-  "{format(queue.free())} free of {format(queue.budget)}\n"
-    + unicode.format_table(rows, [:right, :left, :left, :right, :right, :right, :right, :left])
+  "{format(queue.free())} free of {format(queue.budget)}\n" + unicode.format_table(rows, [
+    :right,
+    :left,
+    :left,
+    :right,
+    :right,
+    :right,
+    :right,
+    :right,
+    :left,
+  ])
 }
 
 fn time_cell(time: Duration?) -> Text { time.map(each => times.format(each)) else "-" }

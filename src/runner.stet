@@ -33,6 +33,8 @@ const peak_tolerance: Kilobytes = 4 << 10
 type Attempt {
   family: Family? = none,  // This is none if the command didn't start.
   exit: Exit? = none,
+  // When it was last known to be running. It ends at a poll, which may be a little later.
+  last_seen: MonotonicTime,
   killed_leftovers: Bool = false,
   complaint: List<u8> = [],
   has_warned: Bool = false,
@@ -192,8 +194,9 @@ pub fn Runner.start_next(edit self) -> Bool {
   claim Launch.start.calls.size <= 1
   claim never uses Exec.spawn except [Launch.start]
 
-  id = @schedule.start_next() else return false
-  @attempts[id] = Attempt {}
+  now = Clock.monotonic()
+  id = @schedule.start_next(now) else return false
+  @attempts[id] = Attempt { last_seen: now }
   @log(:info, "admitted", id, [("free_kb", @schedule.free())])
   started = @submissions[id].command.start(id, @submissions[id].account)
   if not @commands.add(id, started, stop: exec.StopOptions { grace }) {
@@ -221,6 +224,7 @@ pub fn Runner.wait(edit self) {
       }
       :exited(id, result) => {
         @attempts[id].exit = launch.exit_of(result.status, @attempts[id].complaint)
+        @attempts[id].last_seen = Clock.monotonic()
         if launch.killed_leftovers(result) { @attempts[id].killed_leftovers = true }
       }
       :output(_, _) | :writable(_) => panic("only a job's standard error is a pipe")
@@ -440,7 +444,11 @@ fn Runner.finish_if_gone(edit self, id: JobId, exit: Exit) {
   claim @attempts.has(id)
     == old (@attempts[id].family is some(members) and not members.alive.is_empty())
   claim if @attempts.get(id) is some(now) {
-    identical(now, Attempt { ..(old @attempts)[id], killed_leftovers: true })
+    identical(now, Attempt {
+      ..(old @attempts)[id],
+      killed_leftovers: true,
+      last_seen: now.last_seen,
+    })
   }
 
   claim changes_only(id, old @schedule.jobs, @schedule.jobs)
@@ -448,12 +456,14 @@ fn Runner.finish_if_gone(edit self, id: JobId, exit: Exit) {
 
   if @attempts[id].family is some(members) and not members.alive.is_empty() {
     @attempts[id].killed_leftovers = true
+    @attempts[id].last_seen = Clock.monotonic()
     return @kill(id)
   }
 
   killed_leftovers = @attempts[id].killed_leftovers
+  ended_at = @attempts[id].last_seen
   @attempts.swap_remove(id)
-  @schedule.finish(id, exit, killed_leftovers)
+  @schedule.finish(id, exit, ended_at, killed_leftovers)
   match @schedule.job(id).state {
     :waiting => @log(:info, "requeued", id)
     :ended(outcome) => @record_end(id, outcome)

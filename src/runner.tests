@@ -93,7 +93,7 @@ test "a job is done exactly if the queue has killed none of its processes" {
   hide(77)
   runner.run_for(10s)
   was_killed = tracker_kills or daemon_kills
-  expect report.list(runner.schedule, true, Map())
+  expect report.list(runner.schedule, true, Map(), Clock.monotonic())
     .contains(if was_killed { " error " } else { " done " })
   expect logged("left processes running, which were killed").size == if was_killed { 1 } else { 0 }
   expect Exec.calls.size == 1

@@ -44,6 +44,7 @@ pub spec fn is_step(before: Job, after: Job) -> Bool {
     and is_allowed
     and after.grant == (if is_requeued { 2 * before.grant } else { before.grant })
     and after.peak >= before.peak
+    and (is_started or after.started_at == before.started_at)
 }
 
 // Each number still names the same job, which is at most one step further on.
@@ -127,12 +128,13 @@ pub fn Schedule.obstacle(self, id: JobId) -> Obstacle? {
 }
 
 // Marks the next job as running and returns it, if nothing is in its way.
-pub fn Schedule.start_next(edit self) -> JobId? {
+pub fn Schedule.start_next(edit self, now: MonotonicTime) -> JobId? {
   // It's the oldest waiting job, and it now counts as running.
   claim if result is some(id) {
     @has(id)
       and (old self).job(id).state is :waiting
       and @job(id).state is :running
+      and @job(id).started_at == now
       and every earlier in @jobs[..id - 1] { earlier.state is not :waiting }
   }
 
@@ -148,7 +150,7 @@ pub fn Schedule.start_next(edit self) -> JobId? {
 
   id = try @first_waiting()
   if @obstacle(id) is not none { return none }
-  @jobs[id - 1].start()
+  @jobs[id - 1].start(now)
   id
 }
 
@@ -172,7 +174,13 @@ pub fn Schedule.observe(edit self, id: JobId, size: Kilobytes) -> Bool {
 
 // Ends a job's attempt and frees its grant. Call it only once all its processes have exited. A job
 // that's requeued keeps its place, ahead of those that were submitted after it.
-pub fn Schedule.finish(edit self, id: JobId, exit: Exit, killed_leftovers: Bool = false) {
+pub fn Schedule.finish(
+  edit self,
+  id: JobId,
+  exit: Exit,
+  ended_at: MonotonicTime,
+  killed_leftovers: Bool = false,
+) {
   require @has(id) and @job(id).is_active()
 
   // An overrun is retried whenever the rules allow it.
@@ -185,7 +193,7 @@ pub fn Schedule.finish(edit self, id: JobId, exit: Exit, killed_leftovers: Bool 
   claim not @job(id).is_active() and @job(id).peak == old @job(id).peak
   claim changes_only(id, old @jobs, @jobs)
 
-  @jobs[id - 1].finish(exit, killed_leftovers, @budget)
+  @jobs[id - 1].finish(exit, ended_at, killed_leftovers, @budget)
 }
 
 // Cancels a job. If it's running, it keeps its grant until `finish`.

@@ -1,5 +1,6 @@
 const ann = 1000
 const bob = 1001
+const noon = MonotonicTime.distant_past() + 12h
 
 fn with_jobs(budget: Allowance, grants: [Allowance]) -> Schedule {
   var schedule = Schedule.new(budget)
@@ -9,14 +10,14 @@ fn with_jobs(budget: Allowance, grants: [Allowance]) -> Schedule {
 
 fn Schedule.start_all(edit self) -> List<JobId> {
   var started = List<JobId>()
-  while @start_next() is some(id) { started.push(id) }
+  while @start_next(noon) is some(id) { started.push(id) }
   started
 }
 
 test "jobs start while their grants fit, up to the exact budget" {
   var schedule = with_jobs(100, [60, 40, 1])
   expect schedule.start_all() == [1, 2] and schedule.free() == 0
-  schedule.finish(2, :exited(0))
+  schedule.finish(2, :exited(0), noon)
   expect schedule.start_all() == [3] and schedule.free() == 39
 }
 
@@ -24,14 +25,14 @@ test "a small job doesn't pass a large one, and each knows why it waits" {
   var schedule = with_jobs(100, [60, 50, 10])
   expect schedule.start_all() == [1]
   expect schedule.obstacle(2) == :too_little_free(40) and schedule.obstacle(3) == :behind(2)
-  schedule.finish(1, :exited(0))
+  schedule.finish(1, :exited(0), noon)
   expect schedule.start_all() == [2, 3]
 }
 
 test "a job that could never start is refused" {
   var schedule = Schedule.new(100)
   expect schedule.submit(ann, "job", 101) fails :over_budget
-  expect schedule.start_next() is none
+  expect schedule.start_next(noon) is none
   expect schedule.submit(ann, "job", 100) == 1
 }
 
@@ -42,13 +43,13 @@ test "the largest grants don't overflow" {
 
 fn Schedule.overrun(edit self, id: JobId, size: Kilobytes) {
   expect @observe(id, size)
-  @finish(id, :killed(9))
+  @finish(id, :killed(9), noon)
 }
 
 test "a job may use all of its grant" {
   var schedule = with_jobs(100, [10])
   expect schedule.start_all() == [1] and not schedule.observe(1, 10)
-  schedule.finish(1, :exited(3))
+  schedule.finish(1, :exited(3), noon)
   expect schedule.job(1).state == :ended(:finished(:exited(3))) and schedule.job(1).peak == 10
 }
 
@@ -60,14 +61,14 @@ test "a job that keeps overrunning gets double twice, and then fails with its pe
   }
 
   expect schedule.job(1).state == :ended(:failed(:no_retries_left)) and schedule.job(1).peak == 90
-  expect schedule.start_next() is none and schedule.free() == 100
+  expect schedule.start_next(noon) is none and schedule.free() == 100
 }
 
 test "a job that's stopping keeps its grant, and its retry goes ahead of later jobs" {
   var schedule = with_jobs(100, [50, 60])
   expect schedule.start_all() == [1] and schedule.observe(1, 51)
-  expect schedule.start_next() is none and schedule.free() == 50
-  schedule.finish(1, :killed(9))
+  expect schedule.start_next(noon) is none and schedule.free() == 50
+  schedule.finish(1, :killed(9), noon)
   expect schedule.start_all() == [1] and schedule.free() == 0
 }
 
@@ -82,7 +83,7 @@ test "a job fails at once if double its grant is over the budget" {
 test "a job that something else killed isn't retried" {
   var schedule = with_jobs(100, [10])
   expect schedule.start_all() == [1]
-  schedule.finish(1, :killed(9))
+  schedule.finish(1, :killed(9), noon)
   expect schedule.job(1).state == :ended(:finished(:killed(9)))
 }
 
@@ -99,8 +100,8 @@ test "a canceled job keeps its grant until it's gone, and an overrun doesn't bri
   if each(true, false) { expect schedule.observe(1, 11) }
   schedule.cancel(1, ann)
   expect schedule.observe(1, 12) and schedule.free() == 90
-  schedule.finish(1, :killed(9))
-  expect schedule.job(1).state == :ended(:canceled) and schedule.start_next() is none
+  schedule.finish(1, :killed(9), noon)
+  expect schedule.job(1).state == :ended(:canceled) and schedule.start_next(noon) is none
 }
 
 test "a cancel is refused for a job that's missing, someone else's or over" {

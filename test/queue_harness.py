@@ -38,7 +38,7 @@ def outcome(job, seconds=30):
 
 def listed(job):
     """Returns the job's row of the list, by the names of its columns."""
-    rows = [line.split(None, 7) for line in memq("list", "--all").splitlines()[1:]]
+    rows = [line.split(None, 8) for line in memq("list", "--all").splitlines()[1:]]
     return dict(zip(rows[0], rows[int(job)]))
 
 
