@@ -86,10 +86,10 @@ pub fn serve(folder: Path, budget: Allowance) {
 
 fn Daemon.run(edit self, listener: net.Conn) {
   while not tasks.is_canceled() {
-    @poll_if_due()
+    @watch_jobs()
     @start_jobs()
     tasks.limit_waits(
-      @next_poll - Clock.monotonic(),
+      min(@next_poll, @runner.next_deadline() else @next_poll) - Clock.monotonic(),
       () => tasks.cancel_when_with(
         edit @runner,
         () => @connections.wait_and_accept([listener.id()]),
@@ -98,7 +98,7 @@ fn Daemon.run(edit self, listener: net.Conn) {
     )
     while @connections.next() is some(event) {
       @handle(event)
-      @poll_if_due()
+      @watch_jobs()
     }
   }
 }
@@ -116,7 +116,14 @@ fn Daemon.shut_down(edit self) {
   @runner.finish_shutdown()
 }
 
-// Call it after each piece of work, so that a crowd of jobs or clients can't hide an overrun.
+// Call it after each piece of work, so that a crowd of jobs or clients can't hide an overrun or a
+// limit. The limits go first, so that a job isn't retried for an overrun that comes after its
+// limit.
+fn Daemon.watch_jobs(edit self) {
+  @runner.enforce_limits()
+  @poll_if_due()
+}
+
 fn Daemon.poll_if_due(edit self) {
   while @runner.take_reading() {}
   if Clock.monotonic() < @next_poll { return }
@@ -126,7 +133,7 @@ fn Daemon.poll_if_due(edit self) {
 }
 
 fn Daemon.start_jobs(edit self) {
-  while @runner.start_next() { @poll_if_due() }
+  while @runner.start_next() { @watch_jobs() }
 }
 
 fn Daemon.handle(edit self, take event: conns.Event<Int>) {

@@ -24,10 +24,11 @@ pub type Outcome =
   | finished(Exit)   // All of its processes ended without the queue killing any.
   | cut_short(Exit)  // Its first process ended, and the queue killed others that were left running.
   | failed(GivenUp)
+  | timed_out
   | canceled
 
 // A job that's stopping keeps its grant, since its processes may still hold that memory.
-pub type Stop = overrun | cancel
+pub type Stop = overrun | timeout | cancel
 pub type State = waiting | running | stopping(Stop) | ended(Outcome)
 
 const max_title_chars = 200
@@ -73,6 +74,13 @@ pub type Job {
   claim every method {
     if old @state is :stopping(:cancel) { @state is :stopping(:cancel) | :ended(:canceled) }
   }
+  // Only a job that has a limit is stopped for time. It's never retried, and never ends as done.
+  claim if @state is :stopping(:timeout) | :ended(:timed_out) { @limit is not none }
+  claim every method {
+    if old @state is :stopping(:timeout) {
+      @state is :stopping(:timeout | :cancel) | :ended(:timed_out)
+    }
+  }
 
 pub fn Job.new(owner: UserId, command: Str, grant: Allowance, limit: Limit?) -> Job {
   Job { owner, title: title_of(command), declared: grant, grant, limit }
@@ -114,6 +122,12 @@ pub fn Job.observe(edit self, size: Kilobytes) -> Bool {
   is_over
 }
 
+pub fn Job.time_out(edit self) {
+  require @state is :running and @limit is not none
+
+  @state = :stopping(:timeout)
+}
+
 // Ends the current attempt. Call it only once all of the attempt's processes have exited.
 pub fn Job.finish(
   edit self,
@@ -137,6 +151,7 @@ pub fn Job.finish(
   @ended_at = ended_at
   match @state {
     :stopping(:overrun) => @retry_or_fail(budget)
+    :stopping(:timeout) => @state = :ended(:timed_out)
     :stopping(:cancel) => @state = :ended(:canceled)
     else => @state = :ended(if killed_leftovers { :cut_short(exit) } else { :finished(exit) })
   }

@@ -9,7 +9,7 @@ import system { LogRecord }
 import tasks
 import unix
 import server/scenarios { CommandResult, HostProcess, run_command, start_command, wait }
-import ./fake_proc { FakeProcessFiles, bare_fork, show }
+import ./fake_proc { FakeProcessFiles, bare_fork, hide, show }
 import ./launch { Launch }
 import ./protocol
 
@@ -318,6 +318,98 @@ test "close readings go on while the daemon is stopping" {
   })
 }
 
+// The cells of a job's row in the list.
+fn listed(id: Int) -> List<Text> {
+  run_command("list --all").stdout.lines()[id + 1].words().map(word => copy word)
+}
+
+fn state_of(id: Int) -> Text { listed(id)[2] }
+
+test "a job is stopped just as it reaches its limit, and is listed as a timeout" {
+  with_queue(queue => {
+    wait(each(0..5) * 55ms)
+    _ = run_command("submit -g 1M -t 2s align")
+    wait(1990ms)
+    expect Exec.signals.is_empty()
+    wait(20ms)
+    expect Exec.signals.has(:term)
+    wait(1m)
+    expect listed(1) == ["1", "root", "timeout", "1M", "-", "0", "0:00:02", "0:00:02", "align"]
+    expect run_command("why 1").stdout == "job 1 ran out of its time limit of 0:00:02\n"
+    expect queue.stderr().lines().last_items(2) == [
+      "warn: ran out of time job=1 grant_kb=1024 peak_kb=0 retries=0 limit_s=2",
+      "error: timeout job=1 grant_kb=1024 peak_kb=0 retries=0 limit_s=2",
+    ]
+  })
+}
+
+test "a job that exits just before its limit is done" {
+  with_queue(_ => {
+    Exec.register("/bin/sh", Script { steps: [:sleep(1990ms)] }, ["brief"])
+    wait(each(0..5) * 55ms)
+    _ = run_command("submit -g 1M -t 2s brief")
+    wait(1m)
+    expect state_of(1) == "done" and Exec.signals.is_empty()
+  })
+}
+
+// Starts job 1, which has a grant of 1M and a limit of 2s, and ignores SIGTERM.
+fn start_deaf_job_with_limit() {
+  Exec.register("/bin/sh", Script { steps: [:sleep(1h)], ignores_signals: true }, ["deaf"])
+  _ = run_command("submit -g 1M -t 2s deaf")
+}
+
+test "a job that's out of time keeps its grant for 5 seconds more, which a cancel doesn't extend" {
+  with_queue(_ => {
+    start_deaf_job_with_limit()
+    wait(4s)
+    expect run_command("why 1").stdout
+      == "job 1 is stopping: it ran out of time, and its processes haven't all exited\n"
+    is_canceled = each(false, true)
+    if is_canceled { _ = run_command("cancel 1") }
+    wait(2900ms)
+    expect not Exec.signals.has(:kill) and run_command("list").stdout.starts_with("1023M free")
+    wait(400ms)
+    expect state_of(1) == if is_canceled { "canceled" } else { "timeout" }
+  })
+}
+
+test "a job that's canceled just before its limit is listed as canceled" {
+  with_queue(queue => {
+    start_deaf_job_with_limit()
+    wait(1900ms)
+    _ = run_command("cancel 1")
+    wait(1m)
+    expect state_of(1) == "canceled" and not queue.stderr().contains("out of time")
+  })
+}
+
+test "a job that overruns after its limit is killed at once, and isn't retried" {
+  with_queue(_ => {
+    start_deaf_job_with_limit()
+    wait(2010ms + each(0..5) * 930ms)
+    expect_an_overrun_is_killed()
+    hide(first_leader())
+    wait(1m)
+    expect state_of(1) == "timeout" and Exec.calls.size == 1
+  })
+}
+
+test "a job that overruns first is retried, however slowly it dies, and gets its whole limit again" {
+  with_queue(_ => {
+    start_deaf_job_with_limit()
+    wait(1s)
+    expect_an_overrun_is_killed()
+    wait(1m)
+    hide(first_leader())
+    while Exec.calls.size < 2 { wait(10ms) }
+    wait(1980ms)
+    expect state_of(1) == "running" and not Exec.signals.has(:term)
+    wait(1m)
+    expect listed(1)[2..7] == ["timeout", "2M", "1.1M", "1", "0:00:07"]
+  })
+}
+
 // Each submission and each start is logged, so this makes them take a tenth of a second.
 type SlowLog {}
 
@@ -376,5 +468,30 @@ test "an overrun doesn't wait for a crowd of clients to be answered" {
     for each in clients { each.add(request) }
     wait(1s)
     expect_a_prompt_kill(() => for each in clients { _ = Net.shutdown(each) })
+  })
+}
+
+// Cancels job 2, which lets in a job with a limit of 1s, and then a crowd that takes 3s to start.
+fn start_ahead_of_a_crowd(command: Str) {
+  _ = run_command("submit -g 1M -t 1s {command}")
+  for _ in 0..30 { _ = run_command("submit -g 1M align") }
+  _ = run_command("cancel 2")
+  wait(10s)
+}
+
+test "a limit doesn't wait for a crowd of jobs to start" {
+  with_slow_queue(() => {
+    start_ahead_of_a_crowd("align")
+    expect listed(3)[2] == "timeout" and Exec.calls.size == 33
+    stop = Exec.signal.calls.filter(call => call.args.kind == :term)[1]
+    expect Exec.spawn.calls.count(start => start.start_index < stop.start_index) <= 3 + 11
+  })
+}
+
+test "a job that exits in time is done, however slow the daemon is to start it and to notice" {
+  with_slow_queue(() => {
+    Exec.register("/bin/sh", Script { steps: [:sleep(990ms)] }, ["brief"])
+    start_ahead_of_a_crowd("brief")
+    expect state_of(3) == "done"
   })
 }

@@ -25,8 +25,8 @@ pub fn list(
       format(each.grant),
       if each.peak == 0 { "-" } else { format_peak(each.peak) },
       "{each.retries}",
-      time_cell(each.time_run(now)),
-      time_cell(each.limit),
+      format_time(each.time_run(now)),
+      format_time(each.limit),
       printf.replace_control_chars(each.title),
     ])
   }
@@ -44,7 +44,7 @@ pub fn list(
   ])
 }
 
-fn time_cell(time: Duration?) -> Text { time.map(each => times.format(each)) else "-" }
+fn format_time(time: Duration?) -> Text { time.map(each => times.format(each)) else "-" }
 
 table label(state: State) -> Str {
   :waiting                      => "waiting"
@@ -54,6 +54,7 @@ table label(state: State) -> Str {
   :ended(:finished(_))          => "error"
   :ended(:cut_short(_))         => "error"
   :ended(:failed(_))            => "failed"
+  :ended(:timed_out)            => "timeout"
   :ended(:canceled)             => "canceled"
 }
 
@@ -73,12 +74,14 @@ pub fn why(queue: Schedule, id: JobId) -> Text {
     :running => "is running with a grant of {grant}"
     :stopping(:overrun) =>
       "is stopping: it reached {peak} with a grant of {grant}, and its processes haven't all exited"
+    :stopping(:timeout) => "is stopping: it ran out of time, and its processes haven't all exited"
     :stopping(:cancel) => "is stopping: it was canceled, and its processes haven't all exited"
     :ended(:finished(exit)) => describe(exit)
     :ended(:cut_short(exit)) => "{describe(exit)}, and left processes running, which were killed"
     :ended(:failed(:no_retries_left)) =>
       "failed with a peak of {peak}: it overran a grant of {grant}, after {subject.retries} retries"
     :ended(:failed(:double_is_over_budget)) => "failed with a peak of {peak}: it overran a grant of {grant}, and twice that is over the budget"
+    :ended(:timed_out) => "ran out of its time limit of {format_time(subject.limit)}"
     :ended(:canceled) => "was canceled"
   }
 

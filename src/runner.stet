@@ -17,7 +17,7 @@ import ./times { Limit }
 
 pub const poll_interval = 250ms
 
-// How long a canceled job has to clean up, between SIGTERM and SIGKILL.
+// How long a job that's canceled or out of time has to clean up, between SIGTERM and SIGKILL.
 pub const grace = 5s
 
 // The daemon keeps one open to talk to a job's tracker, one to wait for its exit, and one for what
@@ -33,6 +33,9 @@ const peak_tolerance: Kilobytes = 4 << 10
 type Attempt {
   family: Family? = none,  // This is none if the command didn't start.
   exit: Exit? = none,
+  // Its limit counts from here, so that it loses no time if the daemon is slow to start it.
+  launched_at: MonotonicTime,
+  ended_in_time: Bool = false,  // At its limit, there was no command left to stop.
   // When it was last known to be running. It ends at a poll, which may be a little later.
   last_seen: MonotonicTime,
   killed_leftovers: Bool = false,
@@ -196,9 +199,10 @@ pub fn Runner.start_next(edit self) -> Bool {
 
   now = Clock.monotonic()
   id = @schedule.start_next(now) else return false
-  @attempts[id] = Attempt { last_seen: now }
+  @attempts[id] = Attempt { launched_at: now, last_seen: now }
   @log(:info, "admitted", id, [("free_kb", @schedule.free())])
   started = @submissions[id].command.start(id, @submissions[id].account)
+  @attempts[id].launched_at = Clock.monotonic()
   if not @commands.add(id, started, stop: exec.StopOptions { grace }) {
     panic("a job only has one attempt at a time")
   }
@@ -229,6 +233,40 @@ pub fn Runner.wait(edit self) {
       }
       :output(_, _) | :writable(_) => panic("only a job's standard error is a pipe")
     }
+  }
+}
+
+// When a job has to be stopped for time. It's none if it has no limit, or is already ending.
+fn Runner.deadline(self, id: JobId) -> MonotonicTime? {
+  require @attempts.has(id)
+
+  if @schedule.job(id).state is not :running or @attempts[id].ended_in_time { return none }
+  @attempts[id].launched_at + (try @schedule.job(id).limit)
+}
+
+pub fn Runner.next_deadline(self) -> MonotonicTime? {
+  @attempts.keys().filter_map(id => @deadline(id)).min()
+}
+
+// Begins to stop each job that has had its whole limit.
+pub fn Runner.enforce_limits(edit self) {
+  now = Clock.monotonic()
+  for id in @attempts.keys() { @enforce_limit(id, now) }
+}
+
+fn Runner.enforce_limit(edit self, id: JobId, now: MonotonicTime) {
+  require @attempts.has(id)
+
+  deadline = @deadline(id) else return
+  if now < deadline { return }
+
+  // `exit` wouldn't do, since a daemon that's busy may not have heard of it yet.
+  if @commands.child(id) is some(child) and not Exec.has_ended(child) {
+    @schedule.time_out(id)
+    @commands.stop(id)
+    @log(:warn, "ran out of time", id)
+  } else {
+    @attempts[id].ended_in_time = true
   }
 }
 
@@ -480,6 +518,7 @@ fn Runner.record_end(edit self, id: JobId, outcome: Outcome) {
     :cut_short(exit) =>
       @log(:warn, "finished: {exit}, and left processes running, which were killed", id)
     :failed(why) => @log(:error, "failed: {why}", id)
+    :timed_out => @log(:error, "timeout", id)
     :canceled => @log(:info, "canceled", id)
   }
 }
@@ -512,6 +551,7 @@ fn Runner.log(
     ("peak_kb", current.peak),
     ("retries", current.retries),
   ]
+  if current.limit is some(limit) { numbers.push(("limit_s", limit.seconds())) }
   numbers.extend(more)
   logging.log(level, message, numbers: numbers)
 }

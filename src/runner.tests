@@ -314,3 +314,13 @@ test "a cancel that's refused signals nothing" {
   runner.run_for(1m)
   expect Exec.signals.is_empty() and runner.state(1) == :running
 }
+
+test "a job isn't stopped for time if it has exited, though the daemon hasn't yet heard" {
+  var runner = Runner.new(100)
+  for program in ["short", "long"] { _ = runner.add(program, 10, 3s) }
+  while runner.start_next() {}
+  _ = tasks.sleep(1m)
+  runner.enforce_limits()
+  runner.run_for(1s)
+  expect runner.state(1) == :ended(:finished(:exited(0))) and runner.state(2) == :ended(:timed_out)
+}

@@ -34,7 +34,9 @@ pub spec fn is_step(before: Job, after: Job) -> Bool {
   is_allowed = match before.state {
     :waiting => after.state is :waiting | :running | :ended(:canceled)
     :running => after.state is :running | :stopping(_) | :ended(:finished(_) | :cut_short(_))
-    :stopping(:overrun) => after.state is :stopping(_) | :waiting | :ended(:failed(_))
+    :stopping(:overrun) =>
+      after.state is :stopping(:overrun | :cancel) | :waiting | :ended(:failed(_))
+    :stopping(:timeout) => after.state is :stopping(:timeout | :cancel) | :ended(:timed_out)
     :stopping(:cancel) => after.state is :stopping(:cancel) | :ended(:canceled)
     :ended(_) => after.state == before.state
   }
@@ -170,6 +172,16 @@ pub fn Schedule.observe(edit self, id: JobId, size: Kilobytes) -> Bool {
   claim changes_only(id, old @jobs, @jobs)
 
   @jobs[id - 1].observe(size)
+}
+
+// Marks a job as out of time. It keeps its grant until `finish`.
+pub fn Schedule.time_out(edit self, id: JobId) {
+  require @has(id) and @job(id).state is :running and @job(id).limit is not none
+
+  claim @job(id).state is :stopping(:timeout)
+  claim changes_only(id, old @jobs, @jobs)
+
+  @jobs[id - 1].time_out()
 }
 
 // Ends a job's attempt and frees its grant. Call it only once all its processes have exited. A job
