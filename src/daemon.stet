@@ -9,6 +9,7 @@ import sockets
 import tasks
 import unix
 import ./accounts
+import ./job
 import ./meter
 import ./protocol { Reply, Request }
 import ./report
@@ -106,7 +107,7 @@ fn Daemon.run(edit self, listener: net.Conn) {
 // The polls go on, since a job can still overrun while it cleans up.
 fn Daemon.shut_down(edit self) {
   @runner.begin_shutdown()
-  tasks.uncanceled(runner.grace, () => meter.run_beside(() => {
+  tasks.uncanceled(job.grace, () => meter.run_beside(() => {
     while @runner.has_commands() and not tasks.is_canceled() {
       tasks.limit_waits(@next_poll - Clock.monotonic(), () => @runner.wait_in_shutdown())
       @poll_if_due()
@@ -193,10 +194,10 @@ fn Daemon.carry_out(edit self, request: Request, peer: sockets.Credentials) -> T
       "{@runner.submit(accounts.of_peer(peer), grant, command, limit)}\n"
     :list(includes_ended) =>
       report.list(@runner.schedule, includes_ended, accounts.names(), Clock.monotonic())
-    :why(id) => report.why(@runner.schedule, id)
+    :why(id) => report.why(@runner.schedule, id, Clock.monotonic())
     :cancel(id) => {
       @runner.cancel(id, peer.user)
-      report.why(@runner.schedule, id)
+      report.why(@runner.schedule, id, Clock.monotonic())
     }
   }
 }

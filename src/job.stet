@@ -6,6 +6,9 @@ import ./times { Limit }
 
 pub const max_retries = 2
 
+// How long a job that's canceled or out of time has to clean up, between SIGTERM and SIGKILL.
+pub const grace = 5s
+
 pub type UserId = Int
 pub const root: UserId = 0
 
@@ -91,6 +94,15 @@ pub fn Job.is_active(self) -> Bool { @state is :running | :stopping(_) }
 // How much of the budget the job takes up now.
 pub fn Job.held(self) -> Kilobytes {
   if @is_active() { @grant } else { 0 }
+}
+
+// When it's due to be gone. It's none if it has no limit, or isn't running or stopping.
+pub fn Job.due(self) -> MonotonicTime? {
+  if @is_active() { @due_if_started(@started_at) } else { none }
+}
+
+pub fn Job.due_if_started(self, start: MonotonicTime) -> MonotonicTime? {
+  start + (try @limit) + grace
 }
 
 // How long its current or last attempt has run. It's none if it's waiting, or has never started.

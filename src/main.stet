@@ -7,6 +7,7 @@ import sockets
 import system
 import ./client
 import ./daemon
+import ./job
 import ./protocol { Request }
 import ./runner
 import ./schedule
@@ -72,11 +73,7 @@ TimeOption is FromText {
 }
 
 fn serve(folder: Path, budget: Allowance) -> u8 {
-  _ = sockets.until_signal(
-    [:int, :term, :hup],
-    runner.grace * 6,
-    () => daemon.serve(folder, budget),
-  )
+  _ = sockets.until_signal([:int, :term, :hup], job.grace * 6, () => daemon.serve(folder, budget))
   0
 }
 

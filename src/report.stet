@@ -63,14 +63,14 @@ claim every state: State {
 }
 
 // Says why a job is waiting, or else what has become of it.
-pub fn why(queue: Schedule, id: JobId) -> Text {
+pub fn why(queue: Schedule, id: JobId, now: MonotonicTime) -> Text {
   if not queue.has(id) { fail Refusal.no_such_job }
 
   subject = queue.job(id)
   grant = format(subject.grant)
   peak = format_peak(subject.peak)
   explanation: Text = match subject.state {
-    :waiting => "is waiting{retry_note(subject)}: {obstacle(queue, id)}"
+    :waiting => "is waiting{retry_note(subject)}: {obstacle(queue, id, now)}"
     :running => "is running with a grant of {grant}"
     :stopping(:overrun) =>
       "is stopping: it reached {peak} with a grant of {grant}, and its processes haven't all exited"
@@ -92,10 +92,17 @@ fn retry_note(subject: Job) -> Text {
   if subject.retries == 0 { "" } else { " for retry {subject.retries} of {job.max_retries}" }
 }
 
-fn obstacle(queue: Schedule, id: JobId) -> Text {
+fn start_note(queue: Schedule, id: JobId, now: MonotonicTime) -> Text {
+  if queue.first_waiting() != id { return "" }
+  reservation = queue.reservation() else return ""
+  ", so it's due to start within {times.format(max(reservation.start - now, 0s).round_up(1s))}"
+}
+
+fn obstacle(queue: Schedule, id: JobId, now: MonotonicTime) -> Text {
   match queue.obstacle(id) {
     some(:behind(first)) => "jobs start in order, and job {first} is next"
     some(:too_little_free(free)) => "it needs {format(queue.job(id).grant)}, and only {format(free)} of {format(queue.budget)} is free"
+      + start_note(queue, id, now)
     some(:too_many_running) => "the queue's limit on open files only lets it run {queue.capacity.with_noun("job", "jobs")} at once"
     none => "it's about to start"
   }

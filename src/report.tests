@@ -9,9 +9,20 @@ fn busy_queue() -> Schedule {
 
 test "a waiting job is told what it's waiting for" {
   queue = busy_queue()
-  expect why(queue, 3) == "job 3 is waiting: it needs 2M, and only 1M of 4M is free\n"
-  expect why(queue, 4) == "job 4 is waiting: jobs start in order, and job 3 is next\n"
-  expect why(queue, each(0, 5)) fails :no_such_job
+  expect why(queue, 3, noon) == "job 3 is waiting: it needs 2M, and only 1M of 4M is free\n"
+  expect why(queue, 4, noon) == "job 4 is waiting: jobs start in order, and job 3 is next\n"
+  expect why(queue, each(0, 5), noon) fails :no_such_job
+}
+
+test "the first in line is told when it's due to start, rounded up and never below zero" {
+  var queue = Schedule.new(4096)
+  _ = queue.submit(1000, "align", 3072, 1m)
+  _ = queue.submit(1000, "sort", 4096)
+  expect queue.start_next(noon) == 1
+  words = "job 2 is waiting: it needs 4M, and only 1M of 4M is free, so it's due to start within"
+  expect why(queue, 2, noon + each(0s, 999ms)) == "{words} 0:01:05\n"
+  expect why(queue, 2, noon + 65s - 1us) == "{words} 0:00:01\n"
+  expect why(queue, 2, noon + each(65s, 66s, 9h)) == "{words} 0:00:00\n"
 }
 
 test "a job is told if it only waits because no more can be watched" {
@@ -20,7 +31,7 @@ test "a job is told if it only waits because no more can be watched" {
   expect queue.start_next(noon) == 1
     and queue.start_next(noon) == 2
     and queue.start_next(noon) is none
-  expect why(queue, 3)
+  expect why(queue, 3, noon)
     == "job 3 is waiting: the queue's limit on open files only lets it run 2 jobs at once\n"
   queue.finish(1, :exited(0), noon)
   expect queue.start_next(noon) == 3
@@ -29,16 +40,16 @@ test "a job is told if it only waits because no more can be watched" {
 test "an overrun is explained at each stage" {
   var queue = busy_queue()
   expect queue.observe(2, 2049)
-  expect why(queue, 2)
+  expect why(queue, 2, noon)
     == "job 2 is stopping: it reached 2.1M with a grant of 2M, and its processes haven't all exited\n"
   queue.finish(2, :killed(9), noon)
-  expect why(queue, 2)
+  expect why(queue, 2, noon)
     == "job 2 is waiting for retry 1 of 2: it needs 4M, and only 3M of 4M is free\n"
   queue.finish(1, :exited(3), noon)
-  expect why(queue, 1) == "job 1 exited with code 3\n"
+  expect why(queue, 1, noon) == "job 1 exited with code 3\n"
   expect queue.start_next(noon) == 2 and queue.observe(2, 5000)
   queue.finish(2, :killed(9), noon)
-  expect why(queue, 2)
+  expect why(queue, 2, noon)
     == "job 2 failed with a peak of 4.9M: it overran a grant of 4M, and twice that is over the budget\n"
 }
 

@@ -7,7 +7,7 @@ import unix
 import ./accounts { Account }
 import ./family { Family, Snapshot }
 import ./footprint { Inheritances, Sample }
-import ./job { Exit, Outcome, UserId }
+import ./job { Exit, Outcome, UserId, grace }
 import ./launch { Launch }
 import ./meter { Meter, Order, Subject }
 import ./procfs
@@ -16,9 +16,6 @@ import ./sizes { Allowance, Kilobytes }
 import ./times { Limit }
 
 pub const poll_interval = 250ms
-
-// How long a job that's canceled or out of time has to clean up, between SIGTERM and SIGKILL.
-pub const grace = 5s
 
 // The daemon keeps one open to talk to a job's tracker, one to wait for its exit, and one for what
 // its shell may complain of.

@@ -2,6 +2,7 @@
 must only panic explicitly
 
 import ./job { Exit, Job, UserId }
+import ./reservation { Reservation }
 import ./sizes { Allowance, Kilobytes }
 import ./times { Limit }
 
@@ -114,8 +115,15 @@ pub fn Schedule.submit(
   @jobs.size
 }
 
-fn Schedule.first_waiting(self) -> JobId? {
+pub fn Schedule.first_waiting(self) -> JobId? {
   (try @jobs.find_where(each => each.state is :waiting)) + 1
+}
+
+// The reservation of the first in line. It's none if that job fits now, or can't without the memory
+// of a job that has no limit.
+pub fn Schedule.reservation(self) -> Reservation? {
+  first = @job(try @first_waiting())
+  reservation.reserve(@jobs, try Allowance.of(first.grant - @free()))
 }
 
 // Returns none if the job can start now. Jobs start strictly in order, since a stream of small ones

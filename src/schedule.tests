@@ -124,3 +124,27 @@ test "a grant of any size is doubled twice and no more" {
   expect schedule.job(1).state == :ended(:failed(:no_retries_left))
   expect schedule.job(1).peak == 4 * declared + 1 and schedule.start_all() == []
 }
+
+fn with_timed_jobs(budget: Allowance, jobs: [(Allowance, Limit?)]) -> Schedule {
+  var schedule = Schedule.new(budget)
+  for (grant, limit) in jobs { _ = schedule.submit(ann, "job", grant, limit) }
+  schedule
+}
+
+test "the reserved start is when just enough jobs are due, with all that are due at that moment" {
+  for (grant, limit, spare) in [(2, 1m, 1), (3, 1m, 0), (4, 2m, 6), (10, 2m, 0), (11, 1h, 4)] {
+    var schedule =
+      with_timed_jobs(16, [(5, 1h), (3, 2m), (1, none), (2, 1m), (4, 2m), (grant, none)])
+    expect schedule.start_all() == [1, 2, 3, 4, 5]
+    expect schedule.reservation() == Reservation { start: noon + limit + 5s, spare }
+  }
+}
+
+test "a job that needs the memory of one with no limit has no reserved start" {
+  var schedule = with_timed_jobs(16, [(2, none), (8, 1m), (15, none)])
+  expect schedule.start_all() == [1, 2] and schedule.reservation() is none
+  schedule.cancel(1, ann)
+  expect schedule.reservation() is none
+  schedule.finish(1, :stopped, noon)
+  expect schedule.reservation() == Reservation { start: noon + 65s, spare: 1 }
+}
