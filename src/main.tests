@@ -21,10 +21,12 @@ const machine_files: [(Str, [u8])] = [
 ]
 
 // Runs a scene beside a daemon that has a budget of 1G.
-fn with_queue(scene: fn(HostProcess)) {
+fn with_queue(scene: fn(HostProcess)) { with_budget("1G", scene) }
+
+fn with_budget(budget: Str, scene: fn(HostProcess)) {
   scenarios.run(main, autostart: false, files: machine_files, () => {
     Exec.register("/bin/sh", Script { steps: [:sleep(10s)] })
-    queue = start_command("serve --budget 1G")
+    queue = start_command("serve --budget {budget}")
     wait(1s)
     scene(queue)
   })
@@ -407,6 +409,38 @@ test "a job that overruns first is retried, however slowly it dies, and gets its
     expect state_of(1) == "running" and not Exec.signals.has(:term)
     wait(1m)
     expect listed(1)[2..7] == ["timeout", "2M", "1.1M", "1", "0:00:07"]
+  })
+}
+
+fn running_jobs() -> List<Text> {
+  rows = run_command("list").stdout.lines().filter(row => row.contains(" running "))
+  rows.map(row => copy row.words().list()[0])
+}
+
+test "short jobs pass a large one that's waiting, and each of the others is told why it can't" {
+  with_budget("16G", queue => {
+    Exec.register("/bin/sh", Script { steps: [:sleep(10m)] }, ["long"])
+    for options in ["10G -t 60s", "16G", "4G -t 2m", "4G", "4G -t 30s", "4G -t 30s"] {
+      _ = run_command("submit -g {options} long")
+    }
+
+    expect running_jobs() == ["1", "5"]
+    expect [2, 4, 6].map(id => run_command("why {id}").stdout) == [
+      "job 2 is waiting: it needs 16G, and only 2G of 16G is free, so it's due to start within 0:01:05\n",
+      "job 4 is waiting: jobs start in order, and job 2 is next\n",
+      "job 6 is waiting: it needs 4G, and only 2G of 16G is free\n",
+    ]
+
+    _ = run_command("cancel 5")
+    wait(1s)
+    expect running_jobs() == ["1", "6"]
+    _ = run_command("cancel 6")
+    wait(1s)
+    expect running_jobs() == ["1"]
+    expect run_command("why 3").stdout == "job 3 is waiting: starting it now could delay job 2\n"
+
+    admissions = queue.stderr().lines().filter(line => line.contains("admitted"))
+    expect admissions.map(line => line.ends_with(" first_in_line=2")) == [false, true, true]
   })
 }
 

@@ -99,11 +99,12 @@ fn start_note(queue: Schedule, id: JobId, now: MonotonicTime) -> Text {
 }
 
 fn obstacle(queue: Schedule, id: JobId, now: MonotonicTime) -> Text {
-  match queue.obstacle(id) {
+  match queue.obstacle(id, now) {
     some(:behind(first)) => "jobs start in order, and job {first} is next"
     some(:too_little_free(free)) => "it needs {format(queue.job(id).grant)}, and only {format(free)} of {format(queue.budget)} is free"
       + start_note(queue, id, now)
     some(:too_many_running) => "the queue's limit on open files only lets it run {queue.capacity.with_noun("job", "jobs")} at once"
+    some(:could_delay(first)) => "starting it now could delay job {first}"
     none => "it's about to start"
   }
 }

@@ -9,6 +9,12 @@ pub data Reservation {
   spare: Kilobytes,      // what would still be free then, once the first in line had started
 }
 
+// Whether a job could start now and leave the reserved start no later.
+pub fn Reservation.allows(self, later: Job, now: MonotonicTime) -> Bool {
+  due = later.due_if_started(now) else return false
+  due <= @start or later.grant <= @spare
+}
+
 type Departure { due: MonotonicTime, grant: Allowance }
 
 fn freed_by(departures: [Departure], moment: MonotonicTime) -> Kilobytes {

@@ -197,7 +197,7 @@ pub fn Runner.start_next(edit self) -> Bool {
   now = Clock.monotonic()
   id = @schedule.start_next(now) else return false
   @attempts[id] = Attempt { launched_at: now, last_seen: now }
-  @log(:info, "admitted", id, [("free_kb", @schedule.free())])
+  @log_admission(id)
   started = @submissions[id].command.start(id, @submissions[id].account)
   @attempts[id].launched_at = Clock.monotonic()
   if not @commands.add(id, started, stop: exec.StopOptions { grace }) {
@@ -206,6 +206,15 @@ pub fn Runner.start_next(edit self) -> Bool {
 
   @attempts[id].family = @new_family(id)
   true
+}
+
+fn Runner.log_admission(self, id: JobId) {
+  var numbers: List<(LogLine, Int)> = [("free_kb", @schedule.free())]
+  if @schedule.first_waiting() is some(first) and first < id {
+    numbers.push(("first_in_line", first))
+  }
+
+  @log(:info, "admitted", id, numbers)
 }
 
 fn Runner.new_family(self, id: JobId) -> Family? {

@@ -12,7 +12,11 @@ pub type JobId = Int
 pub type Refusal = over_budget | no_such_job | not_yours | already_ended
 
 // Why a waiting job hasn't started.
-pub type Obstacle = behind(first: JobId) | too_little_free(free: Kilobytes) | too_many_running
+pub type Obstacle =
+  | behind(first: JobId)
+  | too_little_free(free: Kilobytes)
+  | too_many_running
+  | could_delay(first: JobId)
 
 // How many jobs the daemon can watch at once.
 pub type Capacity = Int where it >= 1
@@ -59,6 +63,20 @@ pub spec fn keeps_each_job(before: [Job], after: [Job]) -> Bool {
 pub spec fn changes_only(id: JobId, before: [Job], after: [Job]) -> Bool {
   before.size == after.size
     and every at in 0..before.size { at == id - 1 or after[at] == before[at] }
+}
+
+// What every waiting job is judged by, worked out once for them all.
+type Front { first: JobId, free: Kilobytes, is_full: Bool, reservation: Reservation? }
+
+// A stream of small jobs mustn't keep a large one waiting forever, so a job only passes the first
+// in line if that's sure not to delay it.
+fn Front.obstacle(self, id: JobId, waiting: Job, now: MonotonicTime) -> Obstacle? {
+  is_later = id != @first
+  if is_later and waiting.limit is none { return :behind(@first) }
+  if waiting.grant > @free { return :too_little_free(@free) }
+  if @is_full { return :too_many_running }
+  is_allowed = @reservation is some(reserved) and reserved.allows(waiting, now)
+  if is_later and not is_allowed { :could_delay(@first) } else { none }
 }
 
 pub type Schedule {
@@ -126,26 +144,42 @@ pub fn Schedule.reservation(self) -> Reservation? {
   reservation.reserve(@jobs, try Allowance.of(first.grant - @free()))
 }
 
-// Returns none if the job can start now. Jobs start strictly in order, since a stream of small ones
-// could otherwise keep a large one waiting forever.
-pub fn Schedule.obstacle(self, id: JobId) -> Obstacle? {
+fn Schedule.front(self) -> Front? {
+  Front {
+    first: try @first_waiting(),
+    free: @free(),
+    is_full: @jobs.count(each => each.is_active()) >= @capacity,
+    reservation: @reservation(),
+  }
+}
+
+// Returns none if the job can start now.
+pub fn Schedule.obstacle(self, id: JobId, now: MonotonicTime) -> Obstacle? {
   require @has(id) and @job(id).state is :waiting
 
-  if @first_waiting() is some(first) and first != id { return :behind(first) }
-  if @job(id).grant > @free() { return :too_little_free(@free()) }
-  if @jobs.count(each => each.is_active()) >= @capacity { return :too_many_running }
+  front = @front() else panic("this job is waiting")
+  front.obstacle(id, @job(id), now)
+}
+
+fn Schedule.next_to_start(self, now: MonotonicTime) -> JobId? {
+  front = try @front()
+  for at, each in @jobs {
+    if each.state is :waiting and front.obstacle(at + 1, each, now) is none { return at + 1 }
+  }
+
   none
 }
 
-// Marks the next job as running and returns it, if nothing is in its way.
+// Marks the oldest job that has nothing in its way as running, and returns it.
 pub fn Schedule.start_next(edit self, now: MonotonicTime) -> JobId? {
-  // It's the oldest waiting job, and it now counts as running.
+  // It now counts as running, and it only passes an older job if it has a limit.
   claim if result is some(id) {
     @has(id)
       and (old self).job(id).state is :waiting
       and @job(id).state is :running
       and @job(id).started_at == now
-      and every earlier in @jobs[..id - 1] { earlier.state is not :waiting }
+      and (@job(id).limit is not none
+        or every earlier in @jobs[..id - 1] { earlier.state is not :waiting })
   }
 
   claim if result is some(id) { changes_only(id, old @jobs, @jobs) } else { @jobs == old @jobs }
@@ -158,8 +192,7 @@ pub fn Schedule.start_next(edit self, now: MonotonicTime) -> JobId? {
   // The queue is never stuck: nothing waits on an idle machine.
   claim if @jobs.any(each => each.state is :waiting) { @jobs.any(each => each.is_active()) }
 
-  id = try @first_waiting()
-  if @obstacle(id) is not none { return none }
+  id = try @next_to_start(now)
   @jobs[id - 1].start(now)
   id
 }

@@ -8,9 +8,9 @@ fn with_jobs(budget: Allowance, grants: [Allowance]) -> Schedule {
   schedule
 }
 
-fn Schedule.start_all(edit self) -> List<JobId> {
+fn Schedule.start_all(edit self, now: MonotonicTime = noon) -> List<JobId> {
   var started = List<JobId>()
-  while @start_next(noon) is some(id) { started.push(id) }
+  while @start_next(now) is some(id) { started.push(id) }
   started
 }
 
@@ -21,10 +21,11 @@ test "jobs start while their grants fit, up to the exact budget" {
   expect schedule.start_all() == [3] and schedule.free() == 39
 }
 
-test "a small job doesn't pass a large one, and each knows why it waits" {
+test "a small job with no limit doesn't pass a large one, and each knows why it waits" {
   var schedule = with_jobs(100, [60, 50, 10])
   expect schedule.start_all() == [1]
-  expect schedule.obstacle(2) == :too_little_free(40) and schedule.obstacle(3) == :behind(2)
+  expect schedule.obstacle(2, noon) == :too_little_free(40)
+    and schedule.obstacle(3, noon) == :behind(2)
   schedule.finish(1, :exited(0), noon)
   expect schedule.start_all() == [2, 3]
 }
@@ -147,4 +148,50 @@ test "a job that needs the memory of one with no limit has no reserved start" {
   expect schedule.reservation() is none
   schedule.finish(1, :stopped, noon)
   expect schedule.reservation() == Reservation { start: noon + 65s, spare: 1 }
+}
+
+test "a job passes if it's due by the reserved start, and not if it's a moment later" {
+  var schedule = with_timed_jobs(16, [(10, 1m), (16, none)])
+  expect schedule.start_all() == [1]
+  for _ in 0..2 { _ = schedule.submit(ann, "job", 1, 30s) }
+  expect schedule.start_next(noon + 30s) == 3
+  expect schedule.start_all(noon + 30s + 1us) == []
+}
+
+test "jobs that outlast the reserved start share what the first in line leaves" {
+  var schedule = with_timed_jobs(16, [(10, 1m), (12, none), (3, 1h), (2, 1h), (1, 1h)])
+  expect schedule.start_all() == [1, 3, 5] and schedule.free() == 2
+  expect schedule.obstacle(4, noon) == :could_delay(2)
+  schedule.cancel(1, ann)
+  schedule.finish(1, :stopped, noon)
+  expect schedule.start_all() == [2]
+}
+
+test "nobody passes a job that has no reserved start" {
+  var schedule = with_timed_jobs(16, [(2, none), (8, 1m), (15, none), (1, 10s)])
+  expect schedule.start_all() == [1, 2] and schedule.obstacle(4, noon) == :could_delay(3)
+  schedule.cancel(1, ann)
+  schedule.finish(1, :stopped, noon)
+  expect schedule.start_all() == [4]
+}
+
+test "a job doesn't pass on the memory of one that was due after the reserved start" {
+  var schedule = with_timed_jobs(16, [(8, 1m), (4, 2m), (12, none), (4, 1h)])
+  expect schedule.start_all() == [1, 2]
+  expect schedule.start_all(noon + each(90s, 1h)) == []
+}
+
+test "a requeued job has to earn its pass again, unless it has become first in line" {
+  var schedule = with_timed_jobs(16, [(8, 1m), (13, none), (2, 1h)])
+  expect schedule.start_all() == [1, 3]
+  schedule.overrun(3, 3)
+  expect schedule.start_all() == [] and schedule.obstacle(3, noon) == :could_delay(2)
+  schedule.overrun(1, 9)
+  expect schedule.start_all() == [1]
+}
+
+test "a job that could pass is still bound by how many can be watched" {
+  var schedule = Schedule.new(16, capacity: 2)
+  for grant in [10, 16, 1, 1] { _ = schedule.submit(ann, "job", grant, 1m) }
+  expect schedule.start_all() == [1, 3] and schedule.obstacle(4, noon) == :too_many_running
 }
