@@ -1,3 +1,5 @@
+import random
+
 const ann = 1000
 const bob = 1001
 const noon = MonotonicTime.distant_past() + 12h
@@ -194,4 +196,87 @@ test "a job that could pass is still bound by how many can be watched" {
   var schedule = Schedule.new(16, capacity: 2)
   for grant in [10, 16, 1, 1] { _ = schedule.submit(ann, "job", grant, 1m) }
   expect schedule.start_all() == [1, 3] and schedule.obstacle(4, noon) == :too_many_running
+}
+
+// A slow, plain model of who starts when. Its times are whole seconds after noon.
+type ModelJob { grant: Int, limit: Int?, is_waiting: Bool = true, since: Int? = none }
+type Model { budget: Int, capacity: Int, jobs: List<ModelJob> = [], now: Int = 0 }
+
+fn ModelJob.is_there_at(self, second: Int) -> Bool {
+  since = @since else return false
+  limit = @limit else return true
+  second < since + limit + 5
+}
+
+fn Model.fits_now(self, at: Int) -> Bool {
+  running = @jobs.filter(each => each.since is not none)
+  running.size < @capacity and running.sum(each => each.grant) + @jobs[at].grant <= @budget
+}
+
+fn Model.reserved_start(self, first: Int) -> Int? {
+  for second in 0..@now + 30 {
+    held = @jobs.sum(each => if each.is_there_at(second) { each.grant } else { 0 })
+    if held + @jobs[first].grant <= @budget { return second }
+  }
+
+  none
+}
+
+fn Model.start_all(edit self) -> List<JobId> {
+  var started = List<JobId>()
+  for at in 0..@jobs.size {
+    if not @jobs[at].is_waiting or not @fits_now(at) { continue }
+    first = @jobs.find_where(each => each.is_waiting) else panic("this one is")
+    var trial = copy self
+    trial.jobs[at] = ModelJob { ..@jobs[at], is_waiting: false, since: @now }
+    if at != first {
+      before = @reserved_start(first) else continue
+      after = trial.reserved_start(first) else continue
+      if @jobs[at].limit is none or after > before { continue }
+    }
+
+    @jobs = trial.jobs
+    started.push(at + 1)
+  }
+
+  started
+}
+
+test "jobs start just when a plain model says so" (seed: u32) {
+  var rng = random.new(seed), model = Model { budget: 16, capacity: 2 + rng.below(6) }
+  var schedule = Schedule.new(16, model.capacity)
+  for _ in 0..60 {
+    model.now += rng.below(3)
+    now = noon + 1s * model.now
+    live = List
+      .filled_by(model.jobs.size, at => at)
+      .filter(at => schedule.jobs[at].state is not :ended(_))
+    if rng.below(5) < 3 or live.is_empty() {
+      grant = 1 + rng.below(if rng.below(3) == 0 { 16 } else { 4 })
+      seconds: Int? = if rng.below(6) == 0 { none } else { 1 + rng.below(20) }
+      _ = schedule.submit(ann, "job", grant, seconds.map(each => Limit(1s * each)))
+      model.jobs.push(ModelJob { grant, limit: seconds })
+    } else {
+      at = live[rng.below(min(live.size, 5))]
+      match (schedule.jobs[at].state, rng.below(4)) {
+        (:running, 0) => expect schedule.observe(at + 1, 99)
+        (:running, 1) if model.jobs[at].limit is not none => schedule.time_out(at + 1)
+        (:waiting, _) | (_, 2) => schedule.cancel(at + 1, ann)
+        else => schedule.finish(at + 1, :exited(0), now)
+      }
+
+      // The model is told of ends and retries, which other tests check.
+      changed = schedule.jobs[at]
+      if not changed.is_active() {
+        is_waiting = changed.state is :waiting
+        model.jobs[at] = ModelJob { grant: changed.grant, limit: model.jobs[at].limit, is_waiting }
+      }
+    }
+
+    expect schedule.start_all(now) == model.start_all()
+    if model.jobs.find_where(each => each.is_waiting) is some(first) {
+      if model.jobs[first].grant <= schedule.free() { continue }
+      expect schedule.reservation()?.start == model.reserved_start(first).map(at => noon + 1s * at)
+    }
+  }
 }
