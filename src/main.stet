@@ -20,6 +20,7 @@ claim never uses Exec.spawn except [runner.Runner.start_next]
 claim never uses ProcessControl.signal_exact except [runner.Runner.kill]
 claim never uses schedule.Schedule.observe except [runner.Runner.enforce]
 claim never uses runner.Runner.enforce except [runner.Runner.check_size, runner.Runner.take_reading]
+claim never uses schedule.Schedule.time_out except [runner.Runner.enforce_limit]
 claim never uses schedule.Schedule.cancel except [daemon.Daemon.carry_out]
 claim never uses schedule.Schedule.submit except [daemon.Daemon.carry_out]
 

@@ -89,6 +89,12 @@ pub type Runner {
       @attempts.has(id) and identical(@attempts[id].family, attempt.family)
     }
   }
+  // The moment that an attempt's limit counts from never moves.
+  claim every method {
+    every id, attempt in old @attempts {
+      if @attempts.get(id) is some(now) { now.launched_at == attempt.launched_at }
+    }
+  }
   // An attempt whose leftovers were killed never ends as if they had finished.
   claim every method {
     every id, attempt in old @attempts {
@@ -191,6 +197,11 @@ pub fn Runner.start_next(edit self) -> Bool {
     identical((old @submissions)[started], Submission { command, account })
   }
 
+  // Its limit counts from a reading of the clock that's taken once its command has been started.
+  claim after Launch.start(_, started) returned _ {
+    last Clock.monotonic returned time and @attempts[started].launched_at == time
+  }
+
   claim Launch.start.calls.size <= 1
   claim never uses Exec.spawn except [Launch.start]
 
@@ -256,15 +267,29 @@ pub fn Runner.next_deadline(self) -> MonotonicTime? {
 
 // Begins to stop each job that has had its whole limit.
 pub fn Runner.enforce_limits(edit self) {
-  now = Clock.monotonic()
-  for id in @attempts.keys() { @enforce_limit(id, now) }
+  for id in @attempts.keys() { @enforce_limit(id) }
 }
 
-fn Runner.enforce_limit(edit self, id: JobId, now: MonotonicTime) {
+fn Runner.enforce_limit(edit self, id: JobId) {
   require @attempts.has(id)
 
+  // No job is stopped for time before its attempt has had its whole limit.
+  claim before Schedule.time_out(_, stopped) {
+    stopped == id
+      and (old @schedule).job(id).limit is some(limit)
+      and last Clock.monotonic returned now
+      and now >= (old @attempts)[id].launched_at + limit
+  }
+
+  claim before children.Children<JobId>.stop(_, stopped) {
+    stopped == id and Schedule.time_out returned _
+  }
+
+  claim changes_only(id, old @schedule.jobs, @schedule.jobs)
+  claim keeps_others(id, old @attempts, @attempts)
+
   deadline = @deadline(id) else return
-  if now < deadline { return }
+  if Clock.monotonic() < deadline { return }
 
   // `exit` wouldn't do, since a daemon that's busy may not have heard of it yet.
   if @commands.child(id) is some(child) and not Exec.has_ended(child) {

@@ -2,7 +2,7 @@
 must only panic explicitly
 
 import ./job { Exit, Job, UserId }
-import ./reservation { Reservation }
+import ./reservation { Reservation, due_by }
 import ./sizes { Allowance, Kilobytes }
 import ./times { Limit }
 
@@ -93,6 +93,39 @@ pub type Schedule {
   // Job's own claims would allow a job to be swapped for a new one, with its retries back at 0.
   claim every method { keeps_each_job(old @jobs, @jobs) }
 
+spec fn Schedule.is_first(self, id: JobId) -> Bool {
+  @has(id)
+    and @job(id).state is :waiting
+    and every earlier in @jobs[..id - 1] { earlier.state is not :waiting }
+}
+
+// Whether this much would be free at that moment, if every job stayed until it's due. A reserved
+// start is the earliest such moment.
+spec fn Schedule.has_room_at(self, size: Int, moment: MonotonicTime) -> Bool {
+  granted(@jobs) - due_by(@jobs, moment) + size <= @budget
+}
+
+// Whether `first` has a reserved start, by which `later` would be due or there's room for both.
+spec fn Schedule.may_pass(self, later: Job, first: Job, now: MonotonicTime) -> Bool {
+  later.limit is some(limit)
+    and granted(@jobs) + first.grant > @budget
+    and @has_room_at(first.grant, MonotonicTime.distant_future())
+    and every moment: MonotonicTime {
+      if @has_room_at(first.grant, moment) {
+        now + limit + 5s <= moment or @has_room_at(first.grant + later.grant, moment)
+      }
+    }
+}
+
+spec fn Schedule.may_start(self, id: JobId, now: MonotonicTime) -> Bool {
+  @has(id)
+    and @job(id).state is :waiting
+    and granted(@jobs) + @job(id).grant <= @budget
+    and @jobs.count(each => each.is_active()) < @capacity
+    and @first_waiting() is some(first)
+    and (id == first or @may_pass(@job(id), @job(first), now))
+}
+
 pub fn Schedule.new(budget: Allowance, capacity: Capacity = any_number) -> Schedule {
   Schedule { budget, capacity }
 }
@@ -134,12 +167,21 @@ pub fn Schedule.submit(
 }
 
 pub fn Schedule.first_waiting(self) -> JobId? {
+  claim every id in 1..=@jobs.size { (result == id) == @is_first(id) }
+  claim if result is some(id) { @has(id) }
+
   (try @jobs.find_where(each => each.state is :waiting)) + 1
 }
 
 // The reservation of the first in line. It's none if that job fits now, or can't without the memory
 // of a job that has no limit.
 pub fn Schedule.reservation(self) -> Reservation? {
+  claim if @first_waiting() is some(id) and granted(@jobs) + @job(id).grant > @budget {
+    every moment: MonotonicTime {
+      @has_room_at(@job(id).grant, moment) == (result is some(found) and found.start <= moment)
+    }
+  }
+
   first = @job(try @first_waiting())
   reservation.reserve(@jobs, try Allowance.of(first.grant - @free()))
 }
@@ -157,11 +199,16 @@ fn Schedule.front(self) -> Front? {
 pub fn Schedule.obstacle(self, id: JobId, now: MonotonicTime) -> Obstacle? {
   require @has(id) and @job(id).state is :waiting
 
+  claim (result is none) == @may_start(id, now)
+
   front = @front() else panic("this job is waiting")
   front.obstacle(id, @job(id), now)
 }
 
 fn Schedule.next_to_start(self, now: MonotonicTime) -> JobId? {
+  claim if result is some(id) { @may_start(id, now) }
+  claim every id in 1..(result else @jobs.size + 1) { not @may_start(id, now) }
+
   front = try @front()
   for at, each in @jobs {
     if each.state is :waiting and front.obstacle(at + 1, each, now) is none { return at + 1 }
@@ -183,6 +230,19 @@ pub fn Schedule.start_next(edit self, now: MonotonicTime) -> JobId? {
   }
 
   claim if result is some(id) { changes_only(id, old @jobs, @jobs) } else { @jobs == old @jobs }
+
+  // It's the oldest of those that may start, and none is left waiting that may.
+  claim if result is some(id) { (old self).may_start(id, now) }
+  claim every id in 1..(result else @jobs.size + 1) { not (old self).may_start(id, now) }
+
+  // A job that's still first in line would fit at every moment that it would have before.
+  claim every id in 1..=@jobs.size {
+    if (old self).is_first(id) and result != id {
+      every moment: MonotonicTime {
+        if (old self).has_room_at(@job(id).grant, moment) { @has_room_at(@job(id).grant, moment) }
+      }
+    }
+  }
 
   // The oldest waiting job is only held back if its grant doesn't fit, or no more can be watched.
   claim if result is none and @jobs.first_where(each => each.state is :waiting) is some(next) {
