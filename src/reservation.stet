@@ -15,7 +15,7 @@ pub fn Reservation.allows(self, later: Job, now: MonotonicTime) -> Bool {
   due <= @start or later.grant <= @spare
 }
 
-// The memory that's free by this moment, and isn't now, if every job stays until it's due.
+// How much of what's granted now is given back by this moment, if every job stays until it's due.
 pub spec fn due_by(jobs: [Job], moment: MonotonicTime) -> Int {
   jobs.sum(each => if is_due_by(each, moment) { each.grant } else { 0 })
 }
@@ -70,12 +70,6 @@ proof fn frees_no_more(departures: [Departure], a: MonotonicTime, b: MonotonicTi
   }
 
   claim total_by(departures, a) <= total_by(departures, b)
-
-  sum_le(
-    departures,
-    each => if each.due <= a { each.grant } else { 0 },
-    each => if each.due <= b { each.grant } else { 0 },
-  )
 }
 
 // Finds the earliest moment at which the jobs that are due will have freed `shortfall` between
@@ -92,26 +86,19 @@ pub fn reserve(jobs: [Job], shortfall: Allowance) -> Reservation? {
   departures = departures_of(jobs)
   moments = departures.map(each => each.due).sorted()
   at = moments.partition_point(each => freed_by(departures, each) < shortfall)
+
+  // What's freed only changes at those moments, and only grows, so this holds between them too.
   prove at == 0 or total_by(departures, moments[at - 1]) < shortfall
   prove every each in departures { moments.has(each.due) }
   prove every moment: MonotonicTime {
-    if at < moments.size and moments[at] <= moment { total_by(departures, moment) >= shortfall }
+    (total_by(departures, moment) >= shortfall) == (at < moments.size and moments[at] <= moment)
   } by {
     if at < moments.size and moments[at] <= moment {
       frees_no_more(departures, moments[at], moment)
-    }
-  }
-
-  prove every moment: MonotonicTime {
-    if at == moments.size or moment < moments[at] { total_by(departures, moment) < shortfall }
-  } by {
-    if at == moments.size or moment < moments[at] {
-      if at > 0 {
-        frees_no_more(departures, moment, moments[at - 1])
-      } else {
-        prove every each in departures { each.due > moment }
-        prove total_by(departures, moment) == 0
-      }
+    } else if at > 0 {
+      frees_no_more(departures, moment, moments[at - 1])
+    } else {
+      prove every each in departures { each.due > moment }
     }
   }
 

@@ -238,6 +238,10 @@ fn Runner.new_family(self, id: JobId) -> Family? {
 pub fn Runner.wait(edit self) {
   meter.until_reading(() => @commands.wait())
   while @commands.next() is some(event) {
+    invariant every id, attempt in old @attempts {
+      @attempts.has(id) and (@attempts[id].killed_leftovers or not attempt.killed_leftovers)
+    }
+
     match event {
       :error(id, bytes) => {
         @attempts[id].complaint.extend(bytes)
