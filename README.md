@@ -1,8 +1,8 @@
 # memq
-A job queue for one shared Linux machine. Each job declares a memory grant, and jobs start, in order, while the running grants fit the machine's budget. A job whose resident size goes over its grant is killed, and requeued with double the grant. After two such retries it's marked failed, with its peak size.
+A job queue for one shared Linux machine. Each job declares a memory grant, and jobs start, in order, while the running grants fit the machine's budget. A job that has a time limit may pass a larger one that's waiting. A job whose resident size goes over its grant is killed, and requeued with double the grant. After two such retries it's marked failed, with its peak size.
 
 ## Running it
-Build it with `stet release -o out/memq`, and put out/ on the PATH. It needs Linux 4.14 or later, and the `env` of coreutils 8.30 or later. Start the daemon as root, so that it can run each job as the user who submitted it. It logs admissions, overruns, requeues and failures to standard error.
+Build it with `stet release -o out/memq`, and put out/ on the PATH. It needs Linux 4.14 or later, and the `env` of coreutils 8.30 or later. Start the daemon as root, so that it can run each job as the user who submitted it. It logs admissions, overruns, requeues, timeouts and failures to standard error.
 
     memq serve --budget 16G
 
@@ -14,9 +14,9 @@ Then anyone on the machine can use it:
     2
     $ memq list
     4G free of 16G
-    JOB  USER  STATE    GRANT  PEAK  RETRIES  COMMAND
-      1  ann   running    12G  1.8M        0  sleep 600
-      2  ann   waiting     8G     -        0  sh -c 'echo hello'
+    JOB  USER  STATE    GRANT  PEAK  RETRIES     TIME  LIMIT  COMMAND
+      1  ann   running    12G  1.8M        0  0:00:04      -  sleep 600
+      2  ann   waiting     8G     -        0        -      -  sh -c 'echo hello'
     $ memq why 2
     job 2 is waiting: it needs 8G, and only 4G of 16G is free
     $ memq cancel 1
@@ -24,12 +24,41 @@ Then anyone on the machine can use it:
 
 - A job runs in the folder that it was submitted from, with the same variables and umask. Its output and errors are added to memq-JOB.out there. A retry runs the command again from its start.
 - If a script starts work in the background, as with `nohup work &`, end it with `wait`. Once a job's first process has ended, its others only get 5 seconds more. They're then killed, and the job is listed as `error`, whatever its exit code.
-- `memq list --all` includes the jobs that have ended, and `memq why` says how one ended. The list cuts a command to 200 characters.
+- `memq list --all` includes the jobs that have ended, and `memq why` says how one ended. The list cuts a command to 200 characters. Its TIME is how long the current or last attempt has run.
 - A size is a whole number and then K, M, G or T, which are powers of 1,024.
 - The daemon's socket is in /run/memq. To try it without root, set `MEMQ_DIR` to a folder of your own, for both the daemon and its clients. It then runs only your jobs.
 - The daemon's limit on open files sets how many jobs it can watch at once, which is 288 under `ulimit -n 1024`. The rest wait.
 - The queue is kept in memory. Stopping the daemon stops the running jobs, and logs each job that's dropped, with its whole command.
 - The queue is for colleagues, and doesn't hold off a hostile user. One who keeps 128 connections busy locks out every other client, and a job that kills its tracker, the process that starts its command, can leave a process behind unwatched.
+
+## Time limits and passing
+`memq submit --time 90m`, or `-t`, gives a job a limit, which is a whole number and then s, m, h or d, up to 365d. Each attempt gets the whole limit, including its leftovers' 5 seconds. At the limit the job gets SIGTERM, and SIGKILL 5 seconds later. It's then listed as `timeout`, whatever its exit code, and isn't retried.
+
+In return, a job with a limit can start ahead of its turn.
+
+- A running job is *due* to be gone 5 seconds after its limit. One with no limit is never due.
+- The oldest waiting job is first in line, and starts as soon as it fits. Until then, its *reserved start* is the earliest moment at which it would fit, if every job stayed until it's due.
+- A later job passes it if it has a limit, fits now, and leaves that moment no later. So either it's due by then, or there's room for both then. The oldest are tried first, and only the first in line is protected.
+- If the first in line needs the memory of a job that has no limit, it has no reserved start, and nobody passes it. So a limit on a long job helps everyone.
+
+Here the budget is 16G, and job 2 is waiting for job 1's memory:
+
+    $ memq list
+    2G free of 16G
+    JOB  USER  STATE    GRANT    PEAK  RETRIES     TIME    LIMIT  COMMAND
+      1  ann   running    10G    8.2G        0  0:20:00  1:00:00  assemble
+      2  bob   waiting    12G       -        0        -        -  align
+      3  ann   running     3G    2.5G        0  0:02:00  8:00:00  count
+      4  bob   waiting     2G       -        0        -  8:00:00  index
+      5  ann   running     1G  700.0M        0  0:01:00  0:30:00  plot
+    $ memq why 2
+    job 2 is waiting: it needs 12G, and only 2G of 16G is free, so it's due to start within 0:40:05
+    $ memq why 4
+    job 4 is waiting: starting it now could delay job 2
+
+Job 3 passed because job 2 only needs 12G of the 16G, and job 5 is due before job 1 is. Job 4 fits now, but it might still be there when job 1 has gone, and would leave only 11G beside job 3. With a limit of 30m, it would have passed too.
+
+A reserved start assumes that jobs go when they're due. The daemon takes about a quarter of a second to see that one has gone, and longer while it's starting a crowd of jobs or if a process is stuck in a disk call. An older job that's requeued takes over as first in line.
 
 ## How a job is measured
 A job's size is the resident memory that its processes hold between them, including mapped files. A page that they share counts once, and a page that a worker has rewritten is that worker's own. A page that's also shared outside the job, such as a library's, may count in part. A job is killed at the first reading that finds it over its grant.
@@ -48,7 +77,9 @@ The readings have limits, so leave some of the machine's memory out of the budge
 
 ## What's proved
 - **The budget.** The grants of the running jobs, and of those that are still stopping, never add up to more than the budget. No command is started unless the schedule has just admitted it.
-- **The order.** The oldest waiting job is next. It's only held back if its grant doesn't fit, or as many jobs are running as the daemon can watch.
+- **The order.** The first in line is only held back if its grant doesn't fit, or as many jobs are running as the daemon can watch. A later job may start exactly if neither holds it back, it has a limit, and it leaves the reserved start no later. The schedule always picks the oldest job that may start. That the daemon asks it after each change, and gives it the right time, is only tested.
+- **No delay from passing.** Starting a later job never takes away a moment at which the first in line would have fitted, if every job stayed until it's due. A running job's due time never moves.
+- **Time limits.** A job is only stopped for time once the clock shows that its whole limit has passed since that attempt's command was started. It's then never retried, or listed as `done`. That it's stopped promptly, and reading the limit from the command line, are only tested.
 - **Retries.** A number names the same job for as long as the daemon runs. Each time that job is requeued, its grant is exactly doubled, and that happens at most twice. When an attempt that overran ends, the job is requeued if it has a retry left and the doubled grant is within the budget, and is otherwise failed, unless it was canceled.
 - **No retry beside its last attempt.** A job keeps its grant, and can't start again, until its command has exited and a later listing of /proc shows none of its processes alive. Those are its process group, its known descendants, and the orphans of its tracker. Finding the group and the tracker is only tested.
 - **Overruns.** Each time the daemon acts on a reading, it decides to kill the job exactly if the size is over its grant. A close reading is only held against the attempt that it was ordered for. If the sizes that could be read for a job's processes add up to more than its grant, the job is killed or a close reading is ordered. That the daemon keeps measuring, carries out those orders and leaves out strangers' processes is only tested.
@@ -61,6 +92,7 @@ The readings have limits, so leave some of the machine's memory out of the budge
 Everything that touches the system is tested with fakes, and by the scripts in test/ with real processes and real memory. That covers reading /proc, learning that a command has exited, killing processes, the log and the commands.
 
 - How soon an overrun is killed is tested in simulated time, also while a crowd of jobs starts, a crowd of clients is answered or the daemon stops. The scripts test that workers which never last from one reading to the next are caught.
+- Passing is also compared with a plain model, on random queues. The scripts check that a stream of short jobs doesn't starve a large one, and that 200 running and 5,000 waiting jobs hold up nothing. The times that `memq list` and `memq why` show are tested.
 - Sizes are compared with a model that knows each page, while its processes fork, exit and free memory during the reading. The scripts check real jobs that share or spread a known amount, and that a 4G job with 48 workers holds up nobody.
 - That the list cuts a command, that the log doesn't, and that an ended job's is let go, are tested.
 - A listing of /proc isn't taken in an instant, so it can miss a process whose parent forks it and exits meanwhile. The tracker covers that, by killing what a command leaves behind before it reports the exit, unless it has been killed itself.
