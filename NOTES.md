@@ -1,7 +1,7 @@
 # Notes
 
 ## Open questions
-None.
+- **May a job that has passed the first in line be given time that delays it?** The ticket for `memq extend` lists no such refusal, but rule 10 forbids the delay, and anyone could otherwise pass on a short limit and then extend it. So rule 10 is kept, and just those extensions are refused. If they should be allowed, rule 10 has to be reworded.
 
 ## Rules that must always hold
 1. The grants of the running jobs never add up to more than the budget.
@@ -16,9 +16,14 @@ None.
 10. While my job is first in line, no job that passes it ever makes its reserved start later.
 11. My job is never stopped for time before its attempt has had its whole limit.
 12. A job that's stopped for time is never retried, or listed as `done`.
+13. Once my extension is accepted, my job is never stopped for time before its attempt has had the new limit.
+14. Only I or root can extend my job, and an extension that's refused changes nothing.
 
 ## Other rules
 - A time limit is optional. It's a whole number above 0 and then a lowercase s, m, h or d, up to 365d.
+- `memq extend` adds to the limit of a waiting or running job, as often as it's asked. The new limit counts from the attempt's start, sets when the job is due, and holds for any retry. A waiting job keeps its place. No limit can be shortened or removed.
+- An extension is refused as a cancel is, and then, in this order, if the job is stopping for any reason, has no limit, would have one of over 365d, or has passed the first in line and would make its reserved start later. Any other job's extension may put off that start.
+- A running job has passed each older job that was waiting when its attempt started, and hasn't started since, whether or not that job was first in line then.
 - Each attempt gets the whole limit, which includes its leftovers' 5 seconds. At the limit it's stopped as by a cancel, and is then listed as `timeout`, whatever its exit code.
 - Whichever of an overrun and the limit the daemon sees first decides whether the job is retried. If it finds both at once, that's the limit. A cancel outranks both.
 - A job that has already ended when the daemon comes to stop it for time ends as it would with no limit.
