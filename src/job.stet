@@ -134,6 +134,12 @@ pub fn Job.observe(edit self, size: Kilobytes) -> Bool {
   is_over
 }
 
+pub fn Job.extend(edit self, limit: Limit) {
+  require @state is :waiting | :running and @limit is some(current) and current < limit
+
+  @limit = limit
+}
+
 pub fn Job.time_out(edit self) {
   require @state is :running and @limit is not none
 

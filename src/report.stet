@@ -125,5 +125,8 @@ pub fn refusal(reason: Refusal, queue: Schedule) -> Text {
     :no_such_job => "there's no such job"
     :not_yours => "that job is another user's"
     :already_ended => "that job has already ended"
+    :already_stopping => "that job is already stopping"
+    :no_limit => "that job has no time limit"
+    :limit_too_long => "a limit can't be over 365d"
   }
 }

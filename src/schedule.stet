@@ -9,7 +9,14 @@ import ./times { Limit }
 // Jobs are numbered from 1, in the order that they were submitted.
 pub type JobId = Int
 
-pub type Refusal = over_budget | no_such_job | not_yours | already_ended
+pub type Refusal =
+  | over_budget
+  | no_such_job
+  | not_yours
+  | already_ended
+  | already_stopping
+  | no_limit
+  | limit_too_long
 
 // Why a waiting job hasn't started.
 pub type Obstacle =
@@ -32,8 +39,12 @@ spec fn granted(jobs: [Job]) -> Int {
 pub spec fn is_step(before: Job, after: Job) -> Bool {
   is_requeued = before.state is not :waiting and after.state is :waiting
   is_started = before.state is :waiting and after.state is :running
-  is_same_job =
-    after.owner == before.owner and after.title == before.title and after.limit == before.limit
+  is_same_job = after.owner == before.owner and after.title == before.title
+  keeps_its_time = match before.limit {
+    some(had) => after.limit is some(limit) and limit >= had
+    none => after.limit is none
+  }
+
   is_counted = after.retries == before.retries + (if is_requeued { 1 } else { 0 })
     and after.starts == before.starts + (if is_started { 1 } else { 0 })
   is_allowed = match before.state {
@@ -47,6 +58,7 @@ pub spec fn is_step(before: Job, after: Job) -> Bool {
   }
 
   is_same_job
+    and keeps_its_time
     and is_counted
     and is_allowed
     and after.grant == (if is_requeued { 2 * before.grant } else { before.grant })
@@ -57,6 +69,10 @@ pub spec fn is_step(before: Job, after: Job) -> Bool {
 // Each number still names the same job, which is at most one step further on.
 pub spec fn keeps_each_job(before: [Job], after: [Job]) -> Bool {
   before.size <= after.size and every at in 0..before.size { is_step(before[at], after[at]) }
+}
+
+pub spec fn keeps_limits(before: [Job], after: [Job]) -> Bool {
+  before.size <= after.size and every at in 0..before.size { after[at].limit == before[at].limit }
 }
 
 // No job has been added or removed, and only this one may have changed.
@@ -92,6 +108,7 @@ pub type Schedule {
   claim every method { @budget == old @budget and @capacity == old @capacity }
   // Job's own claims would allow a job to be swapped for a new one, with its retries back at 0.
   claim every method { keeps_each_job(old @jobs, @jobs) }
+  claim every method except [extend] { keeps_limits(old @jobs, @jobs) }
 
 spec fn Schedule.is_first(self, id: JobId) -> Bool {
   @has(id)
@@ -318,8 +335,21 @@ pub fn Schedule.cancel(edit self, id: JobId, user: UserId) {
   claim if succeeds { @job(id).is_active() == old @job(id).is_active() }
   claim if succeeds { changes_only(id, old @jobs, @jobs) } else { @jobs == old @jobs }
 
+  @check_may_change(id, user)
+  @jobs[id - 1].cancel()
+}
+
+// Adds to a job's limit, for the attempt that's running and for any that follow.
+pub fn Schedule.extend(edit self, id: JobId, user: UserId, more: Limit) {
+  @check_may_change(id, user)
+  if @job(id).state is :stopping(_) { fail Refusal.already_stopping }
+  current = @job(id).limit else fail Refusal.no_limit
+  limit = Limit.of(current + more) else fail Refusal.limit_too_long
+  @jobs[id - 1].extend(limit)
+}
+
+fn Schedule.check_may_change(self, id: JobId, user: UserId) {
   if not @has(id) { fail Refusal.no_such_job }
   if user != @job(id).owner and user != job.root { fail Refusal.not_yours }
   if @job(id).state is :ended(_) { fail Refusal.already_ended }
-  @jobs[id - 1].cancel()
 }

@@ -198,6 +198,54 @@ test "a job that could pass is still bound by how many can be watched" {
   expect schedule.start_all() == [1, 3] and schedule.obstacle(4, noon) == :too_many_running
 }
 
+test "an extension moves a running job's due time, and its retry gets the new limit" {
+  var schedule = with_timed_jobs(16, [(1, 1m)])
+  expect schedule.start_all() == [1]
+  for _ in 0..2 { schedule.extend(1, each(ann, job.root), 30s) }
+  expect schedule.job(1).state == :running and schedule.job(1).due() == noon + 125s
+  schedule.overrun(1, 2)
+  expect schedule.start_all(noon + 1m) == [1] and schedule.job(1).due() == noon + 185s
+}
+
+test "a waiting job that's extended keeps its place, and needs a pass for its new limit" {
+  var schedule = with_timed_jobs(16, [(10, 1m), (16, 1m), (16, 1m), (1, 1m)])
+  schedule.extend(2, ann, 1h)
+  schedule.extend(4, ann, 1s)
+  expect schedule.start_all() == [1] and schedule.obstacle(4, noon) == :could_delay(2)
+  schedule.finish(1, :exited(0), noon)
+  expect schedule.start_all() == [2]
+}
+
+fn Schedule.expect_refusal(edit self, id: JobId, user: UserId, more: Limit, reason: Refusal) {
+  before = copy @jobs
+  @extend(id, user, more) catch e {
+    expect e == reason and @jobs == before
+    return
+  }
+
+  panic("the extension was accepted")
+}
+
+test "an extension is refused for the first reason that applies, and changes nothing" {
+  limit: Limit? = each(none, 8759h)
+  var schedule = with_timed_jobs(16, [(1, limit)])
+  schedule.expect_refusal(each(Int.min_value(), 0, 2), bob, 2h, :no_such_job)
+  expect schedule.start_all() == [1]
+  schedule.expect_refusal(1, bob, 2h, :not_yours)
+  schedule.expect_refusal(1, ann, 1h + 1s, if limit is none { :no_limit } else { :limit_too_long })
+  match each(0..3) {
+    0 => expect schedule.observe(1, 2)
+    1 if limit is not none => schedule.time_out(1)
+    else => schedule.cancel(1, ann)
+  }
+
+  schedule.expect_refusal(1, ann, 2h, :already_stopping)
+  schedule.cancel(1, ann)
+  schedule.finish(1, :stopped, noon)
+  schedule.expect_refusal(1, bob, 2h, :not_yours)
+  schedule.expect_refusal(1, ann, 2h, :already_ended)
+}
+
 // A slow, plain model of who starts when. Its times are whole seconds after noon.
 type ModelJob { grant: Int, limit: Int?, is_waiting: Bool = true, since: Int? = none }
 type Model { budget: Int, capacity: Int, jobs: List<ModelJob> = [], now: Int = 0 }
