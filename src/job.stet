@@ -57,6 +57,9 @@ pub type Job {
   // These are when its latest attempt was admitted, and when the latest one to end did so.
   pub readonly started_at: MonotonicTime = MonotonicTime.distant_past(),
   pub readonly ended_at: MonotonicTime = MonotonicTime.distant_past(),
+  // How many attempts the queue had admitted in all when this job's latest one began or ended.
+  // Those times can't say which came first, since they may tie, and an end is noticed late.
+  pub readonly turn: Int = 0,
 }
   // No job is retried more than twice, so no command is started more than three times.
   claim @retries <= 2 and @starts <= 3
@@ -112,11 +115,12 @@ pub fn Job.time_run(self, now: MonotonicTime) -> Duration? {
   (if @is_active() { now } else { @ended_at }) - @started_at
 }
 
-pub fn Job.start(edit self, now: MonotonicTime) {
+pub fn Job.start(edit self, now: MonotonicTime, turn: Int) {
   require @state is :waiting
 
   @starts += 1
   @started_at = now
+  @turn = turn
   @state = :running
 }
 
@@ -153,6 +157,7 @@ pub fn Job.finish(
   ended_at: MonotonicTime,
   killed_leftovers: Bool,
   budget: Allowance,
+  turn: Int,
 ) {
   require @is_active()
 
@@ -167,6 +172,7 @@ pub fn Job.finish(
   }
 
   @ended_at = ended_at
+  @turn = turn
   match @state {
     :stopping(:overrun) => @retry_or_fail(budget)
     :stopping(:timeout) => @state = :ended(:timed_out)

@@ -128,5 +128,6 @@ pub fn refusal(reason: Refusal, queue: Schedule) -> Text {
     :already_stopping => "that job is already stopping"
     :no_limit => "that job has no time limit"
     :limit_too_long => "a limit can't be over 365d"
+    :would_delay(first) => "that job passed job {first}, and that much more time could delay it"
   }
 }

@@ -15,6 +15,13 @@ pub fn Reservation.allows(self, later: Job, now: MonotonicTime) -> Bool {
   due <= @start or later.grant <= @spare
 }
 
+// Whether a running job could have more time and leave the reserved start no later.
+pub fn Reservation.allows_more(self, running: Job, more: Duration) -> Bool {
+  due = running.due() else return true
+  is_counted_on = due <= @start
+  not is_counted_on or due + more <= @start or running.grant <= @spare
+}
+
 // How much of what's granted now is given back by this moment, if every job stays until it's due.
 pub spec fn due_by(jobs: [Job], moment: MonotonicTime) -> Int {
   jobs.sum(each => if is_due_by(each, moment) { each.grant } else { 0 })

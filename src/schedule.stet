@@ -17,6 +17,7 @@ pub type Refusal =
   | already_stopping
   | no_limit
   | limit_too_long
+  | would_delay(first: JobId)
 
 // Why a waiting job hasn't started.
 pub type Obstacle =
@@ -99,6 +100,7 @@ pub type Schedule {
   pub readonly budget: Allowance,
   pub readonly capacity: Capacity,
   pub readonly jobs: List<Job> = [],
+  admissions: Int = 0,
 }
   // The grants of the running jobs never add up to more than the budget.
   claim granted(@jobs) <= @budget
@@ -270,7 +272,8 @@ pub fn Schedule.start_next(edit self, now: MonotonicTime) -> JobId? {
   claim if @jobs.any(each => each.state is :waiting) { @jobs.any(each => each.is_active()) }
 
   id = try @next_to_start(now)
-  @jobs[id - 1].start(now)
+  @admissions += 1
+  @jobs[id - 1].start(now, @admissions)
   id
 }
 
@@ -323,7 +326,7 @@ pub fn Schedule.finish(
   claim not @job(id).is_active() and @job(id).peak == old @job(id).peak
   claim changes_only(id, old @jobs, @jobs)
 
-  @jobs[id - 1].finish(exit, ended_at, killed_leftovers, @budget)
+  @jobs[id - 1].finish(exit, ended_at, killed_leftovers, @budget, @admissions)
 }
 
 // Cancels a job. If it's running, it keeps its grant until `finish`.
@@ -345,7 +348,25 @@ pub fn Schedule.extend(edit self, id: JobId, user: UserId, more: Limit) {
   if @job(id).state is :stopping(_) { fail Refusal.already_stopping }
   current = @job(id).limit else fail Refusal.no_limit
   limit = Limit.of(current + more) else fail Refusal.limit_too_long
+
+  // Otherwise a job could pass on a short limit, and then take as long as it liked.
+  if @first_waiting() is some(first) and @has_passed(id, first) {
+    if @reservation() is some(reserved) and not reserved.allows_more(@job(id), more) {
+      fail Refusal.would_delay(first)
+    }
+  }
+
   @jobs[id - 1].extend(limit)
+}
+
+// Whether a job's attempt started while an older job was waiting, as that one still is.
+fn Schedule.has_passed(self, id: JobId, older: JobId) -> Bool {
+  require @has(id) and @has(older)
+
+  older < id
+    and @job(id).is_active()
+    and @job(older).state is :waiting
+    and @job(older).turn < @job(id).turn
 }
 
 fn Schedule.check_may_change(self, id: JobId, user: UserId) {

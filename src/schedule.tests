@@ -246,8 +246,67 @@ test "an extension is refused for the first reason that applies, and changes not
   schedule.expect_refusal(1, ann, 2h, :already_ended)
 }
 
+test "a job that has passed can be extended up to the reserved start, and no further" {
+  var schedule = with_timed_jobs(16, [(10, 1m), (16, none), (4, 30s)])
+  expect schedule.start_all() == [1, 3]
+  schedule.expect_refusal(3, each(ann, job.root), 31s, :would_delay(2))
+  schedule.expect_refusal(3, ann, 8760h, :limit_too_long)
+  schedule.extend(3, ann, 30s)
+  schedule.expect_refusal(3, ann, 1s, :would_delay(2))
+
+  // Job 1 passed nobody, so it may put off the reserved start.
+  schedule.extend(1, ann, 1m)
+  schedule.extend(3, ann, 1m)
+  expect schedule.reservation()?.start == noon + 125s
+}
+
+test "jobs that have passed can outlast the reserved start, while there's room for them then" {
+  var schedule = with_timed_jobs(16, [(10, 1m), (12, none), (4, 30s), (1, 30s)])
+  expect schedule.start_all() == [1, 3, 4]
+  for _ in 0..2 { schedule.extend(3, ann, 1h) }
+  schedule.expect_refusal(4, ann, 1h, :would_delay(2))
+  expect schedule.reservation() == Reservation { start: noon + 65s, spare: 0 }
+}
+
+test "a job has passed each older one that was waiting, and can't delay whichever is first" {
+  var schedule = with_timed_jobs(16, [(10, 1m), (12, 1m), (16, none), (4, 1h)])
+  expect schedule.start_all() == [1, 4]
+  schedule.extend(4, ann, 1h)
+  schedule.finish(1, :exited(0), noon)
+  expect schedule.start_all() == [2]
+  schedule.expect_refusal(4, ann, 1s, :would_delay(3))
+}
+
+test "a job has only passed a requeued one if it started after the requeue" {
+  var schedule = with_timed_jobs(16, [(7, none), (4, 1m)])
+  expect schedule.start_all() == [1, 2]
+  schedule.overrun(1, 8)
+  schedule.extend(2, ann, 1h)
+  _ = schedule.submit(ann, "job", 4, 1h)
+  expect schedule.start_all() == [3]
+  schedule.expect_refusal(3, ann, 1h, :would_delay(1))
+  schedule.extend(2, ann, 1h)
+}
+
+test "a pass is over once the job that was passed has started" {
+  var schedule = with_timed_jobs(16, [(10, 1m), (8, none), (4, 1m)])
+  expect schedule.start_all() == [1, 3]
+  schedule.finish(1, :exited(0), noon)
+  expect schedule.start_all() == [2]
+  schedule.overrun(2, 9)
+  schedule.extend(3, ann, 1h)
+  expect schedule.reservation()?.start == noon + 1h + 65s
+}
+
 // A slow, plain model of who starts when. Its times are whole seconds after noon.
-type ModelJob { grant: Int, limit: Int?, is_waiting: Bool = true, since: Int? = none }
+type ModelJob {
+  grant: Int,
+  limit: Int?,
+  is_waiting: Bool = true,
+  since: Int? = none,
+  passed_by: List<Int> = [],  // the jobs that have started ahead of it during this wait
+}
+
 type Model { budget: Int, capacity: Int, jobs: List<ModelJob> = [], now: Int = 0 }
 
 fn ModelJob.is_there_at(self, second: Int) -> Bool {
@@ -262,7 +321,8 @@ fn Model.fits_now(self, at: Int) -> Bool {
 }
 
 fn Model.reserved_start(self, first: Int) -> Int? {
-  for second in 0..@now + 30 {
+  longest = @jobs.filter_map(each => each.limit).max() else 0
+  for second in 0..@now + longest + 30 {
     held = @jobs.sum(each => if each.is_there_at(second) { each.grant } else { 0 })
     if held + @jobs[first].grant <= @budget { return second }
   }
@@ -284,13 +344,34 @@ fn Model.start_all(edit self) -> List<JobId> {
     }
 
     @jobs = trial.jobs
+    for edit older in @jobs[..at] {
+      if older.is_waiting { older.passed_by.push(at) }
+    }
+
     started.push(at + 1)
   }
 
   started
 }
 
-test "jobs start just when a plain model says so" (seed: u32) {
+// Returns false if it's refused. Whether the job is stopping is left to the caller.
+fn Model.extend(edit self, at: Int, seconds: Int) -> Bool {
+  var trial = copy self
+  trial.jobs[at].limit = (@jobs[at].limit else return false) + seconds
+  if @jobs.find_where(each => each.is_waiting) is some(first) and @jobs[first].passed_by.has(at) {
+    if trial.reserved_start(first) != @reserved_start(first) { return false }
+  }
+
+  @jobs = trial.jobs
+  true
+}
+
+fn Schedule.accepts_extension(edit self, id: JobId, seconds: Int) -> Bool {
+  @extend(id, ann, 1s * seconds) catch _ { return false }
+  true
+}
+
+test "jobs start, and are extended, just when a plain model says so" (seed: u32) {
   var rng = random.new(seed), model = Model { budget: 16, capacity: 2 + rng.below(6) }
   var schedule = Schedule.new(16, model.capacity)
   for _ in 0..60 {
@@ -322,6 +403,14 @@ test "jobs start just when a plain model says so" (seed: u32) {
     }
 
     expect schedule.start_all(now) == model.start_all()
+    for at in live {
+      if rng.below(8) != 0 { continue }
+      seconds = 1 + rng.below(10)
+      is_allowed = schedule.jobs[at].state is :waiting | :running and model.extend(at, seconds)
+      expect schedule.accepts_extension(at + 1, seconds) == is_allowed
+      expect schedule.start_all(now) == model.start_all()
+    }
+
     if model.jobs.find_where(each => each.is_waiting) is some(first) {
       if model.jobs[first].grant <= schedule.free() { continue }
       expect schedule.reservation()?.start == model.reserved_start(first).map(at => noon + 1s * at)
