@@ -199,5 +199,9 @@ fn Daemon.carry_out(edit self, request: Request, peer: sockets.Credentials) -> T
       @runner.cancel(id, peer.user)
       report.why(@runner.schedule, id, Clock.monotonic())
     }
+    :extend(id, more) => {
+      @runner.extend(id, peer.user, more)
+      report.extended(@runner.schedule, id)
+    }
   }
 }

@@ -65,6 +65,15 @@ test "only its owner or root can cancel a job" {
   expect daemon.ask(each(ann, admin), :cancel(1)) is :done(_)
 }
 
+test "only its owner or root can extend a job" {
+  var daemon = new_daemon()
+  _ = daemon.ask(ann, :submit_timed(10, Launch { words: ["align"], folder: "/work" }, 8h))
+  expect daemon.ask(bob, :extend(1, 1h)) == :refused("that job is another user's")
+  expect not Log.lines.any(line => line.contains("extended"))
+  expect daemon.ask(each(ann, admin), :extend(1, 30m))
+    == :done("job 1 now has a limit of 8:30:00\n")
+}
+
 test "the limit on open files has to leave room for a job" {
   Process.limits[:files] = (1024, 1024)
   expect capacity_for_open_files() == 288

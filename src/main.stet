@@ -29,9 +29,10 @@ type Action =
   | serve(Serve)  // run the queue
   // queue a command, and print its job's number
   | submit(command: Text, arguments: cli.Rest, Submit)
-  | list(Listing)     // list the jobs that are waiting or running
-  | why(job: Int)     // say why a job is waiting, or what has become of it
-  | cancel(job: Int)  // cancel a job, and stop it if it's running
+  | list(Listing)                       // list the jobs that are waiting or running
+  | why(job: Int)                       // say why a job is waiting, or what has become of it
+  | cancel(job: Int)                    // cancel a job, and stop it if it's running
+  | extend(job: Int, time: TimeOption)  // add a time, like 30m, to a job's limit
 
 data Serve {
   budget: SizeOption,  // the most that the running jobs' grants may add up to
@@ -94,6 +95,7 @@ fn run(action: Action) -> u8 {
     :list(options) => ask(folder, :list(options.all))
     :why(id) => ask(folder, :why(id))
     :cancel(id) => ask(folder, :cancel(id))
+    :extend(id, time) => ask(folder, :extend(id, time.limit))
     :submit(command, arguments, options) => {
       launch = client.launch_here([command] + arguments.texts())
       grant = options.grant.kilobytes

@@ -13,6 +13,7 @@ pub type Request =
   | cancel(JobId)
   // A daemon from before time limits refuses this, and still understands the others.
   | submit_timed(Allowance, Launch, Limit)
+  | extend(JobId, more: Limit)
 
 pub type Reply = done(output: Text) | refused(why: Text)
 

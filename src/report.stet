@@ -88,6 +88,10 @@ pub fn why(queue: Schedule, id: JobId, now: MonotonicTime) -> Text {
   "job {id} {explanation}\n"
 }
 
+pub fn extended(queue: Schedule, id: JobId) -> Text {
+  "job {id} now has a limit of {format_time(queue.job(id).limit)}\n"
+}
+
 fn retry_note(subject: Job) -> Text {
   if subject.retries == 0 { "" } else { " for retry {subject.retries} of {job.max_retries}" }
 }

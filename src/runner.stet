@@ -156,6 +156,12 @@ pub fn Runner.cancel(edit self, id: JobId, user: UserId) {
   if @schedule.job(id).state is :ended(outcome) { @record_end(id, outcome) }
 }
 
+// A running attempt needn't be told, since its deadline is always worked out from the job's limit.
+pub fn Runner.extend(edit self, id: JobId, user: UserId, more: Limit) {
+  @schedule.extend(id, user, more)
+  @log(:info, "extended", id)
+}
+
 // The queue isn't saved, so the log names each job that will have to be submitted again.
 pub fn Runner.begin_shutdown(edit self) {
   for id in @submissions.keys().sorted() {
