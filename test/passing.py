@@ -53,7 +53,7 @@ def a_long_queue_holds_up_nothing():
         for _ in range(count):
             submit(*options, "sleep", "600")
     assert len(admissions()) == 200
-    for request in [["list"], ["why", "201"], ["why", "5201"]]:
+    for request in [["list"], ["why", "201"], ["why", "5201"], ["extend", "200", "1m"], ["extend", "5201", "1m"]]:
         start = time.monotonic()
         memq(*request)
         assert time.monotonic() - start < 1
@@ -68,6 +68,11 @@ def a_long_queue_holds_up_nothing():
     pid, taken = read(f"memq-{job}.out").split()[:2]
     wait_until(lambda: not is_alive(pid), "it's stopped")
     assert time.monotonic() - float(taken) < 1
+
+    job = submit("64M", "-t", "1m", "sleep", "600")
+    start = time.monotonic()
+    assert memq("extend", job, "2h", code=1) == "memq: that job passed job 201, and that much more time could delay it\n"
+    assert time.monotonic() - start < 1
 
 
 for budget, case in [
