@@ -184,6 +184,10 @@ fn Daemon.answer(edit self, client: Client) -> Reply {
 fn Daemon.carry_out(edit self, request: Request, peer: sockets.Credentials) -> Text {
   // Who is asking comes from the socket, whatever the request says.
   claim before Runner.cancel(_, _, user) { user == peer.user }
+  claim before Runner.extend(_, id, user, more) {
+    user == peer.user and request == :extend(id, more)
+  }
+
   claim before Runner.submit(_, account) {
     last accounts.of_peer(peer) returned found and found == account
   }

@@ -22,6 +22,7 @@ claim never uses schedule.Schedule.observe except [runner.Runner.enforce]
 claim never uses runner.Runner.enforce except [runner.Runner.check_size, runner.Runner.take_reading]
 claim never uses schedule.Schedule.time_out except [runner.Runner.enforce_limit]
 claim never uses schedule.Schedule.cancel except [daemon.Daemon.carry_out]
+claim never uses schedule.Schedule.extend except [daemon.Daemon.carry_out]
 claim never uses schedule.Schedule.submit except [daemon.Daemon.carry_out]
 
 // Runs commands within a memory budget. Sizes are written like 512M or 4G.

@@ -11,7 +11,9 @@ import ./job { Exit, Outcome, UserId, grace }
 import ./launch { Launch }
 import ./meter { Meter, Order, Subject }
 import ./procfs
-import ./schedule { Capacity, JobId, Schedule, any_number, changes_only, keeps_each_job }
+import ./schedule {
+  Capacity, JobId, Schedule, any_number, changes_only, keeps_each_job, keeps_limits,
+}
 import ./sizes { Allowance, Kilobytes }
 import ./times { Limit }
 
@@ -111,6 +113,7 @@ pub type Runner {
   claim every method {
     @schedule.budget == old @schedule.budget and keeps_each_job(old @schedule.jobs, @schedule.jobs)
   }
+  claim every method except [extend] { keeps_limits(old @schedule.jobs, @schedule.jobs) }
 
 spec fn Runner.remembers_kill(self, id: JobId) -> Bool {
   match @attempts.get(id) {
@@ -158,6 +161,16 @@ pub fn Runner.cancel(edit self, id: JobId, user: UserId) {
 
 // A running attempt needn't be told, since its deadline is always worked out from the job's limit.
 pub fn Runner.extend(edit self, id: JobId, user: UserId, more: Limit) {
+  claim before Schedule.extend(_, extended, asker) { extended == id and asker == user }
+  claim if succeeds {
+    (old @schedule).job(id).limit is some(had)
+      and @schedule.job(id).limit is some(limit)
+      and limit == had + more
+      and changes_only(id, old @schedule.jobs, @schedule.jobs)
+  }
+
+  claim if fails { identical(self, old self) } else { identical(@attempts, old @attempts) }
+
   @schedule.extend(id, user, more)
   @log(:info, "extended", id)
 }

@@ -111,6 +111,19 @@ pub type Schedule {
   // Job's own claims would allow a job to be swapped for a new one, with its retries back at 0.
   claim every method { keeps_each_job(old @jobs, @jobs) }
   claim every method except [extend] { keeps_limits(old @jobs, @jobs) }
+  // A job passes all the older ones that are waiting when it starts, and no others. Each pass lasts
+  // for as long as the one job runs and the other waits.
+  claim @admissions >= 0 and every each in @jobs { each.turn <= @admissions }
+  claim every method {
+    every id in 1..=(old @jobs).size {
+      every older in 1..id {
+        @has_passed(id, older)
+          == (@job(id).is_active()
+            and @job(older).state is :waiting
+            and ((old self).job(id).state is :waiting or (old self).has_passed(id, older)))
+      }
+    }
+  }
 
 spec fn Schedule.is_first(self, id: JobId) -> Bool {
   @has(id)
@@ -133,6 +146,20 @@ spec fn Schedule.may_pass(self, later: Job, first: Job, now: MonotonicTime) -> B
       if @has_room_at(first.grant, moment) {
         now + limit + 5s <= moment or @has_room_at(first.grant + later.grant, moment)
       }
+    }
+}
+
+// Whether there's a moment at which the first in line would fit, but not if this job, which has
+// passed it, were to stay for that much longer.
+spec fn Schedule.would_delay(self, id: JobId, more: Duration) -> Bool {
+  @first_waiting() is some(first)
+    and @has_passed(id, first)
+    and @job(id).limit is some(limit)
+    and any moment: MonotonicTime {
+      due = @job(id).started_at + limit + 5s
+      due <= moment < due + more
+        and @has_room_at(@job(first).grant, moment)
+        and not @has_room_at(@job(first).grant + @job(id).grant, moment)
     }
 }
 
@@ -344,6 +371,35 @@ pub fn Schedule.cancel(edit self, id: JobId, user: UserId) {
 
 // Adds to a job's limit, for the attempt that's running and for any that follow.
 pub fn Schedule.extend(edit self, id: JobId, user: UserId, more: Limit) {
+  // Only its owner or root can extend a job, and they're only refused for one of these reasons.
+  claim succeeds
+    == old (@has(id)
+      and (user == @job(id).owner or user == 0)
+      and @job(id).state is :waiting | :running
+      and @job(id).limit is some(limit)
+      and limit + more <= 8760h
+      and not @would_delay(id, more))
+  claim if fails { identical(self, old self) }
+  claim if succeeds {
+    (old self).job(id).limit is some(had)
+      and @job(id).limit is some(limit)
+      and limit == had + more
+      and @job(id).state == (old self).job(id).state
+      and changes_only(id, old @jobs, @jobs)
+  }
+
+  // Unless the job is running and hasn't passed it, the first in line would fit at every moment
+  // that it would have before.
+  claim every first in 1..=@jobs.size {
+    if succeeds and @is_first(first) and (@job(id).state is :waiting or @has_passed(id, first)) {
+      every moment: MonotonicTime {
+        if (old self).has_room_at(@job(first).grant, moment) {
+          @has_room_at(@job(first).grant, moment)
+        }
+      }
+    }
+  }
+
   @check_may_change(id, user)
   if @job(id).state is :stopping(_) { fail Refusal.already_stopping }
   current = @job(id).limit else fail Refusal.no_limit
