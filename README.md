@@ -2,7 +2,7 @@
 A job queue for one shared Linux machine. Each job declares a memory grant, and jobs start, in order, while the running grants fit the machine's budget. A job that has a time limit may pass a larger one that's waiting. A job whose resident size goes over its grant is killed, and requeued with double the grant. After two such retries it's marked failed, with its peak size.
 
 ## Running it
-Build it with `stet release -o out/memq`, and put out/ on the PATH. It needs Linux 4.14 or later, and the `env` of coreutils 8.30 or later. Start the daemon as root, so that it can run each job as the user who submitted it. It logs admissions, overruns, requeues, timeouts and failures to standard error.
+Build it with `stet release -o out/memq`, and put out/ on the PATH. It needs Linux 4.14 or later, and the `env` of coreutils 8.30 or later. Start the daemon as root, so that it can run each job as the user who submitted it. It logs admissions, overruns, requeues, extensions, timeouts and failures to standard error.
 
     memq serve --budget 16G
 
@@ -60,6 +60,17 @@ Job 3 passed because job 2 only needs 12G of the 16G, and job 5 is due before jo
 
 A reserved start assumes that jobs go when they're due. The daemon takes about a quarter of a second to see that one has gone, and longer while it's starting a crowd of jobs or if a process is stuck in a disk call. An older job that's requeued takes over as first in line.
 
+## Giving a job more time
+`memq extend` adds to the limit of a waiting or running job, so there's no need to ask for far more than you expect to use. The time is written as for `--time`.
+
+    $ memq extend 3 30m
+    job 3 now has a limit of 8:30:00
+
+- A running attempt carries on, and its new limit still counts from its start. Any retry gets the new limit too, and a waiting job keeps its place.
+- You can extend a job again, up to 365d in all, but can't shorten or remove its limit. Only its owner or root can extend it, and not if it has no limit or is already stopping.
+- A job that has passed the first in line only gets time that leaves the reserved start no later. In the list above, jobs 3 and 5 can have any amount, since there's room for both beside job 2. If job 4 had just passed with a limit of 30m, it could have 10m more, and beyond that would be refused with `that job passed job 2, and that much more time could delay it`.
+- Any other running job can put off a reserved start, as job 1 would.
+
 ## How a job is measured
 A job's size is the resident memory that its processes hold between them, including mapped files. A page that they share counts once, and a page that a worker has rewritten is that worker's own. A page that's also shared outside the job, such as a library's, may count in part. A job is killed at the first reading that finds it over its grant.
 
@@ -78,8 +89,9 @@ The readings have limits, so leave some of the machine's memory out of the budge
 ## What's proved
 - **The budget.** The grants of the running jobs, and of those that are still stopping, never add up to more than the budget. No command is started unless the schedule has just admitted it.
 - **The order.** The first in line is only held back if its grant doesn't fit, or as many jobs are running as the daemon can watch. A later job may start exactly if neither holds it back, it has a limit, and it leaves the reserved start no later. The schedule always picks the oldest job that may start. That the daemon asks it after each change, and gives it the right time, is only tested.
-- **No delay from passing.** Starting a later job never takes away a moment at which the first in line would have fitted, if every job stayed until it's due. A running job's due time never moves.
+- **No delay from passing.** Starting a later job never takes away a moment at which the first in line would have fitted, if every job stayed until it's due. Nor does extending a waiting job, or one that has passed the first in line. A running job's due time only moves when it's extended.
 - **Time limits.** A job is only stopped for time once the clock shows that its whole limit has passed since that attempt's command was started. It's then never retried, or listed as `done`. That it's stopped promptly, and reading the limit from the command line, are only tested.
+- **Extensions.** An extension is accepted exactly if it comes from the job's owner or root, the job is waiting or running and not stopping, it has a limit that would still be at most 365d, and it wouldn't delay a first in line that the job has passed. It adds just the time that was asked for, and one that's refused changes nothing. Nothing else changes a limit, so the job is never stopped for time before its attempt has had the new one. Which reason a refusal gives, the answer and the log's line are only tested.
 - **Retries.** A number names the same job for as long as the daemon runs. Each time that job is requeued, its grant is exactly doubled, and that happens at most twice. When an attempt that overran ends, the job is requeued if it has a retry left and the doubled grant is within the budget, and is otherwise failed, unless it was canceled.
 - **No retry beside its last attempt.** A job keeps its grant, and can't start again, until its command has exited and a later listing of /proc shows none of its processes alive. Those are its process group, its known descendants, and the orphans of its tracker. Finding the group and the tracker is only tested.
 - **Overruns.** Each time the daemon acts on a reading, it decides to kill the job exactly if the size is over its grant. A close reading is only held against the attempt that it was ordered for. If the sizes that could be read for a job's processes add up to more than its grant, the job is killed or a close reading is ordered. That the daemon keeps measuring, carries out those orders and leaves out strangers' processes is only tested.
@@ -92,7 +104,7 @@ The readings have limits, so leave some of the machine's memory out of the budge
 Everything that touches the system is tested with fakes, and by the scripts in test/ with real processes and real memory. That covers reading /proc, learning that a command has exited, killing processes, the log and the commands.
 
 - How soon an overrun is killed is tested in simulated time, also while a crowd of jobs starts, a crowd of clients is answered or the daemon stops. The scripts test that workers which never last from one reading to the next are caught.
-- Passing is also compared with a plain model, on random queues. The scripts check that a stream of short jobs doesn't starve a large one, and that 200 running and 5,000 waiting jobs hold up nothing. The times that `memq list` and `memq why` show are tested.
+- Passing and extending are also compared with a plain model, on random queues. The scripts check that a stream of short jobs doesn't starve a large one, and that 200 running and 5,000 waiting jobs hold up nothing. The times that `memq list` and `memq why` show are tested.
 - Sizes are compared with a model that knows each page, while its processes fork, exit and free memory during the reading. The scripts check real jobs that share or spread a known amount, and that a 4G job with 48 workers holds up nobody.
 - That the list cuts a command, that the log doesn't, and that an ended job's is let go, are tested.
 - A listing of /proc isn't taken in an instant, so it can miss a process whose parent forks it and exits meanwhile. The tracker covers that, by killing what a command leaves behind before it reports the exit, unless it has been killed itself.
