@@ -21,3 +21,51 @@ The first four are among the open questions in NOTES.md.
 - **Hostile users.** 140 connections that each sent a byte a second kept a client out for its whole minute. A job that started a process in a new session and at once killed its tracker left that process running. It ended as an error, so no retry ran beside it.
 - **Long commands.** The daemon keeps each job's whole command until it stops, and `memq list` prints it all. With 200 waiting commands of 700K, the daemon had 460M, and one list held it up for a second.
 - **Other users.** Running a job as another user still hasn't been tried for real, since this review couldn't change user. Try it once before the group relies on it.
+
+## 2027-01-07: second review, after time limits and extensions
+Read the spec, the code and the claims, and ran the built program with real jobs. Tried extensions at each edge, 500 at once, in the instant of the limit, during leftovers and by jobs that had passed; SIGTERM's 5 seconds through shells, `setsid` and `timeout`; odd times, numbers, arguments and bytes; 3,000 jobs that start and time out together, and 45,000 that wait; a daemon on a terminal, behind a link, with its program replaced, or killed; and about 25 ways to hold or share memory. I found no fault in the budget, the order, the limits, the extensions or the retries. Both bugs are in a job's size.
+
+### Bugs, worst first
+Neither is fixed yet. Each happened on every run.
+
+1. **A job that stays far over its grant is never stopped, if its workers fork workers.** With a budget of 700M, submit this with a grant of 700M. Its six processes each map their own 200M file, and keep still for 8 seconds.
+
+   ```python
+   import mmap, os, tempfile, time
+   def work(depth):
+       if depth < 6 and os.fork() == 0: work(depth + 1); os._exit(0)
+       file = tempfile.TemporaryFile(dir="."); file.truncate(200 << 20)
+       memory = mmap.mmap(file.fileno(), 0); memory[::4096]; time.sleep(8)
+       if depth < 6: os.wait()
+   work(1)
+   ```
+
+   It should fail with a peak over 700M, by SPEC.md and rule 9. /proc does settle its size: the processes' `Pss` adds up to 1,215M. It was listed as `done`, with a peak of 427.6M. It's the same when each process writes to 200M of private memory under `MADV_HUGEPAGE`, in Python (419.3M) or C (403.2M). With ordinary private pages it's stopped. README.md's line on `vfork` may cover this, but nothing here calls `vfork`, and the line doesn't warn that most of a job can go uncounted.
+
+2. **A job that's within its grant is killed, with its shared memory counted three times.** With a budget of 300M, submit this with a grant of 300M, and with either of the last two lines enabled. The first resets the process's own peak, as a benchmark does between phases. The second makes it adopt its orphans, as a supervisor does.
+
+   ```python
+   import ctypes, mmap, os, time
+   def fill(megabytes):
+       memory = mmap.mmap(-1, megabytes << 20, mmap.MAP_PRIVATE)
+       memory[::4096] = b"x" * (megabytes << 8); return memory
+   def start_workers():
+       data = fill(200)
+       for _ in range(3):
+           if os.fork() == 0:
+               for _ in range(300): fill(1).close()
+               time.sleep(3); os._exit(0)
+   # start_workers(); open("/proc/self/clear_refs", "w").write("5"); time.sleep(5)
+   # ctypes.CDLL(None).prctl(36, 1); time.sleep(5) if os.fork() else start_workers()
+   ```
+
+   It should be `done` with a peak of about 213M, by rules 5 and 8. That's what its `Pss` adds up to, and what's listed without the write or the `prctl`. Neither is one of README.md's two rare cases. It "failed with a peak of 593.7M". With a grant of 2G it finishes, and is listed with that same false peak.
+
+### For the owner to decide
+- **A log that nobody reads stops the watching.** After Ctrl-S on the daemon's terminal, or about 1,270 submissions with its standard error in an unread pipe, it answered nobody. Meanwhile a job held 500M on a grant of 64M for 5 seconds, and was later listed as `done`.
+- **Jobs share the daemon's terminal, if it has one.** A job wrote to it through /dev/tty. Another took it over, read a line that was typed there, and left Ctrl-C not working. `bash -ic 'echo hi'` ends as an error under such a daemon, and works under one with no terminal.
+- **Files in memory don't count unless they're mapped.** A job with a grant of 64M wrote 1,000M to /dev/shm, and was `done` with a peak of 14.3M. A memfd is the same.
+- **Pages that are also mapped outside the job.** Four workers mapped 200M each of files that another process had mapped three times. The job was `done` on a grant of 450M, with a peak of 214.6M.
+- **Only the first in line is protected, at the moment of an extension too.** A job that had passed two others was extended by 300d, since there was room for it beside the first. The second was then due to start in 300 days. And an extension that had been refused for delaying job 3 was accepted while a requeued job 1 was first, which left job 3 waiting for that hour.
+- **A daemon that's killed logs no dropped jobs.** After SIGKILL its running job was gone, and the log had neither job's command.
+- **Gaps from the first review that remain.** Eight spikes of 100M on a grant of 64M were listed with a peak of 37.9M. A job that killed its tracker left a process alive, though `memq why` said that its leftovers were killed. Running or extending a job as another user is still untried, since this review couldn't change user either.
