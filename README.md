@@ -87,18 +87,20 @@ The readings have limits, so leave some of the machine's memory out of the budge
 - In two rare cases /proc can't show that a page is being counted twice. One is when a process swaps some shared mapped pages for about as many others during a reading. The other is a process that's made by `clone(CLONE_VM)` without being a thread, and then takes memory.
 
 ## What's proved
-- **The budget.** The grants of the running jobs, and of those that are still stopping, never add up to more than the budget. No command is started unless the schedule has just admitted it.
-- **The order.** The first in line is only held back if its grant doesn't fit, or as many jobs are running as the daemon can watch. A later job may start exactly if neither holds it back, it has a limit, and it leaves the reserved start no later. The schedule always picks the oldest job that may start. That the daemon asks it after each change, and gives it the right time, is only tested.
-- **No delay from passing.** Starting a later job never takes away a moment at which the first in line would have fitted, if every job stayed until it's due. Nor does extending a waiting job, or one that has passed the first in line. A running job's due time only moves when it's extended.
-- **Time limits.** A job is only stopped for time once the clock shows that its whole limit has passed since that attempt's command was started. It's then never retried, or listed as `done`. That it's stopped promptly, and reading the limit from the command line, are only tested.
-- **Extensions.** An extension is accepted exactly if it comes from the job's owner or root, the job is waiting or running and not stopping, it has a limit that would still be at most 365d, and it wouldn't delay a first in line that the job has passed. It adds just the time that was asked for, and one that's refused changes nothing. Nothing else changes a limit, so the job is never stopped for time before its attempt has had the new one. Which reason a refusal gives, the answer and the log's line are only tested.
-- **Retries.** A number names the same job for as long as the daemon runs. Each time that job is requeued, its grant is exactly doubled, and that happens at most twice. When an attempt that overran ends, the job is requeued if it has a retry left and the doubled grant is within the budget, and is otherwise failed, unless it was canceled.
-- **No retry beside its last attempt.** A job keeps its grant, and can't start again, until its command has exited and a later listing of /proc shows none of its processes alive. Those are its process group, its known descendants, and the orphans of its tracker. Finding the group and the tracker is only tested.
-- **Overruns.** Each time the daemon acts on a reading, it decides to kill the job exactly if the size is over its grant. A close reading is only held against the attempt that it was ordered for. If the sizes that could be read for a job's processes add up to more than its grant, the job is killed or a close reading is ordered. That the daemon keeps measuring, carries out those orders and leaves out strangers' processes is only tested.
-- **Sizes.** A reading is never more than the sum of the processes' sizes. It's never less than what any one of them held at both its start and its end, or than the allocated memory of all those that are separate programs. That a shared page counts once, and that what forks hold adds up, are only tested.
-- **Killed work.** A job is never listed as `done` if it was canceled, if its last attempt overran, or if the daemon killed what that attempt left running. It's usually the tracker that kills leftovers. Learning that it has, and the 5 seconds, are only tested.
+These rules are about what the daemon decides. That it passes on each request just as it was typed, and words its answers and its log correctly, is only tested. A rule about memory goes by the job's readings, which can be wrong, as **Sizes** says.
+
+- **The budget.** The grants of the running jobs, and of those that are still stopping, never add up to more than the budget. No command is started unless the queue has just admitted it.
+- **The order.** The first in line only waits if its grant doesn't fit, or the daemon can't watch another job. A later job may pass exactly if it fits, can be watched and has a limit, and the first in line has a reserved start that it leaves no later. Of the jobs that may start, the oldest is picked. That the daemon tries them after each change, and by the right time, is only tested.
+- **No delay from passing.** A job never makes the reserved start later by passing the first in line, or by being extended once it has passed. Nor does extending a waiting job. A running job's due time only moves when it's extended. That a job is really gone when it's due is only tested.
+- **Time limits.** A job is only stopped for time once its whole limit has passed since that attempt's command was started. It's then never retried, or listed as `done`. That it's stopped promptly is only tested.
+- **Extensions.** Only a job's owner or root can extend it. They can do so exactly if it's waiting or running, it has a limit that would still be at most 365d, and the extra time wouldn't delay a first in line that it has passed. An extension adds just the time that was asked for, and one that's refused changes nothing. Nothing else changes a limit, so the job is never stopped for time before its attempt has had the new one. Which reason a refusal gives is only tested.
+- **Retries.** A number names the same job for as long as the daemon runs. Each time that job is requeued, its grant is exactly doubled, and that happens at most twice. A job that overruns is requeued if it has a retry left and the doubled grant is within the budget, and otherwise fails. It does neither if it's canceled, or had already run out of time.
+- **No retry beside its last attempt.** A job keeps its grant, and can't start again, until its command has exited and a later listing of /proc shows none of its processes alive. Those are its process group, its known descendants, and the orphans that its tracker has adopted. Finding the group and the tracker is only tested.
+- **Overruns.** The daemon decides to kill a job for memory exactly when it acts on a reading that's over the job's grant. A close reading is only held against the attempt that it was ordered for. If the sizes that could be read for a job's processes add up to more than its grant, the job is killed or a close reading is ordered. That the daemon keeps measuring, takes those close readings and leaves out strangers' processes is only tested.
+- **Sizes.** It isn't proved that a reading is the job's true size, and REVIEWS.md has jobs that are read at about a third of it, or at nearly three times it. Only wide bounds are proved. A reading is at most the sum of the processes that it covers, with a shared page counted for each of them. It's at least what any one of them held throughout, and at least the private memory that its separate programs have allocated, leaving out forks. That a close reading covers the right processes, that a shared page counts once, and that what forks hold adds up, are only tested.
+- **Killed work.** A job is never listed as `done` if it was canceled, if its last attempt was seen to overrun, or if the daemon knows that the attempt's leftovers were killed. That leftovers get their 5 seconds, and that the daemon learns when the tracker has killed them, are only tested.
 - **The parser** accepts a line of /proc exactly when it's a name, a colon, a number and ` kB`, and returns that number.
-- **Users.** Each attempt asks to run as the user who submitted the job. Only that user, or root, can cancel it, and a canceled job never starts again. Finding out who sent a request, their other groups, and who owns a job that the daemon's own user submitted are only tested.
+- **Users.** The daemon asks the system to run each attempt as the user who submitted the job. Only that user, or root, can cancel it, and a canceled job never starts again. Finding out who sent a request, what other groups they're in, and that a job from the daemon's own user is recorded as theirs, are only tested.
 
 ## What's only tested
 Everything that touches the system is tested with fakes, and by the scripts in test/ with real processes and real memory. That covers reading /proc, learning that a command has exited, killing processes, the log and the commands.
