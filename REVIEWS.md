@@ -69,3 +69,77 @@ Neither is fixed yet. Each happened on every run.
 - **Only the first in line is protected, at the moment of an extension too.** A job that had passed two others was extended by 300d, since there was room for it beside the first. The second was then due to start in 300 days. And an extension that had been refused for delaying job 3 was accepted while a requeued job 1 was first, which left job 3 waiting for that hour.
 - **A daemon that's killed logs no dropped jobs.** After SIGKILL its running job was gone, and the log had neither job's command.
 - **Gaps from the first review that remain.** Eight spikes of 100M on a grant of 64M were listed with a peak of 37.9M. A job that killed its tracker left a process alive, though `memq why` said that its leftovers were killed. Running or extending a job as another user is still untried, since this review couldn't change user either.
+
+## 2027-01-07: third review, where the second didn't look
+Read the spec, the code and the claims, and ran the built program with real jobs. Tried Java, SQLite, threads, `mremap` and 3,000 forks in one job; pipelines that are killed or canceled; paused jobs and trackers; jobs that submit, extend themselves or run a daemon; folders and output files that are removed, swapped or linked while a job waits; commands that look like options; 600 clients at once; 9,000 strangers' processes, and names that look like /proc's fields; and a daemon with closed streams, a full log or blocked signals, or that's signaled with its whole group or stopped in a crowd. I found no fault in the budget, the order, the limits, the extensions or the retries. The second review's two bugs are still open.
+
+### Bugs, worst first
+None is fixed yet.
+
+1. **A job that's within its grant is killed, if one process maps the same memory more than once.** With a budget of 300M, submit this with a grant of 300M.
+
+   ```python
+   import mmap, tempfile, time
+   file = tempfile.TemporaryFile(dir="."); file.truncate(100 << 20)
+   views = [mmap.mmap(file.fileno(), 0, prot=mmap.PROT_READ) for _ in range(6)]
+   for view in views: view[::4096]
+   time.sleep(3)
+   ```
+
+   It should be `done` with a peak of about 113M, by rules 5 and 8. Its `Pss` is 110M, and six processes that map the file once each are listed with 115.9M. It keeps still, so it isn't one of README.md's two rare cases. It "failed with a peak of 613.5M" on every run. Ordinary programs do this:
+   - Java 17 under `-XX:+UseZGC -Xmx512m`, allocating for 6 seconds with 200M kept, failed on a grant and budget of 1G. With 4G it was listed with a peak of 1.5G, while its `Pss` was 551M. Under G1 it's 547.7M.
+   - Six connections that each scan one 97M SQLite database, with `pragma mmap_size=1000000000`, failed with a peak of 603.0M. The `Pss` was 109M.
+
+2. **Part of an overrunning job outlives the rest, and can save half a result as if it were whole.** With a budget of 1G, run this under `bash` with a grant of 300M. It only names its result once its input has ended, so it should be safe to kill and run again.
+
+   ```sh
+   [ -e result ] && exit
+   produce() {
+     echo half
+     for i in $(seq 300); do sleep 3 >/dev/null & done
+     python3 -c 'import time; x = b"x" * (400 << 20); time.sleep(2)' >/dev/null
+     wait; echo rest
+   }
+   produce | timeout 60 sh -c 'cat > part && mv part result'
+   ```
+
+   The retry should write both lines, since NOTES.md says that an overrun gets SIGKILL at once, and that what runs under `timeout` is part of the job. In 16 runs of 20, the job was `done` after one retry, and `result` had only `half`. Without `timeout 60`, all 20 were right. It takes many processes: with 64 in place of 300, a result was cut short in 1 run of 30.
+
+3. **A daemon that's stopped while it starts a crowd logs finished jobs as dropped, and unstarted ones as admitted.** With a budget of 100G, queue 2,000 jobs of 16M, each `sh -c 'echo N >> ran'`, behind one of 100G. Cancel that one, and send the daemon SIGTERM a second after `ran` appears. The log should tell the jobs that had finished from those to submit again, since it's the only record that's left. In each of four runs, 1,244 to 1,589 jobs had done their work, and the rest never ran. But the log had all 2,000 as `admitted` and then `dropped`, and none as `finished`. Whoever resubmits from it runs most of them twice.
+
+4. **A job is counted twice while `posix_spawn` waits, if another thread is mapping a file.** With a budget of 300M, submit this with a grant of 300M.
+
+   ```c
+   #include <fcntl.h>
+   #include <pthread.h>
+   #include <spawn.h>
+   #include <stdlib.h>
+   #include <string.h>
+   #include <sys/mman.h>
+   #include <sys/wait.h>
+   void *scan(void *path) {
+     for (int file = open(path, O_RDONLY);;) {
+       volatile char *bytes = mmap(0, 65536, PROT_READ, MAP_PRIVATE, file, 0);
+       for (int at = 0; at < 20000; at++) bytes[at];
+       munmap((void *)bytes, 65536);
+     }
+   }
+   int main() {
+     char *volatile data = malloc(200 << 20); memset(data, 1, 200 << 20);
+     pthread_t thread; pthread_create(&thread, 0, scan, "/bin/sh");
+     system("rm -f pipe; mkfifo pipe; (sleep 10; echo hi > pipe) &");
+     posix_spawn_file_actions_t actions = {0};
+     posix_spawn_file_actions_addopen(&actions, 0, "pipe", O_RDONLY, 0);
+     posix_spawn(0, "/bin/cat", &actions, 0, (char *[]){"cat", 0}, 0); wait(0);
+   }
+   ```
+
+   It should be `done` with a peak of 202M, by rules 5 and 8, as it is without the thread. In 6 runs of 8 it failed with a peak of about 402M. README.md's two rare cases come close, but the child takes no memory, and only 64K is ever remapped. I didn't see it with spawns that don't wait, even on a busy machine.
+
+### For the owner to decide
+- **Shared memory that ended workers filled doesn't count, though it's still mapped.** A parent made a 1,000M shared array with `mmap.mmap(-1, …)`, and 20 workers in turn filled 50M each and exited. It held all of that for 5 seconds on a grant of 300M, and was `done` with a peak of 28.5M.
+- **Memory that the kernel could take back does count.** On a grant of 300M, a job that read once through a mapped 1,000M file failed. So did one that gave up each 100M by `MADV_FREE` before it took the next.
+- **The output file is shared with whatever has its name.** Numbers start again at 1 after a restart, so a new job's output follows an old one's in memq-1.out, with nothing between them. A link of that name is followed, and the job's output was added to the file that it pointed to. In a folder that others can write to, they could choose that file.
+- **Removing the daemon's folder lets in a second daemon.** The first could no longer be reached, and each ran a 1G job on a budget of 1G.
+- **Killing the daemon together with its trackers leaves work running.** After SIGKILL to both, a job's background process lived on, outside any budget. `stet doc exec.ProcessGroup` warns that `pidof` may find the trackers too.
+- **Other users** are still untried, since this review couldn't change user either.
