@@ -18,6 +18,7 @@
 12. A job that's stopped for time is never retried, or listed as `done`.
 13. Once my extension is accepted, my job is never stopped for time before its attempt has had the new limit.
 14. Only I or root can extend my job, and an extension that's refused changes nothing.
+15. When my job is killed for an overrun, none of its processes carries on after seeing another one killed.
 
 ## Other rules
 - A time limit is optional. It's a whole number above 0 and then a lowercase s, m, h or d, up to 365d.
@@ -42,7 +43,7 @@
 - A job's size is the resident memory that its processes hold between them, including mapped files. A page that several of them share counts once, and a page that a worker has rewritten is that worker's own. A page that's also shared outside the job may count in whole or in part.
 - Measuring one job doesn't hold up the watching of the others, or the answers to clients.
 - A process whose size is rejected, or can't be read, is left out of that reading, and that's logged once for each attempt.
-- An overrun gets SIGKILL at once. A cancel, a time limit or the daemon's shutdown sends SIGTERM, and SIGKILL 5 seconds later, or as soon as the job overruns.
+- An overrun gets SIGSTOP at once, and SIGKILL as soon as all of the job has paused, or after a second. A cancel, a time limit or the daemon's shutdown sends SIGTERM, and SIGKILL 5 seconds later. A job that overruns meanwhile is killed as any overrun is.
 - When a job's first process exits, or is killed by something other than the queue, its other processes get 5 seconds to end. Meanwhile the job is `running`, keeps its grant, and can overrun, run out of time or be canceled. If they all end in time, it ends as its first process did, whatever their exit codes. Otherwise they get SIGKILL, the log says so, and the job is listed as `error`, with no retry.
 - A requeued job keeps its number and its place in the order. Unless that makes it first in line, it has to earn its pass again, with its doubled grant. Its peak is the largest size seen in any attempt, and is shown rounded up.
 - Only an overrun is retried. A job that exits with an error, is killed by something else or can't start is listed as `error`.

@@ -72,7 +72,9 @@ A reserved start assumes that jobs go when they're due. The daemon takes about a
 - Any other running job can put off a reserved start, as job 1 would.
 
 ## How a job is measured
-A job's size is the resident memory that its processes hold between them, including mapped files. A page that they share counts once, and a page that a worker has rewritten is that worker's own. A page that's also shared outside the job, such as a library's, may count in part. A job is killed at the first reading that finds it over its grant.
+A job's size is the resident memory that its processes hold between them, including mapped files. A page that they share counts once, and a page that a worker has rewritten is that worker's own. A page that's also shared outside the job, such as a library's, may count in part.
+
+A job is killed at the first reading that finds it over its grant. All its processes are paused before any is killed, so none can act on another's death, as a pipeline's last stage would by saving half a result. One that hasn't paused after a second, as in a stuck disk call, is killed first, and the others follow.
 
 - **A quick reading** is taken of every job about four times a second. It counts what the job is sure to hold: all that separate programs have allocated, and what forks have taken beyond their parent's peak or were once found to have to themselves, or else its largest process.
 - **A close reading** follows if the job might be over its grant, or might have passed its peak by more than 4M and 1%. It finds out what's shared, and so catches rewritten pages. It takes about 5 ms for each gigabyte of each process, and longer on a busy machine, so a 4G job with 48 workers takes a second. The job is then left alone for as long again. Such an overrun is thus seen within a quarter of a second and three readings' time, or about 3 seconds for that job.
@@ -106,6 +108,7 @@ These rules are about what the daemon decides. That it passes on each request ju
 Everything that touches the system is tested with fakes, and by the scripts in test/ with real processes and real memory. That covers reading /proc, learning that a command has exited, killing processes, the log and the commands.
 
 - How soon an overrun is killed is tested in simulated time, also while a crowd of jobs starts, a crowd of clients is answered or the daemon stops. The scripts test that workers which never last from one reading to the next are caught.
+- That no process of an overrunning job sees another one stop or end is tested on drawn trees of real processes.
 - Passing and extending are also compared with a plain model, on random queues. The scripts check that a stream of short jobs doesn't starve a large one, and that 200 running and 5,000 waiting jobs hold up nothing. The times that `memq list` and `memq why` show are tested.
 - Sizes are compared with a model that knows each page, while its processes fork, exit and free memory during the reading. The scripts check real jobs that share or spread a known amount, and that a 4G job with 48 workers holds up nobody.
 - That the list cuts a command, that the log doesn't, and that an ended job's is let go, are tested.

@@ -90,7 +90,7 @@ fn Daemon.run(edit self, listener: net.Conn) {
     @watch_jobs()
     @start_jobs()
     tasks.limit_waits(
-      min(@next_poll, @runner.next_deadline() else @next_poll) - Clock.monotonic(),
+      min(@next_look(), @runner.next_deadline() else @next_poll) - Clock.monotonic(),
       () => tasks.cancel_when_with(
         edit @runner,
         () => @connections.wait_and_accept([listener.id()]),
@@ -109,7 +109,7 @@ fn Daemon.shut_down(edit self) {
   @runner.begin_shutdown()
   tasks.uncanceled(job.grace, () => meter.run_beside(() => {
     while @runner.has_commands() and not tasks.is_canceled() {
-      tasks.limit_waits(@next_poll - Clock.monotonic(), () => @runner.wait_in_shutdown())
+      tasks.limit_waits(@next_look() - Clock.monotonic(), () => @runner.wait_in_shutdown())
       @poll_if_due()
     }
   }))
@@ -127,10 +127,17 @@ fn Daemon.watch_jobs(edit self) {
 
 fn Daemon.poll_if_due(edit self) {
   while @runner.take_reading() {}
-  if Clock.monotonic() < @next_poll { return }
+  if Clock.monotonic() >= @next_poll {
+    @runner.poll()
+    @next_poll = Clock.monotonic() + runner.poll_interval
+  }
 
-  @runner.poll()
-  @next_poll = Clock.monotonic() + runner.poll_interval
+  @runner.advance_kills()
+}
+
+// When `poll_if_due` next has work, unless a reading comes first.
+fn Daemon.next_look(self) -> MonotonicTime {
+  min(@next_poll, @runner.next_kill_step() else @next_poll)
 }
 
 fn Daemon.start_jobs(edit self) {

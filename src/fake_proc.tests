@@ -54,4 +54,13 @@ pub fn show(process: FakeProcessFiles) {
   io.save("/proc/{process.pid}/smaps_rollup", process.rollup())
 }
 
+// Shows the process's threads, with one letter for the state of each.
+pub fn show_threads(process: FakeProcessFiles, states: Str) {
+  for at, state in states.char_list() {
+    folder: Path = "/proc/{process.pid}/task/{process.pid + at}"
+    io.make_folders(folder)
+    io.save("{folder}/stat", FakeProcessFiles { ..process, state: "{state}" }.stat())
+  }
+}
+
 pub fn hide(pid: Int) { io.remove_tree("/proc/{pid}") }

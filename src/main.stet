@@ -17,7 +17,12 @@ import ./times { Limit }
 // Each of these has one route, whose claims can't be got around. So, for instance, a retry can't be
 // slipped in as a new job.
 claim never uses Exec.spawn except [runner.Runner.start_next]
-claim never uses ProcessControl.signal_exact except [runner.Runner.kill]
+
+claim never uses ProcessControl.signal_exact except [
+  runner.Runner.kill,
+  runner.Runner.advance_kills,
+]
+
 claim never uses schedule.Schedule.observe except [runner.Runner.enforce]
 claim never uses runner.Runner.enforce except [runner.Runner.check_size, runner.Runner.take_reading]
 claim never uses schedule.Schedule.time_out except [runner.Runner.enforce_limit]

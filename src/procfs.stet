@@ -38,6 +38,8 @@ pub data Sharing {
   swapped: Kilobytes = 0,  // These pages aren't resident, and may be shared when they come back.
 }
 
+pub type ThreadState = active | paused | exited
+
 pub data Malformed { pid: Pid, why: LogLine }
 
 pub Malformed is Shown {
@@ -85,6 +87,33 @@ fn parse_stat(pid: Pid, stat: [u8]) -> Entry? {
   }
 }
 
+// It's empty if the process is gone.
+pub fn thread_states(pid: Pid) -> List<ThreadState> {
+  var states = List<ThreadState>()
+  for thread in list_threads(pid) {
+    stat = read_unless_gone("/proc/{pid}/task/{thread}", "stat") else continue
+    states.push(parse_state(stat) else fail Malformed { pid, why: "a thread's stat is malformed" })
+  }
+
+  states
+}
+
+fn parse_state(stat: [u8]) -> ThreadState? {
+  (_, rest) = stat.cut_last(')')
+  match try (try rest).trim_start().first() {
+    'T' | 't' => :paused
+    'Z' | 'X' => :exited
+    else => :active
+  }
+}
+
+fn list_threads(pid: Pid) -> List<Text> {
+  io.list_names("/proc/{pid}/task") catch e {
+    if io.exists("/proc/{pid}/task") { fail e }
+    []
+  }
+}
+
 // It's all 0 for a process that has exited or has already given up its memory.
 pub fn usage(pid: Pid) -> Usage {
   (_, status) = find_status(pid) else return Usage {}
@@ -113,12 +142,7 @@ fn find_status(pid: Pid) -> (Path, List<u8>)? {
   if status_with_memory("/proc/{pid}") is some(found) { return found }
 
   // Once the first thread has exited, only the others report the memory that they all share.
-  threads = io.list_names("/proc/{pid}/task") catch e {
-    if io.exists("/proc/{pid}/task") { fail e }
-    return none
-  }
-
-  for thread in threads {
+  for thread in list_threads(pid) {
     if status_with_memory("/proc/{pid}/task/{thread}") is some(found) { return found }
   }
 

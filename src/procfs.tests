@@ -1,5 +1,5 @@
 import system { FakeDisk }
-import ./fake_proc { FakeProcessFiles, bare_fork, show }
+import ./fake_proc { FakeProcessFiles, bare_fork, show, show_threads }
 
 with Fs, Disk, FileInfo, FileControl = FakeDisk.new()
 
@@ -45,6 +45,12 @@ test "a process whose first thread has exited is alive, and has its other thread
   io.save("/proc/7/task/8/status", thread.status())
   io.save("/proc/7/task/8/smaps_rollup", thread.rollup())
   expect not processes()[0].has_exited and usage(7).resident() == 900 and sharing(7).share == 900
+}
+
+test "each thread has its own state" {
+  show_threads(FakeProcessFiles { pid: 1, group: 7, name: ") T (" }, "ZRSTt")
+  expect thread_states(1) == [:exited, :active, :active, :paused, :paused]
+  expect thread_states(8) == []
 }
 
 test "a process that exits while it's read is left out" {

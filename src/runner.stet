@@ -8,6 +8,7 @@ import ./accounts { Account }
 import ./family { Family, Snapshot }
 import ./footprint { Inheritances, Sample }
 import ./job { Exit, Outcome, UserId, grace }
+import ./kill { Kill }
 import ./launch { Launch }
 import ./meter { Meter, Order, Subject }
 import ./procfs
@@ -77,6 +78,7 @@ pub type Runner {
   pub readonly schedule: Schedule,
   submissions: Map<JobId, Submission> = Map(),  // for each job that hasn't ended
   attempts: Map<JobId, Attempt> = Map(),
+  kills: Map<JobId, Kill> = Map(),  // for each attempt that's being paused to be killed
   commands: children.Children<JobId>,
 }
   // A job has its grant, and so isn't waiting to start again, for just as long as it has an
@@ -84,6 +86,11 @@ pub type Runner {
   claim every id, _ in @attempts { @schedule.has(id) and @schedule.job(id).is_active() }
   claim every at, each in @schedule.jobs {
     if each.is_active() { @attempts.has(at + 1) }
+  }
+  // A kill never outlasts its attempt, and so can't hit a retry. Nor can that attempt end as done.
+  claim every id, _ in @kills {
+    @attempts.has(id)
+      and (@schedule.job(id).state is :stopping(_) or @attempts[id].killed_leftovers)
   }
   // Only a poll ends an attempt, or changes which processes are known to be its own.
   claim every method except [poll, check, finish_if_gone] {
@@ -189,8 +196,10 @@ pub fn Runner.begin_shutdown(edit self) {
     Log.record(LogRecord.new("dropped", :warn, fields, :event, max_text_bytes: system.no_limit))
   }
 
-  // All of them are told first, so that their grace periods overlap.
-  for id in @attempts.keys() { @commands.stop(id) }
+  // All of them are told first, so that their grace periods overlap. One that's paused stays so.
+  for id in @attempts.keys() {
+    if not @kills.has(id) { @commands.stop(id) }
+  }
 }
 
 pub fn Runner.has_commands(self) -> Bool { not @commands.is_empty() }
@@ -555,6 +564,7 @@ fn Runner.finish_if_gone(edit self, id: JobId, exit: Exit) {
   killed_leftovers = @attempts[id].killed_leftovers
   ended_at = @attempts[id].last_seen
   @attempts.swap_remove(id)
+  @kills.swap_remove(id)
   @schedule.finish(id, exit, ended_at, killed_leftovers)
   match @schedule.job(id).state {
     :waiting => @log(:info, "requeued", id)
@@ -578,16 +588,26 @@ fn Runner.record_end(edit self, id: JobId, outcome: Outcome) {
 }
 
 // A process that can't be signaled is found again by the next poll.
-fn Runner.kill(self, id: JobId) {
+fn Runner.kill(edit self, id: JobId) {
   // Either of these keeps the attempt from ending as done.
   proved require @attempts.has(id)
     and (@schedule.job(id).state is :stopping(_) or @attempts[id].killed_leftovers)
 
-  if @commands.child(id) is some(child) { _ = Exec.signal(child, :kill, true) }
-  if @attempts[id].family is some(members) {
-    for member in members.alive {
-      _ = ProcessControl.signal_exact(member.pid, member.start_time, :kill)
-    }
+  if not @kills.has(id) and @attempts[id].family is some(members) {
+    @kills[id] = Kill.begin(members)
+  }
+}
+
+pub fn Runner.next_kill_step(self) -> MonotonicTime? {
+  @kills.map((_, each) => each.next_step).min()
+}
+
+// Carries on with the kills that are under way. Call it after a poll or a reading, and again by
+// `next_kill_step`.
+pub fn Runner.advance_kills(edit self) {
+  // The tracker has to be told last, since it kills in its own order.
+  for id in kill.advance(edit @kills) {
+    if @commands.child(id) is some(child) { _ = Exec.signal(child, :kill, true) }
   }
 }
 

@@ -4,7 +4,7 @@ import io
 import system { FakeDisk, FakeLog }
 import tasks
 import unix { Children, FakeProcess }
-import ./fake_proc { FakeProcessFiles, bare_fork, hide, show }
+import ./fake_proc { FakeProcessFiles, bare_fork, hide, show, show_threads }
 import ./report
 
 fn programs() -> FakeExec {
@@ -48,6 +48,7 @@ fn Runner.run_for(edit self, time: Duration, size: Int = 1) {
     }
 
     @poll()
+    @advance_kills()
   }
 }
 
@@ -126,9 +127,9 @@ test "no grant is freed while /proc can't be read" {
 fn logged(word: Str) -> List<Text> { Log.lines.filter(line => line.contains(word)) }
 
 fn was_stopped_after(index: Int) -> Bool {
-  kill = Exec.signal.calls.first_where(call => call.start_index > index) else return false
-  kill.args.kind == :kill
-    and kill.args.group
+  signals = Exec.signal.calls.filter(call => call.start_index > index and call.args.kind != :stop)
+  kill = signals.first_where(call => call.args.group) else return false
+  signals.all(call => call.args.kind == :kill)
     and Exec.wait.calls.any(
       call => call.start_index > kill.start_index and call.result == :killed(9)
     )
@@ -183,6 +184,35 @@ test "the whole group is added up, and the retry waits for a process that's slow
   runner.run_for(1s, size: 6)
   expect Exec.calls.size == 2
   expect_each_retry_follows_a_stop()
+}
+
+// Job 1 overruns, and its process 77 is slow to pause.
+fn runner_amid_a_kill() -> Runner {
+  var runner = Runner.new(100)
+  _ = runner.add("long", 10)
+  runner.run_for(1s)
+  slow = FakeProcessFiles { pid: 77, group: runner.leader(1) else panic("it's running") }
+  Process.live_pids.push(77)
+  show(slow)
+  show_threads(slow, "D")
+  runner.run_for(poll_interval, size: 11)
+  expect runner.state(1) == :stopping(:overrun) and not Exec.signals.has(:kill)
+  runner
+}
+
+test "a job that's being paused isn't woken by a cancel or a shutdown" {
+  var runner = runner_amid_a_kill()
+  if each(false, true) { runner.cancel(1, ann) } else { runner.begin_shutdown() }
+  runner.run_for(2s, size: 11)
+  expect Exec.signals.has(:kill) and Exec.signals.all(signal => signal is :stop | :kill)
+}
+
+test "a job that ends while it's being paused leaves no kill for its retry" {
+  var runner = runner_amid_a_kill()
+  hide(77)
+  _ = ProcessControl.signal(runner.leader(1) else panic("it's running"), :kill)
+  runner.run_for(5s)
+  expect runner.state(1) == :running and Exec.calls.size == 2
 }
 
 // Runs job 1 for 40 polls, each of which sees a different fork of its leader, which has 8K.
