@@ -1,0 +1,75 @@
+#!/usr/bin/env python3
+"""Runs the built daemon with a log that nobody is reading."""
+import contextlib
+import os
+import pty
+import select
+import subprocess
+import sys
+import time
+
+sys.dont_write_bytecode = True
+from queue_harness import PROGRAM, is_alive, listed, memq, read, submit, submit_python, wait_until
+
+open("log", "w").close()
+
+
+def read_until(reader, wanted):
+    """With no text that's wanted, it reads to the end."""
+    text = b""
+    while wanted is None or wanted not in text:
+        assert select.select([reader], [], [], 10)[0], text[-500:]
+        chunk = os.read(reader, 1 << 16)
+        if not chunk:
+            break
+        text += chunk
+    return text.decode()
+
+
+@contextlib.contextmanager
+def logging_to(reader, writer, budget):
+    daemon = subprocess.Popen([PROGRAM, "serve", "--budget", budget], stderr=writer)
+    os.close(writer)
+    try:
+        read_until(reader, b"\n")
+        yield daemon
+    finally:
+        daemon.kill()
+        daemon.wait()
+
+
+def a_paused_terminal_holds_up_nothing():
+    keyboard, terminal = pty.openpty()
+    with logging_to(keyboard, terminal, "128M"):
+        job = submit_python("64M", "while not os.path.exists('sign'): time.sleep(0.02)\nx = fill(500); time.sleep(5)")
+        read_until(keyboard, b"admitted")
+        os.write(keyboard, b"\x13")
+        time.sleep(0.2)
+        submit("16M", "true", timeout=1)
+        memq("list", timeout=1)
+        open("sign", "w").close()
+        wait_until(lambda: listed(job)["STATE"] == "failed", "the job fails", 4)
+        assert (listed(job)["GRANT"], listed(job)["RETRIES"]) == ("128M", "1")
+
+        os.write(keyboard, b"\x11")
+        submit("16M", "true")
+        log = read_until(keyboard, b"finished: exited(0) job=3 ")
+        assert "failed: double_is_over_budget job=1 " in log and "submitted job=3 " in log, log
+
+
+def an_unread_pipe_holds_up_nothing():
+    reader, writer = os.pipe()
+    with logging_to(reader, writer, "100G") as daemon:
+        submit("16M", "sh", "-c", "echo $$; exec sleep 100")
+        for _ in range(2000):
+            submit("16M", "true", timeout=10)
+        wait_until(lambda: memq("list", "--all").count(" done ") == 2000, "all the jobs are done")
+        daemon.terminate()
+        wait_until(lambda: not is_alive(int(read("memq-1.out"))), "job 1 is gone", 2)
+        log = read_until(reader, None)
+        assert [log.count(word) for word in ["submitted", "admitted", "finished", "dropped"]] == [2001, 2001, 2000, 1]
+        assert daemon.wait(5) == 0
+
+
+a_paused_terminal_holds_up_nothing()
+an_unread_pipe_holds_up_nothing()
