@@ -4,12 +4,13 @@ import contextlib
 import os
 import pty
 import select
+import socket
 import subprocess
 import sys
 import time
 
 sys.dont_write_bytecode = True
-from queue_harness import PROGRAM, is_alive, listed, memq, read, submit, submit_python, wait_until
+from queue_harness import PROGRAM, is_alive, listed, memq, outcome, read, submit, submit_python, wait_until
 
 open("log", "w").close()
 
@@ -71,5 +72,50 @@ def an_unread_pipe_holds_up_nothing():
         assert daemon.wait(5) == 0
 
 
+def socket_pair():
+    return [end.detach() for end in socket.socketpair()]
+
+
+def fill_up(writer):
+    os.set_blocking(writer, False)
+    for _ in range(3):  # A terminal makes some room again a moment later.
+        with contextlib.suppress(BlockingIOError):
+            while True:
+                os.write(writer, b".")
+        time.sleep(0.05)
+    os.set_blocking(writer, True)
+
+
+def the_queue_does_all_its_work_whatever_its_log_does(make_ends, fate):
+    reader, writer = make_ends()
+    spare = os.dup(writer)
+    with logging_to(reader, writer, "1G") as daemon:
+        fill_up(spare)
+        os.close(spare)
+        if fate == "closed":
+            os.close(reader)
+
+        submit("16M", "true", timeout=5)
+        submit_python("50M", "x = fill(300); time.sleep(60)")
+        memq("submit", "-g", "16M", "-t", "1s", "sleep", "60")
+        for _ in range(2):
+            memq("submit", "-g", "16M", "-t", "1h", "sleep", "60")
+        memq("extend", "5", "1h")
+        memq("cancel", "4")
+        for job in "1234":
+            outcome(job)
+        assert [listed(job)["STATE"] for job in "12345"] == ["done", "failed", "timeout", "canceled", "running"]
+
+        daemon.terminate()
+        if fate == "read late":
+            time.sleep(1)
+            log = read_until(reader, b"job=5 user=")
+            assert [log.count(word) for word in ["submitted", "overrun", "extended", "dropped"]] == [5, 3, 1, 1], log
+        assert daemon.wait(10) == 0
+
+
 a_paused_terminal_holds_up_nothing()
 an_unread_pipe_holds_up_nothing()
+for make_ends in [os.pipe, socket_pair, pty.openpty]:
+    for fate in ["read late", "never read", "closed"]:
+        the_queue_does_all_its_work_whatever_its_log_does(make_ends, fate)
