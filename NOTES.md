@@ -19,6 +19,7 @@
 13. Once my extension is accepted, my job is never stopped for time before its attempt has had the new limit.
 14. Only I or root can extend my job, and an extension that's refused changes nothing.
 15. When my job is killed for an overrun, none of its processes carries on after seeing another one killed.
+16. Jobs are watched, and commands are answered, whether or not anyone is reading the log.
 
 ## Other rules
 - A time limit is optional. It's a whole number above 0 and then a lowercase s, m, h or d, up to 365d.
@@ -33,6 +34,7 @@
 - A later job passes if it has a limit, fits now, and is either due by the reserved start or leaves room for the first in line then. Nobody passes a job that has no reserved start. Waiting jobs are tried oldest first, and only the first in line is protected.
 - The list's TIME is how long the current or last attempt has run, rounded down. It's `-` for a job that's waiting or never started, which includes one whose first attempt couldn't start.
 - A job whose doubled grant is over the budget fails at once, with its peak size, even if it has retries left.
+- A log that can't be written, as when its reader has gone or its disk is full, is held back as an unread one is, and tried again. It doesn't stop the daemon, or delay its exit.
 - The queue doesn't outlive its daemon. Stopping the daemon stops the running jobs and forgets the waiting ones, and job numbers start again at 1.
 - A spike between two readings doesn't count, for an overrun or for the peak.
 - Jobs wait when the daemon has too few open files to watch them. It refuses to start if its limit leaves no room for a job.

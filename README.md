@@ -31,6 +31,13 @@ Then anyone on the machine can use it:
 - The queue is kept in memory. Stopping the daemon stops the running jobs, and logs each job that's dropped, with its whole command.
 - The queue is for colleagues, and doesn't hold off a hostile user. One who keeps 128 connections busy locks out every other client, and a job that kills its tracker, the process that starts its command, can leave a process behind unwatched.
 
+## If the log isn't read
+The daemon never waits for its log, so Ctrl-S on its terminal, or a pipe that nobody reads, holds up nothing.
+
+- Up to 8M of lines, which is about 100,000, are held back until the reader takes them. Beyond that they're dropped, and a line in their place later says how many, as in `warn: log lines were dropped count=12`.
+- A daemon that's stopping also holds all its last lines, so that it can name every job that it drops. Once the jobs are gone, it waits for the reader until that has taken nothing for 5 seconds, or for 30 seconds in all. What's left then is lost, as it is after SIGKILL.
+- A log can still hold up the daemon if it's a file on a disk that hangs, or a terminal that the daemon's user may not open again.
+
 ## Time limits and passing
 `memq submit --time 90m`, or `-t`, gives a job a limit, which is a whole number and then s, m, h or d, up to 365d. Each attempt gets the whole limit, including its leftovers' 5 seconds. At the limit the job gets SIGTERM, and SIGKILL 5 seconds later. It's then listed as `timeout`, whatever its exit code, and isn't retried.
 
@@ -109,6 +116,7 @@ Everything that touches the system is tested with fakes, and by the scripts in t
 
 - How soon an overrun is killed is tested in simulated time, also while a crowd of jobs starts, a crowd of clients is answered or the daemon stops. The scripts test that workers which never last from one reading to the next are caught.
 - That no process of an overrunning job sees another one stop or end is tested on drawn trees of real processes.
+- The scripts test the queue with its log in a full pipe, socket or terminal, and that each line arrives or is counted as dropped.
 - Passing and extending are also compared with a plain model, on random queues. The scripts check that a stream of short jobs doesn't starve a large one, and that 200 running and 5,000 waiting jobs hold up nothing. The times that `memq list` and `memq why` show are tested.
 - Sizes are compared with a model that knows each page, while its processes fork, exit and free memory during the reading. The scripts check real jobs that share or spread a known amount, and that a 4G job with 48 workers holds up nobody.
 - That the list cuts a command, that the log doesn't, and that an ended job's is let go, are tested.

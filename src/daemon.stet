@@ -10,6 +10,7 @@ import tasks
 import unix
 import ./accounts
 import ./job
+import ./log_writer
 import ./meter
 import ./protocol { Reply, Request }
 import ./report
@@ -106,6 +107,7 @@ fn Daemon.run(edit self, listener: net.Conn) {
 
 // The polls go on, since a job can still overrun while it cleans up.
 fn Daemon.shut_down(edit self) {
+  log_writer.keep_all_lines()
   @runner.begin_shutdown()
   tasks.uncanceled(job.grace, () => meter.run_beside(() => {
     while @runner.has_commands() and not tasks.is_canceled() {

@@ -8,6 +8,7 @@ import system
 import ./client
 import ./daemon
 import ./job
+import ./log_writer
 import ./protocol { Request }
 import ./runner
 import ./schedule
@@ -80,8 +81,19 @@ TimeOption is FromText {
   fn read(text: Str) -> TimeOption? { TimeOption { limit: try times.parse(text) } }
 }
 
-fn serve(folder: Path, budget: Allowance) -> u8 {
+fn serve_until_signal(folder: Path, budget: Allowance) {
   _ = sockets.until_signal([:int, :term, :hup], job.grace * 6, () => daemon.serve(folder, budget))
+}
+
+fn serve(folder: Path, budget: Allowance) -> u8 {
+  match log_writer.Writer.open() {
+    some(writer) => with Log = writer {
+      writer.run_beside(() => serve_until_signal(folder, budget))
+    }
+    // The ordinary log may block, but that's better than no queue.
+    none => serve_until_signal(folder, budget)
+  }
+
   0
 }
 

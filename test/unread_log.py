@@ -17,8 +17,8 @@ open("log", "w").close()
 
 def read_until(reader, wanted):
     """With no text that's wanted, it reads to the end."""
-    text = b""
-    while wanted is None or wanted not in text:
+    text = bytearray()
+    while wanted is None or wanted not in text[-(1 << 17):]:
         assert select.select([reader], [], [], 10)[0], text[-500:]
         chunk = os.read(reader, 1 << 16)
         if not chunk:
@@ -72,6 +72,53 @@ def an_unread_pipe_holds_up_nothing():
         assert daemon.wait(5) == 0
 
 
+def a_log_that_is_read_slowly_loses_nothing():
+    # The commands add up to 14M, and take the reader longer than a stalled one is waited for.
+    reader, writer = os.pipe()
+    with logging_to(reader, writer, "1G") as daemon:
+        submit("1G", "sleep", "100")
+        for _ in range(20):
+            submit("1G", "true", *["x" * 100_000] * 7)
+        daemon.terminate()
+        chunks = []
+        while chunk := os.read(reader, 1 << 16):
+            chunks.append(chunk)
+            time.sleep(0.03)
+        assert b"".join(chunks).count(b"x" * 100_000) == 20 * 7
+        assert daemon.wait(5) == 0
+
+
+def request_of(*arguments):
+    """Returns what a client sends, so that it can be repeated without starting one each time."""
+    os.mkdir("stand-in")
+    with socket.socket(socket.AF_UNIX) as listener:
+        listener.bind("stand-in/socket")
+        listener.listen()
+        client = subprocess.Popen([PROGRAM, *arguments], env={"MEMQ_DIR": "stand-in"}, stderr=subprocess.DEVNULL)
+        with listener.accept()[0] as connection:
+            request = connection.makefile("rb").read()
+    client.wait()
+    return request
+
+
+def lines_beyond_the_limit_are_dropped_and_counted():
+    reader, writer = os.pipe()
+    with logging_to(reader, writer, "1T"):
+        memq("submit", "-g", "1T", "-t", "1h", "sleep", "600")
+        request, count = request_of("extend", "1", "1s"), 120_000
+        for _ in range(count):
+            with socket.socket(socket.AF_UNIX) as client:
+                client.connect("queue/socket")
+                client.sendall(request)
+                client.shutdown(socket.SHUT_WR)
+                assert b"now has a limit" in client.recv(1000)
+        log = read_until(reader, b"were dropped")
+        assert 8 << 20 <= len(log) <= 9 << 20
+        assert log.count("extended") + int(log.rpartition("count=")[2]) == count
+        memq("cancel", "1")
+        read_until(reader, b"canceled")
+
+
 def socket_pair():
     return [end.detach() for end in socket.socketpair()]
 
@@ -109,13 +156,15 @@ def the_queue_does_all_its_work_whatever_its_log_does(make_ends, fate):
         daemon.terminate()
         if fate == "read late":
             time.sleep(1)
-            log = read_until(reader, b"job=5 user=")
+            log = read_until(reader, b'"sleep 60" job=5 user=0')
             assert [log.count(word) for word in ["submitted", "overrun", "extended", "dropped"]] == [5, 3, 1, 1], log
         assert daemon.wait(10) == 0
 
 
 a_paused_terminal_holds_up_nothing()
 an_unread_pipe_holds_up_nothing()
+a_log_that_is_read_slowly_loses_nothing()
+lines_beyond_the_limit_are_dropped_and_counted()
 for make_ends in [os.pipe, socket_pair, pty.openpty]:
     for fate in ["read late", "never read", "closed"]:
         the_queue_does_all_its_work_whatever_its_log_does(make_ends, fate)
