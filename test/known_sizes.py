@@ -1,0 +1,52 @@
+#!/usr/bin/env python3
+"""Runs real jobs for which the sizes in /proc are easy to misread."""
+import sys
+
+sys.dont_write_bytecode = True
+from queue_harness import listed, outcome, peak_megabytes, read, serving, submit_python
+
+SIX_VIEWS = """
+import tempfile
+file = tempfile.TemporaryFile(dir="."); file.truncate(100 << 20)
+views = [mmap.mmap(file.fileno(), 0, prot=mmap.PROT_READ) for _ in range(6)]
+for view in views: read_all(view)
+"""
+
+# It says how many megabytes it has filled.
+GROWING_FILE = """
+file = os.memfd_create("heap"); os.ftruncate(file, 2000 << 20)
+views = [mmap.mmap(file, 0) for _ in range(int(sys.argv[1]))]
+for done in range(2000):
+    for view in views: view[done << 20:(done + 1) << 20:4096] = b"x" * 256
+    print(done + 1, flush=True)
+    time.sleep(1 / 170)
+"""
+
+
+def run(grant, script, *arguments):
+    """Returns the job's state and its peak in megabytes, under a budget that allows no retry."""
+    with serving(grant):
+        job = submit_python(grant, script, *arguments)
+        outcome(job, 60)
+        assert "error: can't" not in read("log"), read("log")
+        return listed(job)["STATE"], peak_megabytes(job)
+
+
+def expect(result, state, least, most):
+    assert result[0] == state and least <= result[1] <= most, (result, read("memq-1.out")[-500:])
+
+
+def a_file_that_is_mapped_six_times_counts_once():
+    expect(run("300M", SIX_VIEWS + "time.sleep(3)"), "done", 100, 130)
+    expect(run("300M", SIX_VIEWS + "x = fill(250); time.sleep(3)"), "failed", 300.1, 380)
+
+
+def a_file_that_grows_is_stopped_at_its_grant(views):
+    expect(run("300M", GROWING_FILE, views), "failed", 300.1, 600)
+    filled = int(read("memq-1.out").split()[-1])
+    assert 280 <= filled <= 600, (views, filled)
+
+
+a_file_that_is_mapped_six_times_counts_once()
+for views in "31":
+    a_file_that_grows_is_stopped_at_its_grant(views)
