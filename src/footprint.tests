@@ -1,19 +1,20 @@
 import ./procfs { Identity }
 
 // A plain model of a job, which knows each page that each of its processes has. A page here stands
-// for many real ones, so that up to 6 processes can divide it exactly.
-const faults_per_page = 60
+// for many real ones, so that up to 6 processes, which map it up to twice, can divide it exactly.
+const faults_per_page = 6930
 const page = faults_per_page * page_kilobytes
 const max_processes = 6
 
 type Slot = Int where 0 <= it <= 2
+type View = Int where 0 <= it <= 5  // Views 3 to 5 show the same pages of a file as 0 to 2.
 type Who = Int where 0 <= it < max_processes
-type Action = fork | vfork | exit | run_program | write(Slot) | free(Slot) | map(Slot) | unmap(Slot)
+type Action = fork | vfork | exit | run_program | write(Slot) | free(Slot) | map(View) | unmap(View)
 data Step { who: Who, action: Action }
 
 data PageTable {
   anonymous: Map<Slot, Int> = Map(),  // Each page has a number from 100 up.
-  files: Set<Slot> = Set(),
+  files: Set<View> = Set(),
   own_file: Kilobytes = 1,  // It's under a page, and no two tables in use have the same amount.
   high_water: Kilobytes = 0,
 }
@@ -62,11 +63,11 @@ fn Model.carry_out(edit self, step: Step) {
       @tasks[at].entry.page_faults += faults_per_page
     }
     :free(slot) => _ = @tables[task.table].anonymous.swap_remove(slot)
-    :map(slot) => {
-      @tables[task.table].files.add(slot)
+    :map(view) => {
+      @tables[task.table].files.add(view)
       @tasks[at].entry.page_faults += faults_per_page
     }
-    :unmap(slot) => _ = @tables[task.table].files.swap_remove(slot)
+    :unmap(view) => _ = @tables[task.table].files.swap_remove(view)
   }
 
   for each in copy @tasks {
@@ -90,8 +91,9 @@ fn Model.add_child(edit self, parent: Entry, table: Int) {
   @tasks.push(Task { entry, table, is_borrowing: table != @last_number })
 }
 
+// A page that's mapped twice is here twice, as it is in the kernel's counts.
 fn Model.pages(self, table: Int) -> List<Int> {
-  @tables[table].anonymous.values() + @tables[table].files.keys().map(slot => Int(slot))
+  @tables[table].anonymous.values() + @tables[table].files.keys().map(view => view % 3)
 }
 
 fn Model.tables_in_use(self) -> List<Int> { Set.of(@tasks.map(task => task.table)).keys() }
@@ -117,7 +119,8 @@ fn Model.usage(self, task: Task) -> Usage {
 }
 
 fn Model.sharing(self, task: Task) -> Sharing {
-  sharers = @pages(task.table).map(each => @tables_in_use().count(table => @pages(table).has(each)))
+  all_pages = @tables_in_use().flat_map(table => @pages(table))
+  sharers = @pages(task.table).map(each => all_pages.count(other => other == each))
   Sharing {
     resident: @usage(task).resident(),
     private: sharers.count(count => count == 1) * page + @tables[task.table].own_file,
