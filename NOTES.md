@@ -11,7 +11,7 @@
 5. My job is only stopped for memory if it was really seen over its grant. A size with a missing or malformed unit is rejected, and never guessed at.
 6. My job runs as me, and only I or root can cancel it.
 7. A job is never listed as `done` if the queue killed any process of its last attempt.
-8. Memory that my job's processes share is counted once, so forking alone never gets my job stopped.
+8. A page of my job's memory counts once, however it's shared or mapped, so forking alone never gets my job stopped.
 9. A job that stays over its grant is still stopped, however it spreads that memory over its processes. Where /proc can't settle its size, this gives way to rule 8, and the job counts for less.
 10. While my job is first in line, no job that passes it ever makes its reserved start later.
 11. My job is never stopped for time before its attempt has had its whole limit.

@@ -79,19 +79,20 @@ A reserved start assumes that jobs go when they're due. The daemon takes about a
 - Any other running job can put off a reserved start, as job 1 would.
 
 ## How a job is measured
-A job's size is the resident memory that its processes hold between them, including mapped files. A page that they share counts once, and a page that a worker has rewritten is that worker's own. A page that's also shared outside the job, such as a library's, may count in part.
+A job's size is the resident memory that its processes hold between them, including mapped files. A page counts once, however many of them share it and however often it's mapped, and a page that a worker has rewritten is that worker's own. A page that's also shared outside the job, such as a library's, may count in part.
 
 A job is killed at the first reading that finds it over its grant. All its processes are paused before any is killed, so none can act on another's death, as a pipeline's last stage would by saving half a result. One that hasn't paused after a second, as in a stuck disk call, is killed first, and the others follow.
 
-- **A quick reading** is taken of every job about four times a second. It counts what the job is sure to hold: all that separate programs have allocated, and what forks have taken beyond their parent's peak or were once found to have to themselves, or else its largest process.
-- **A close reading** follows if the job might be over its grant, or might have passed its peak by more than 4M and 1%. It finds out what's shared, and so catches rewritten pages. It takes about 5 ms for each gigabyte of each process, and longer on a busy machine, so a 4G job with 48 workers takes a second. The job is then left alone for as long again. Such an overrun is thus seen within a quarter of a second and three readings' time, or about 3 seconds for that job.
+- **A quick reading** is taken of every job about four times a second. It counts what the job is sure to hold: all that separate programs have allocated, and what forks have taken beyond their parent's peak or were once found to have to themselves, or else all that one process has allocated or inherited. It leaves out mapped pages, since it can't tell how many of them are the same.
+- **A close reading** follows if the job might be over its grant, or might have passed its peak by more than 4M and 1%, or doubled it. It finds out what's shared and what's mapped, and so catches rewritten and mapped pages. It takes about 5 ms for each gigabyte of each process, twice that for the one that has mapped most, and longer on a busy machine, so a 4G job with 48 workers takes a second. The job is then left alone for as long again. Such an overrun is thus seen within a quarter of a second and three readings' time, or about 3 seconds for that job.
 - Close readings hold up neither clients nor quick readings. Up to 8 run at once, and beyond that the jobs take turns, a process at a time.
 
 The readings have limits, so leave some of the machine's memory out of the budget.
 
 - A spike that falls between two readings isn't seen, so a job that's only over now and then can last longer.
 - A worker that starts or ends during a close reading may be left out of it, along with its part of what's shared. So if a job's workers keep being replaced before a close reading can finish, the pages that they've rewritten, or that they share, may never be counted in full. A lasting worker's rewritten pages count for good once it's read at a moment when it has no such forks of its own, which can take ten seconds or more on a busy machine. The job still counts for at least its quick reading.
-- While a process is mapping or unmapping pages, 16 times the change during a close reading is left out of its mapped pages, since others may just have had them.
+- While a process is mapping or unmapping pages, 16 times the change during a close reading is left out of its mapped pages, since others may just have had them. The process that has mapped most loses only the change itself, unless its views of a file overlap and hold different pages.
+- Mapped pages that are also shared with strangers or brief workers only count in full for the process that has mapped most. Those of a process that hides its mappings from a daemon that isn't root don't count at all.
 - A fork that has exactly as much of files mapped as its parent is taken for a child of `vfork`, which borrows its parent's memory. It adds at most 4K for each of its page faults.
 - In two rare cases /proc can't show that a page is being counted twice. One is when a process swaps some shared mapped pages for about as many others during a reading. The other is a process that's made by `clone(CLONE_VM)` without being a thread, and then takes memory.
 
@@ -106,7 +107,7 @@ These rules are about what the daemon decides. That it passes on each request ju
 - **Retries.** A number names the same job for as long as the daemon runs. Each time that job is requeued, its grant is exactly doubled, and that happens at most twice. A job that overruns is requeued if it has a retry left and the doubled grant is within the budget, and otherwise fails. It does neither if it's canceled, or had already run out of time.
 - **No retry beside its last attempt.** A job keeps its grant, and can't start again, until its command has exited and a later listing of /proc shows none of its processes alive. Those are its process group, its known descendants, and the orphans that its tracker has adopted. Finding the group and the tracker is only tested.
 - **Overruns.** The daemon decides to kill a job for memory exactly when it acts on a reading that's over the job's grant. A close reading is only held against the attempt that it was ordered for. If the sizes that could be read for a job's processes add up to more than its grant, the job is killed or a close reading is ordered. That the daemon keeps measuring, takes those close readings and leaves out strangers' processes is only tested.
-- **Sizes.** It isn't proved that a reading is the job's true size, and REVIEWS.md has jobs that are read at about a third of it, or at nearly three times it. Only wide bounds are proved. A reading is at most the sum of the processes that it covers, with a shared page counted for each of them. It's at least what any one of them held throughout, and at least the private memory that its separate programs have allocated, leaving out forks. That a close reading covers the right processes, that a shared page counts once, and that what forks hold adds up, are only tested.
+- **Sizes.** It isn't proved that a reading is the job's true size, and REVIEWS.md has jobs that are read at about a third of it, or at nearly three times it. Only wide bounds are proved. A reading is at most the sum of the processes that it covers, with a shared page counted for each of them. It's at least any one's anonymous memory, along with the distinct mapped pages that were found for it if it kept them throughout, and at least the private memory that its separate programs have allocated, leaving out forks. That a close reading covers the right processes, that a page which is shared or mapped twice counts once, and that what forks hold adds up, are only tested.
 - **Killed work.** A job is never listed as `done` if it was canceled, if its last attempt was seen to overrun, or if the daemon knows that the attempt's leftovers were killed. That leftovers get their 5 seconds, and that the daemon learns when the tracker has killed them, are only tested.
 - **The parser** accepts a line of /proc exactly when it's a name, a colon, a number and ` kB`, and returns that number.
 - **Users.** The daemon asks the system to run each attempt as the user who submitted the job. Only that user, or root, can cancel it, and a canceled job never starts again. Finding out who sent a request, what other groups they're in, and that a job from the daemon's own user is recorded as theirs, are only tested.

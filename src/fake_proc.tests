@@ -18,6 +18,7 @@ pub data FakeProcessFiles {
   image: Int = 0,
   high_water: Int? = 99_999_999,  // With none, it has never been larger than it is.
   mapped: Int = 0,                // This much of `kilobytes` is files.
+  views: Int = 1,                 // They're this many mappings of the same pages.
   shared: Int = 0,                // This much of it is shared, by `sharers` processes.
   sharers: Int = 2,
   swapped: Int = 0,
@@ -47,10 +48,22 @@ pub fn FakeProcessFiles.rollup(self) -> Text {
     + "Swap:     {@swapped} kB\nSwapPss:     0 kB\n"
 }
 
+pub fn FakeProcessFiles.smaps(self) -> Text {
+  anonymous = @kilobytes - @mapped
+  mapping("00000000 00:00 0      [heap]", anonymous, anonymous)
+    + mapping("00003000 fe:00 77      /my data", @mapped / @views, 0).repeat(@views)
+}
+
+fn mapping(place: Str, resident: Int, anonymous: Int) -> Text {
+  "5623c7489000-7ffffabfe000 rw-p {place}\nSize:     {resident + 8} kB\nKernelPageSize:     4 kB\n"
+    + "Rss:     {resident} kB\nAnonymous:     {anonymous} kB\nVmFlags: rd wr \n"
+}
+
 pub fn show(process: FakeProcessFiles) {
   io.make_folders("/proc/{process.pid}")
   io.save("/proc/{process.pid}/stat", process.stat())
   io.save("/proc/{process.pid}/status", process.status())
+  io.save("/proc/{process.pid}/smaps", process.smaps())
   io.save("/proc/{process.pid}/smaps_rollup", process.rollup())
 }
 

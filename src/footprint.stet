@@ -12,13 +12,16 @@ const page_kilobytes = 4
 // margin.
 const turnover_per_change = 16
 
-// One process's part of a reading. A close reading takes every process's `before`, then every
-// `sharing`, and then every `after`. A quick one only takes their usage, once.
+// One process's part of a reading. A close reading takes every process's `before`, then one's
+// `distinct_mapped` and every `sharing`, and then every `after`. A quick one only takes their
+// usage, once.
 pub data Sample {
   entry: Entry,
   before: Usage,
   sharing: Sharing,
   after: Usage,
+  // Its mapped pages, with each counted once. Any of those in its usage may be the same page.
+  distinct_mapped: Kilobytes = 0,
   most_inherited: Kilobytes? = none,  // This is what earlier readings have found.
 }
 
@@ -31,22 +34,28 @@ pub type Inheritances = Map<Identity, Kilobytes>
 
 // What a process is sure to have held at the end of a reading.
 type Holding {
+  listed: Kilobytes,  // This may count a page several times, and none of the others does.
   resident: Kilobytes,
   made: Kilobytes,  // the anonymous pages that no older process has
+  mapped: Kilobytes,
   private: Kilobytes,
   share: Kilobytes,
   // Its other pages, and the mapped ones among them. No other process has these as private ones.
   shared: Kilobytes,
   shared_mapped: Kilobytes,
 }
-  claim @share <= @resident and @private + @shared <= @resident
-  claim max(@made, @private) + @shared_mapped <= @resident
+  claim @made + @mapped <= @resident <= @listed
+  claim @share <= @listed and @private + @shared <= @listed
+  claim max(@made, @private) + @shared_mapped <= @listed
 
 pub fn size(samples: [Sample]) -> Kilobytes {
-  // It's never more than was seen, and never less than any one process has held throughout.
+  // It's never more than was seen, and never less than any one process is known to have held.
   claim result <= samples.sum(each => each.after.anonymous + each.after.mapped)
   claim every each in samples {
-    result >= each.after.anonymous + min(each.before.mapped, each.after.mapped)
+    result >= each.after.anonymous
+      and if each.before.mapped <= each.after.mapped {
+        result >= each.after.anonymous + min(each.before.mapped, each.distinct_mapped)
+      }
   }
 
   // Separate programs add up, even in a quick reading.
@@ -56,7 +65,7 @@ pub fn size(samples: [Sample]) -> Kilobytes {
   by_pid = Map.of(samples, each => (each.entry.identity.pid, each))
   holdings = samples.map(each => each.holding(each.origin(by_pid)))
   prove every at in 0..samples.size {
-    holdings[at].resident <= samples[at].after.anonymous + samples[at].after.mapped
+    holdings[at].listed <= samples[at].after.anonymous + samples[at].after.mapped
       and if not samples[at].entry.is_bare_fork { holdings[at].made == samples[at].after.anonymous }
   }
 
@@ -69,24 +78,27 @@ pub fn size(samples: [Sample]) -> Kilobytes {
 // This is exact after a close reading of a job that kept still. But it misses the shares of forks
 // that came or went meanwhile, which the other two partly make up for.
 fn by_shares(holdings: [Holding]) -> Kilobytes {
-  claim result <= holdings.sum(each => each.resident)
+  claim result <= holdings.sum(each => each.listed)
 
   holdings.sum(each => each.share)
 }
 
 // Any of the processes may have the same shared pages, so only one's are added.
 fn by_private_pages(holdings: [Holding]) -> Kilobytes {
-  claim result <= holdings.sum(each => each.resident)
+  claim result <= holdings.sum(each => each.listed)
 
   holdings.sum(each => each.private) + (holdings.map(each => each.shared).max() else 0)
 }
 
 // Each anonymous page counts for the oldest process that has it, whoever has inherited it since.
 fn by_makers(holdings: [Holding]) -> Kilobytes {
-  claim holdings.sum(each => each.made) <= result <= holdings.sum(each => each.resident)
+  claim holdings.sum(each => each.made) <= result <= holdings.sum(each => each.listed)
 
-  holdings.sum(each => max(each.made, each.private))
-    + (holdings.map(each => each.shared_mapped).max() else 0)
+  max(
+    holdings.sum(each => each.made) + (holdings.map(each => each.mapped).max() else 0),
+    holdings.sum(each => max(each.made, each.private))
+      + (holdings.map(each => each.shared_mapped).max() else 0),
+  )
 }
 
 // A page that a fork has once had to itself can never go back to an older process. So one glimpse
@@ -122,14 +134,27 @@ fn Sample.holding(self, origin: Sample?) -> Holding {
   // began, may have been counted in full for the others.
   unsettled = max(@sharing.resident - @after.resident(), 0) + (@after.mapped - mapped)
   private = (@sharing.private - unsettled).clamp(0, most)
+  distinct = @distinct_at_end()
   Holding {
-    resident: @after.anonymous + min(@before.mapped, @after.mapped),
+    listed: @after.resident(),
+    resident: @after.anonymous + distinct,
     made: @made(origin),
+    mapped: distinct,
     private,
     share: (@sharing.share - unsettled).clamp(0, most),
-    shared: if is_borrowed { 0 } else { lasting - private },
-    shared_mapped: if is_borrowed { 0 } else { max(mapped - private, 0) },
+    shared: if is_borrowed {
+      0
+    } else {
+      max(@after.anonymous + min(mapped, distinct) - private, 0)
+    },
+    shared_mapped: if is_borrowed { 0 } else { max(min(mapped, distinct) - private, 0) },
   }
+}
+
+// Whatever it has unmapped in the reading may have been its only mapping of those pages.
+fn Sample.distinct_at_end(self) -> Kilobytes {
+  unmapped = max(@before.mapped - @after.mapped, 0)
+  (@distinct_mapped - unmapped).clamp(0, min(@before.mapped, @after.mapped))
 }
 
 // How much it's taken to have kept mapped throughout the reading.

@@ -142,6 +142,8 @@ fn Model.close_reading(edit self, meanwhile: [(Who, Step)]) -> List<Sample> {
 
     task = @tasks.first_where(each => each.entry.identity == sample.entry.identity) else continue
     sample.sharing = @sharing(task)
+    table = @tables[task.table]
+    sample.distinct_mapped = Set.of(table.files.map(view => view % 3)).size * page + table.own_file
   }
 
   for (when, step) in meanwhile {
@@ -225,6 +227,7 @@ fn amid_brief_forks(pid: Pid, kilobytes: Kilobytes, private: Kilobytes = 0) -> S
       share: private + (kilobytes - private) / 10,
     },
     after: usage,
+    distinct_mapped: usage.mapped,
   }
 }
 
@@ -273,6 +276,7 @@ fn mapper(pid: Pid, before: Kilobytes, after: Kilobytes) -> Sample {
     before: Usage { mapped: before },
     sharing: Sharing { resident: 1000, private: 1000, share: 1000 },
     after: Usage { mapped: after },
+    distinct_mapped: 1000,
   }
 }
 

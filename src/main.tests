@@ -267,6 +267,34 @@ test "what a fork has rewritten counts within a third of a second, and what it s
   })
 }
 
+test "mapped pages count once, and a job that has too many is killed within a third of a second" {
+  with_queue(_ => {
+    _ = run_command("submit -g 2M align")
+    wait(1s + each(0..5) * 55ms)
+    pid = first_leader()
+    views = each(1, 6)
+    process = FakeProcessFiles { pid, group: pid, views, sharers: max(views, 2) }
+    show(FakeProcessFiles {
+      ..process,
+      kilobytes: 24 + 1000 * views,
+      mapped: 1000 * views,
+      shared: 1000 * views,
+    })
+
+    wait(2s)
+    expect not Exec.signals.has(:kill) and listed(1)[4] == "1.0M"
+    show(FakeProcessFiles {
+      ..process,
+      kilobytes: 24 + 2025 * views,
+      mapped: 2025 * views,
+      shared: 2025 * views,
+    })
+
+    wait(330ms)
+    expect Exec.signals.has(:kill)
+  })
+}
+
 // Starts job 1, which has a grant of 1M and ignores SIGTERM.
 fn start_deaf_job() {
   Exec.register("/bin/sh", Script { steps: [:sleep(1h)], ignores_signals: true }, ["deaf"])

@@ -4,6 +4,7 @@ import cores
 import semaphore
 import tasks
 import ./footprint { Inheritances, Sample }
+import ./mappings
 import ./procfs { Entry, Pid, Sharing, Usage }
 import ./schedule { JobId }
 import ./sizes { Kilobytes }
@@ -91,6 +92,17 @@ fn carry_out(order: Order) {
 fn read_closely(order: Order) {
   var samples = order.samples.sorted_by(each => -each.entry.identity.start_time)
   var failures = Map<Pid, Text>(), next_interim = first_interim
+
+  // The processes may all have mapped the same pages, so one count is enough beside their shares.
+  if samples.find_max_by(each => (each.before.mapped, -each.entry.identity.start_time))
+      is some(at) {
+    pid = samples[at].entry.identity.pid
+    samples[at].distinct_mapped = read_distinct_mapped(pid) catch e {
+      failures[pid] = "{e}"
+      0
+    }
+  }
+
   for count in 1..=samples.size {
     pid = samples[count - 1].entry.identity.pid
     samples[count - 1].sharing = read_sharing(pid) catch e {
@@ -133,6 +145,12 @@ fn settle(subject: Subject, samples: [Sample], failures: Map<Pid, Text>) -> Read
 
 fn read_sharing(pid: Pid) -> Sharing {
   semaphore.with_permit(Reads, () => cores.without_blocking(() => procfs.sharing(pid)))
+}
+
+fn read_distinct_mapped(pid: Pid) -> Kilobytes {
+  mappings.distinct_size(
+    semaphore.with_permit(Reads, () => cores.without_blocking(() => procfs.file_mappings(pid)))
+  )
 }
 
 // It's all 0 if the process has exited, or has run another program, since `entry` was read.

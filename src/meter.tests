@@ -36,6 +36,22 @@ test "a close reading counts what's shared once" {
     and subject == first_attempt
 }
 
+test "the process that has mapped most counts each page once, and in full if strangers share it" {
+  views = each(1, 6)
+  show(FakeProcessFiles { ..parent, kilobytes: 40, shared: 0 })
+  show(FakeProcessFiles {
+    pid: 8,
+    group: 7,
+    kilobytes: 10 + 100 * views,
+    mapped: 100 * views,
+    views,
+    shared: 100 * views,
+    sharers: 50,
+  })
+
+  expect readings_of([order_of_all(first_attempt)]) is [Reading { size: 150, .. }]
+}
+
 test "an attempt has one reading under way at a time, however many others have theirs" {
   orders = List.filled_by(2 * max_reads, at => order_for(Subject { job: at / 2, attempt: at % 2 }))
   readings = simulate(only: [], () => readings_of(orders + orders))
@@ -55,9 +71,9 @@ test "a long reading reports what it has found so far, beginning with the younge
     })
   }
 
-  // Each worker has as many private kilobytes as its age. A worker that's unread has 608K at most.
+  // Each worker has as many private kilobytes as its age. An unread one has 607K, besides its file.
   sizes = readings_of([order_of_all(first_attempt)]).map(each => each.size)
-  expect sizes == [608 + (1 + 2 + 3 + 4), 600 + 36, 600 + 36]
+  expect sizes == [607 + (1 + 2 + 3 + 4), 600 + 36, 600 + 36]
 }
 
 test "a process that exits, runs a program or loses its ID in a reading is left out" {

@@ -1,5 +1,6 @@
 // Reads processes and their sizes from /proc. Any process may exit at any point while it's read.
 import io
+import ./mappings { FileId, Mapping }
 import ./sizes { Kilobytes }
 import ./status_line
 
@@ -21,7 +22,8 @@ pub data Entry {
   image: Int = 0,
 }
 
-// A process's resident memory, whoever else has the same pages. It's quick to read.
+// A process's resident memory, whoever else has the same pages. It's quick to read, but a page
+// counts as often as the process has mapped it.
 pub data Usage {
   anonymous: Kilobytes = 0,   // Only a fork can come to share these pages, and only as it's forked.
   mapped: Kilobytes = 0,      // These are files and shared mappings, which any process may map.
@@ -33,8 +35,8 @@ pub fn Usage.resident(self) -> Kilobytes { @anonymous + @mapped }
 // How much of a process's resident memory is shared. The kernel visits each page to work it out.
 pub data Sharing {
   resident: Kilobytes = 0,
-  private: Kilobytes = 0,  // No other process has these pages.
-  share: Kilobytes = 0,    // Each page is divided equally among all the processes that have it.
+  private: Kilobytes = 0,  // No other process has these pages, and this one has them once.
+  share: Kilobytes = 0,    // Each page is divided equally among all its mappings, in any process.
   swapped: Kilobytes = 0,  // These pages aren't resident, and may be shared when they come back.
 }
 
@@ -134,6 +136,40 @@ pub fn sharing(pid: Pid) -> Sharing {
     private: size_in(pid, rollup, "Private_Clean") + size_in(pid, rollup, "Private_Dirty"),
     share: size_in(pid, rollup, "Pss"),
     swapped: size_in(pid, rollup, "Swap"),
+  }
+}
+
+// This takes as long as `sharing`, and may fail in the same ways. It leaves out the mappings that
+// have only anonymous pages.
+pub fn file_mappings(pid: Pid) -> List<Mapping> {
+  (folder, _) = find_status(pid) else return []
+  var found = List<Mapping>(), entry = List<u8>()
+  io.reader("{folder}/smaps").each_line(line => {
+    entry.extend(line)
+    entry.push('\n')
+    if not line.starts_with("VmFlags:") { return }
+
+    mapping = parse_mapping(pid, entry)
+    if mapping.resident > 0 { found.push(mapping) }
+    entry.clear()
+  })
+
+  found
+}
+
+// An entry is a line as in proc_pid_maps(5), and then its sizes.
+fn parse_mapping(pid: Pid, entry: [u8]) -> Mapping {
+  malformed = Malformed { pid, why: "its smaps is malformed" }
+  [_, _, offset, device, inode, ..] = entry.cut('\n').0.words().list() else fail malformed
+
+  // An offset may be too large for an Int until its last three digits, which are 0, are left out.
+  blocks = (offset.strip_suffix("000") else fail malformed).parse_digits(16) else fail malformed
+  Mapping {
+    file: FileId { device: device.utf8_lossy(), inode: inode.utf8_lossy() },
+    start: blocks.checked_mul(4) else fail malformed,
+    length: size_in(pid, entry, "Size"),
+    resident: Kilobytes.of(size_in(pid, entry, "Rss") - size_in(pid, entry, "Anonymous"))
+      else fail malformed,
   }
 }
 

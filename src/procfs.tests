@@ -33,6 +33,21 @@ test "a process's memory is told apart by its kind, and by who else has it" {
   expect sharing(7) == Sharing { resident: 900, private: 300, share: 500, swapped: 50 }
 }
 
+test "a process's mappings are read with their files, and without their anonymous pages" {
+  show(FakeProcessFiles { pid: 7, group: 7, kilobytes: 900, mapped: 600, views: 2 })
+  view = Mapping {
+    file: FileId { device: "fe:00", inode: "77" },
+    start: 12,
+    length: 308,
+    resident: 300,
+  }
+
+  expect file_mappings(7) == [view, view] and file_mappings(8) == []
+
+  rewritten = "0-1 rw-p fffffffffffff000 00:05 9\nSize: 40 kB\nRss: 24 kB\nAnonymous: 8 kB\n"
+  expect parse_mapping(7, rewritten) is Mapping { resident: 16, .. }
+}
+
 test "a zombie has exited, and has no size" {
   show(FakeProcessFiles { pid: 7, group: each(7, -1), state: "Z" })
   expect processes()[0].has_exited and usage(7) == Usage {} and sharing(7) == Sharing {}
@@ -78,6 +93,11 @@ test "a size with a bad unit is rejected, and isn't taken for 0" {
 test "a share with a bad unit is rejected too" {
   spoil("smaps_rollup", each("Rss", "Pss", "Private_Clean", "Private_Dirty", "Swap"))
   expect sharing(7) fails Malformed { pid: 7, .. }
+}
+
+test "a mapping with a bad unit is rejected too" {
+  spoil("smaps", each("Size", "Rss", "Anonymous"))
+  expect file_mappings(7) fails Malformed { pid: 7, .. }
 }
 
 test "a stat that's cut short is rejected" {

@@ -440,7 +440,10 @@ fn Runner.check_size(edit self, id: JobId, snapshot: Snapshot) {
 
   subject = @schedule.job(id)
   most = samples.sum(each => each.after.resident())
-  is_in_doubt = most > subject.grant or most - subject.peak > peak_tolerance + most / 100
+  is_in_doubt = most > subject.grant
+    or most - subject.peak > peak_tolerance + most / 100
+    // A small program is mostly its libraries, which a quick reading leaves out.
+    or samples.any(each => each.after.resident() / 2 > subject.peak)
   if size <= subject.grant and is_in_doubt {
     Meter.order(Order { subject: Subject { job: id, attempt: subject.starts }, samples })
   }

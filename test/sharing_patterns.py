@@ -16,6 +16,15 @@ def map_file(megabytes):
     read_all(memory)
     return memory
 
+def map_thrice(megabytes):
+    file = os.memfd_create("data")
+    os.ftruncate(file, megabytes << 20)
+    views = [rewrite(mmap.mmap(file, 0)) for _ in range(3)]
+    kept.extend(views[1:])
+    return views[0]
+
+kept = []
+
 def start(count, work):
     for _ in range(count): fork(work)
 
@@ -31,7 +40,7 @@ def spawn_slowly():
     os.posix_spawn("/bin/true", ["true"], {}, file_actions=[(os.POSIX_SPAWN_OPEN, 0, pipe, os.O_RDONLY, 0)])
 """
 
-KINDS = ["fill({})", "fill({}, mmap.MAP_SHARED)", "map_file({})"]
+KINDS = ["fill({})", "fill({}, mmap.MAP_SHARED)", "map_file({})", "map_thrice({})"]
 
 # Each of these shares x, and takes next to nothing else.
 SHARING = [
@@ -79,6 +88,20 @@ run_workers(3, lambda: repeat_for(5, lambda: read_all(mmap.mmap(file.fileno(), 0
     assert outcome(job) == "exited with code 0", outcome(job)
 
 
+def views_that_come_and_go_count_once():
+    script = """
+file = tempfile.TemporaryFile(dir=".")
+file.truncate(100 << 20)
+def work():
+    views = [mmap.mmap(file.fileno(), 0) for _ in range(4)]
+    for view in views: read_all(view)
+    time.sleep(0.01)
+repeat_for(5, work)
+"""
+    job = submit_python("150M", TOOLS + script)
+    assert outcome(job) == "exited with code 0", outcome(job)
+
+
 def files_that_workers_are_still_reading_add_up():
     script = """
 def work():
@@ -101,6 +124,7 @@ def memory_that_is_spread_out_adds_up():
 for case, budget in [
     (shared_memory_counts_once, "450M"),
     (a_file_that_workers_keep_mapping_counts_once, "250M"),
+    (views_that_come_and_go_count_once, "150M"),
     (files_that_workers_are_still_reading_add_up, "170M"),
     (memory_that_is_spread_out_adds_up, "170M"),
 ]:
