@@ -1,5 +1,6 @@
 #!/usr/bin/env python3
 """Runs real jobs for which the sizes in /proc are easy to misread."""
+import os
 import sys
 
 sys.dont_write_bytecode = True
@@ -22,9 +23,30 @@ for done in range(2000):
     time.sleep(1 / 170)
 """
 
+# Six processes, each a fork of the one before, take 200M each.
+CHAIN = """
+import tempfile
+def files():
+    file = tempfile.TemporaryFile(dir="."); file.truncate(200 << 20)
+    memory = mmap.mmap(file.fileno(), 0); read_all(memory); return memory
+def huge_pages():
+    memory = mmap.mmap(-1, 200 << 20, mmap.MAP_PRIVATE); memory.madvise(mmap.MADV_HUGEPAGE)
+    return rewrite(memory)
+def still(): time.sleep(8)
+def busy(): repeat_for(8, lambda: None)
+take, hold = [globals()[name] for name in sys.argv[1:]]
+def work(depth):
+    if depth < 6 and os.fork() == 0: work(depth + 1); os._exit(0)
+    memory = take(); hold()
+    if depth < 6: os.wait()
+work(1)
+"""
+
 
 def run(grant, script, *arguments):
     """Returns the job's state and its peak in megabytes, under a budget that allows no retry."""
+    if os.path.exists("memq-1.out"):
+        os.remove("memq-1.out")
     with serving(grant):
         job = submit_python(grant, script, *arguments)
         outcome(job, 60)
@@ -47,6 +69,14 @@ def a_file_that_grows_is_stopped_at_its_grant(views):
     assert 280 <= filled <= 600, (views, filled)
 
 
+def workers_that_fork_workers_add_up(kind):
+    for hold in ["still", "busy"]:
+        expect(run("700M", CHAIN, kind, hold), "failed", 700.1, 1.2 * 1024)
+    expect(run("2G", CHAIN, kind, "still"), "done", 1.2 * 1024, 1.2 * 1024)
+
+
 a_file_that_is_mapped_six_times_counts_once()
 for views in "31":
     a_file_that_grows_is_stopped_at_its_grant(views)
+for kind in ["files", "huge_pages"]:
+    workers_that_fork_workers_add_up(kind)
