@@ -15,7 +15,7 @@ data Step { who: Who, action: Action }
 data PageTable {
   anonymous: Map<Slot, Int> = Map(),  // Each page has a number from 100 up.
   files: Set<View> = Set(),
-  own_file: Kilobytes = 1,  // It's under a page, and no two tables in use have the same amount.
+  own_file: Kilobytes = 1,  // It's under a page, and is normally another amount in each table.
   high_water: Kilobytes = 0,
 }
 
@@ -26,6 +26,8 @@ type Model {
   tables: Map<Int, PageTable> = Map(),
   last_number: Int = 100,
   inheritances: Inheritances = Map(),
+  // Each process has the same `own_file`, and each page is a huge one, which takes a single fault.
+  are_alike: Bool = false,
 }
 
 fn Model.new() -> Model {
@@ -60,12 +62,12 @@ fn Model.carry_out(edit self, step: Step) {
     }
     :write(slot) => {
       @tables[task.table].anonymous[slot] = number
-      @tasks[at].entry.page_faults += faults_per_page
+      @tasks[at].entry.page_faults += if @are_alike { 1 } else { faults_per_page }
     }
     :free(slot) => _ = @tables[task.table].anonymous.swap_remove(slot)
     :map(view) => {
       @tables[task.table].files.add(view)
-      @tasks[at].entry.page_faults += faults_per_page
+      @tasks[at].entry.page_faults += if @are_alike { 1 } else { faults_per_page }
     }
     :unmap(view) => _ = @tables[task.table].files.swap_remove(view)
   }
@@ -85,7 +87,7 @@ fn Model.add_child(edit self, parent: Entry, table: Int) {
     identity: Identity { pid: @last_number, start_time: 0 },
     parent: parent.identity.pid,
     is_bare_fork: true,
-    page_faults: 0,
+    page_faults: if @are_alike { 17 } else { 0 },  // A fork in C takes 17 to get going.
   }
 
   @tasks.push(Task { entry, table, is_borrowing: table != @last_number })
@@ -100,7 +102,10 @@ fn Model.tables_in_use(self) -> List<Int> { Set.of(@tasks.map(task => task.table
 
 fn Model.new_table(self) -> PageTable {
   var own_file = 1
-  while @tasks.any(task => @tables[task.table].own_file == own_file) { own_file += 1 }
+  while not @are_alike and @tasks.any(task => @tables[task.table].own_file == own_file) {
+    own_file += 1
+  }
+
   PageTable { own_file }
 }
 
@@ -166,6 +171,20 @@ fn model_after(steps: [Step]) -> Model {
 test "a job that keeps still has each of its pages counted once" (steps: List<Step>) {
   var model = model_after(steps)
   expect size(model.quick_reading()) <= model.true_size()
+  expect size(model.close_reading([])) == model.true_size()
+}
+
+// Slot 1 stands for what the loader writes in each program, and its forks then only read.
+test "forks that look just like their parents have each of their pages counted" (
+  steps: List<Step>,
+) {
+  var model = Model { ..Model.new(), are_alike: true }
+  for each in steps {
+    if each.action is :vfork | :write(1) | :free(1) { continue }
+    model.carry_out(each)
+    if each.action is :run_program { model.carry_out(step(each.who, :write(1))) }
+  }
+
   expect size(model.close_reading([])) == model.true_size()
 }
 
