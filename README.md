@@ -93,8 +93,8 @@ The readings have limits, so leave some of the machine's memory out of the budge
 - A worker that starts or ends during a close reading may be left out of it, along with its part of what's shared. So if a job's workers keep being replaced before a close reading can finish, the pages that they've rewritten, or that they share, may never be counted in full. A lasting worker's rewritten pages count for good once it's read at a moment when it has no such forks of its own, which can take ten seconds or more on a busy machine. The job still counts for at least its quick reading.
 - While a process is mapping or unmapping pages, 16 times the change during a close reading is left out of its mapped pages, since others may just have had them. The process that has mapped most loses only the change itself, unless its views of a file overlap and hold different pages.
 - Mapped pages that are also shared with strangers or brief workers only count in full for the process that has mapped most. Those of a process that hides its mappings from a daemon that isn't root don't count at all.
-- A fork that has exactly as much of files mapped as its parent is taken for a child of `vfork`, which borrows its parent's memory. It adds at most 4K for each of its page faults.
-- In two rare cases /proc can't show that a page is being counted twice. One is when a process swaps some shared mapped pages for about as many others during a reading. The other is a process that's made by `clone(CLONE_VM)` without being a thread, and then takes memory.
+- A fork that has exactly as much of files mapped as its parent may be a child of `vfork`, which borrows its parent's memory. It's taken for one if it has had 8 page faults or fewer, or shares no written page, or for as long as a thread of its parent is blocked, as in a disk call. It then adds at most 4K for each of its page faults.
+- In two rare cases /proc can't show that a page is being counted twice. One is when a process swaps some shared mapped pages for about as many others during a reading. The other is a process that's made by `clone(CLONE_VM)` without being a thread, and then takes memory, if its parent is a fork or has forks.
 
 ## What's proved
 These rules are about what the daemon decides. That it passes on each request just as it was typed, and words its answers and its log correctly, is only tested. A rule about memory goes by the job's readings, which can be wrong, as **Sizes** says.

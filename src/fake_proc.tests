@@ -45,7 +45,7 @@ pub fn FakeProcessFiles.rollup(self) -> Text {
   "5623c7489000-7ffffabfe000 ---p 00000000 00:00 0      [rollup]\n"
     + "Rss:     {@kilobytes} kB\nPss_Dirty:     7 kB\nPss:     {private + @shared / @sharers} kB\n"
     + "Private_Clean:     {private / 3} kB\nPrivate_Dirty:     {private - private / 3} kB\n"
-    + "Swap:     {@swapped} kB\nSwapPss:     0 kB\n"
+    + "Shared_Dirty:     {@shared} kB\nSwap:     {@swapped} kB\nSwapPss:     0 kB\n"
 }
 
 pub fn FakeProcessFiles.smaps(self) -> Text {

@@ -12,6 +12,9 @@ const page_kilobytes = 4
 // margin.
 const turnover_per_change = 16
 
+// A child of posix_spawn takes one or two, and the leanest fork about this many before it begins.
+const max_faults_of_a_spawn = 8
+
 // One process's part of a reading. A close reading takes every process's `before`, then one's
 // `distinct_mapped` and every `sharing`, and then every `after`. A quick one only takes their
 // usage, once.
@@ -22,6 +25,7 @@ pub data Sample {
   after: Usage,
   // Its mapped pages, with each counted once. Any of those in its usage may be the same page.
   distinct_mapped: Kilobytes = 0,
+  is_parent_blocked: Bool = false,    // This is only found for a fork, along with its sharing.
   most_inherited: Kilobytes? = none,  // This is what earlier readings have found.
 }
 
@@ -177,11 +181,16 @@ fn Sample.made(self, origin: Sample?) -> Kilobytes {
 // What its page faults come to, if none of them was for a huge page.
 fn Sample.touched(self) -> Kilobytes { @entry.page_faults * page_kilobytes }
 
-// A child of vfork or posix_spawn uses its parent's page tables until it runs its program, and then
-// both show the same pages as private. It can be told by having just as much mapped as its parent,
-// since an ordinary fork starts with next to nothing mapped.
+// A child of vfork, posix_spawn or clone(CLONE_VM) uses its parent's page tables, and then both
+// show the same pages as private. So it has just as much mapped as its parent. A fork may too, if
+// they do the same work, but it takes faults, shares pages that were written before it was forked,
+// and leaves its parent free to run. It takes all three to be sure of that.
 fn Sample.is_borrowed(self, origin: Sample?) -> Bool {
   parent = origin else return false
-  min(@before.mapped, @after.mapped) <= max(parent.before.mapped, parent.after.mapped)
+  is_plainly_a_fork = @entry.page_faults > max_faults_of_a_spawn
+    and @sharing.shared_written > 0
+    and not @is_parent_blocked
+  not is_plainly_a_fork
+    and min(@before.mapped, @after.mapped) <= max(parent.before.mapped, parent.after.mapped)
     and min(parent.before.mapped, parent.after.mapped) <= max(@before.mapped, @after.mapped)
 }

@@ -130,6 +130,7 @@ fn Model.sharing(self, task: Task) -> Sharing {
     resident: @usage(task).resident(),
     private: sharers.count(count => count == 1) * page + @tables[task.table].own_file,
     share: sharers.sum(count => page / count) + @tables[task.table].own_file,
+    shared_written: sharers[..@tables[task.table].anonymous.size].count(count => count > 1) * page,
   }
 }
 
@@ -147,6 +148,8 @@ fn Model.close_reading(edit self, meanwhile: [(Who, Step)]) -> List<Sample> {
 
     task = @tasks.first_where(each => each.entry.identity == sample.entry.identity) else continue
     sample.sharing = @sharing(task)
+    sample.is_parent_blocked =
+      @tasks.any(each => each.is_borrowing and each.entry.parent == task.entry.parent)
     table = @tables[task.table]
     sample.distinct_mapped = Set.of(table.files.map(view => view % 3)).size * page + table.own_file
   }

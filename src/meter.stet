@@ -91,7 +91,7 @@ fn carry_out(order: Order) {
 // doubled.
 fn read_closely(order: Order) {
   var samples = order.samples.sorted_by(each => -each.entry.identity.start_time)
-  var failures = Map<Pid, Text>(), next_interim = first_interim
+  var failures = Map<Pid, Text>(), blocked = Map<Pid, Bool>(), next_interim = first_interim
 
   // The processes may all have mapped the same pages, so one count is enough beside their shares.
   if samples.find_max_by(each => (each.before.mapped, -each.entry.identity.start_time))
@@ -108,6 +108,12 @@ fn read_closely(order: Order) {
     samples[count - 1].sharing = read_sharing(pid) catch e {
       failures[pid] = "{e}"
       Sharing {}
+    }
+
+    entry = samples[count - 1].entry
+    if entry.is_bare_fork {
+      samples[count - 1].is_parent_blocked =
+        blocked.get_or_insert_by(entry.parent, () => may_be_blocked(entry.parent))
     }
 
     if count < min(next_interim, samples.size) { continue }
@@ -151,6 +157,18 @@ fn read_distinct_mapped(pid: Pid) -> Kilobytes {
   mappings.distinct_size(
     semaphore.with_permit(Reads, () => cores.without_blocking(() => procfs.file_mappings(pid)))
   )
+}
+
+// Any of its threads may be the one that has called vfork.
+fn may_be_blocked(pid: Pid) -> Bool {
+  states = semaphore.with_permit(
+    Reads,
+    () => cores.without_blocking(() => procfs.thread_states(pid)),
+  ) catch _ {
+    return true
+  }
+
+  states.has(:blocked)
 }
 
 // It's all 0 if the process has exited, or has run another program, since `entry` was read.

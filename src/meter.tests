@@ -1,7 +1,7 @@
 import io
 import sim
 import system { FakeDisk }
-import ./fake_proc { FakeProcessFiles, bare_fork, hide, show }
+import ./fake_proc { FakeProcessFiles, bare_fork, hide, show, show_threads }
 
 with Fs, Disk, FileInfo, FileControl = FakeDisk.new()
 
@@ -50,6 +50,23 @@ test "the process that has mapped most counts each page once, and in full if str
   })
 
   expect readings_of([order_of_all(first_attempt)]) is [Reading { size: 150, .. }]
+}
+
+test "a child that has as much mapped as its parent only adds up if it's plainly a fork" {
+  lender = FakeProcessFiles { ..parent, shared: 2 }
+  child = FakeProcessFiles { ..lender, pid: 8, parent: 7, flags: bare_fork, page_faults: 9 }
+  show(lender)
+  show_threads(lender, "SR")
+  show(child)
+  expect readings_of([order_of_all(first_attempt)]) is [Reading { size: 1398, .. }]
+
+  match each(0..3) {
+    0 => show_threads(lender, each("DS", "RD"))
+    1 => show(FakeProcessFiles { ..child, page_faults: 8 })
+    else => show(FakeProcessFiles { ..child, shared: 0 })
+  }
+
+  expect readings_of([order_of_all(first_attempt)]) is [reading] and reading.size <= 700 + 4 * 9
 }
 
 test "an attempt has one reading under way at a time, however many others have theirs" {

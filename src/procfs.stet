@@ -36,11 +36,13 @@ pub fn Usage.resident(self) -> Kilobytes { @anonymous + @mapped }
 pub data Sharing {
   resident: Kilobytes = 0,
   private: Kilobytes = 0,  // No other process has these pages, and this one has them once.
-  share: Kilobytes = 0,    // Each page is divided equally among all its mappings, in any process.
+  share: Kilobytes = 0,  // Each page is divided equally among all its mappings, in any process.
+  shared_written: Kilobytes = 0,  // These include the pages that a fork has inherited.
   swapped: Kilobytes = 0,  // These pages aren't resident, and may be shared when they come back.
 }
 
-pub type ThreadState = active | paused | exited
+// A blocked thread can't be interrupted, as in a disk call, or while it waits for a child of vfork.
+pub type ThreadState = active | blocked | paused | exited
 
 pub data Malformed { pid: Pid, why: LogLine }
 
@@ -103,6 +105,7 @@ pub fn thread_states(pid: Pid) -> List<ThreadState> {
 fn parse_state(stat: [u8]) -> ThreadState? {
   (_, rest) = stat.cut_last(')')
   match try (try rest).trim_start().first() {
+    'D' => :blocked
     'T' | 't' => :paused
     'Z' | 'X' => :exited
     else => :active
@@ -135,6 +138,7 @@ pub fn sharing(pid: Pid) -> Sharing {
     resident: size_in(pid, rollup, "Rss"),
     private: size_in(pid, rollup, "Private_Clean") + size_in(pid, rollup, "Private_Dirty"),
     share: size_in(pid, rollup, "Pss"),
+    shared_written: size_in(pid, rollup, "Shared_Dirty"),
     swapped: size_in(pid, rollup, "Swap"),
   }
 }

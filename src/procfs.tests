@@ -30,7 +30,8 @@ test "a process's memory is told apart by its kind, and by who else has it" {
   })
 
   expect usage(7) == Usage { anonymous: 800, mapped: 100, high_water: 99_999_999 }
-  expect sharing(7) == Sharing { resident: 900, private: 300, share: 500, swapped: 50 }
+  expect sharing(7)
+    == Sharing { resident: 900, private: 300, share: 500, shared_written: 600, swapped: 50 }
 }
 
 test "a process's mappings are read with their files, and without their anonymous pages" {
@@ -63,8 +64,8 @@ test "a process whose first thread has exited is alive, and has its other thread
 }
 
 test "each thread has its own state" {
-  show_threads(FakeProcessFiles { pid: 1, group: 7, name: ") T (" }, "ZRSTt")
-  expect thread_states(1) == [:exited, :active, :active, :paused, :paused]
+  show_threads(FakeProcessFiles { pid: 1, group: 7, name: ") T (" }, "ZRSDTt")
+  expect thread_states(1) == [:exited, :active, :active, :blocked, :paused, :paused]
   expect thread_states(8) == []
 }
 
@@ -91,7 +92,10 @@ test "a size with a bad unit is rejected, and isn't taken for 0" {
 }
 
 test "a share with a bad unit is rejected too" {
-  spoil("smaps_rollup", each("Rss", "Pss", "Private_Clean", "Private_Dirty", "Swap"))
+  spoil(
+    "smaps_rollup",
+    each("Rss", "Pss", "Private_Clean", "Private_Dirty", "Shared_Dirty", "Swap"),
+  )
   expect sharing(7) fails Malformed { pid: 7, .. }
 }
 

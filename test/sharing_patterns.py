@@ -51,6 +51,7 @@ SHARING = [
     "churn(lambda: (read_all(x), x.close(), time.sleep(0.005)))",
     "churn(lambda: os.execvp('true', ['true']))",
     "spawn_slowly()",
+    "run_workers(1, lambda: (read_all(x), spawn_slowly()))",
     # The parent lets go of x, and the workers have as many page faults as if they had made it.
     *(
         f"start(3, lambda: (read_all(x), [fill(1).close() for _ in range(150)], rest())); time.sleep(0.3); {then}"
