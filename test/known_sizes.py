@@ -42,6 +42,19 @@ def work(depth):
 work(1)
 """
 
+# The workers share 200M, and have as many page faults as if each had made it.
+BUSY_WORKERS = """
+import ctypes
+def start_workers():
+    data = fill(200)
+    for _ in range(3):
+        if os.fork() == 0:
+            for _ in range(300): fill(1).close()
+            time.sleep(3); os._exit(0)
+"""
+RESETS_ITS_PEAK = 'start_workers(); open("/proc/self/clear_refs", "w").write("5"); time.sleep(5)'
+ADOPTS_ORPHANS = "ctypes.CDLL(None).prctl(36, 1); time.sleep(5) if os.fork() else start_workers()"
+
 
 def run(grant, script, *arguments):
     """Returns the job's state and its peak in megabytes, under a budget that allows no retry."""
@@ -75,8 +88,14 @@ def workers_that_fork_workers_add_up(kind):
     expect(run("2G", CHAIN, kind, "still"), "done", 1.2 * 1024, 1.2 * 1024)
 
 
+def workers_share_memory_that_their_parent_shows_no_sign_of(parent):
+    expect(run("300M", BUSY_WORKERS + parent), "done", 200, 235)
+
+
 a_file_that_is_mapped_six_times_counts_once()
 for views in "31":
     a_file_that_grows_is_stopped_at_its_grant(views)
 for kind in ["files", "huge_pages"]:
     workers_that_fork_workers_add_up(kind)
+for parent in [RESETS_ITS_PEAK, ADOPTS_ORPHANS]:
+    workers_share_memory_that_their_parent_shows_no_sign_of(parent)
