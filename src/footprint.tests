@@ -9,7 +9,19 @@ const max_processes = 6
 type Slot = Int where 0 <= it <= 2
 type View = Int where 0 <= it <= 5  // Views 3 to 5 show the same pages of a file as 0 to 2.
 type Who = Int where 0 <= it < max_processes
-type Action = fork | vfork | exit | run_program | write(Slot) | free(Slot) | map(View) | unmap(View)
+
+type Action =
+  | fork
+  | vfork
+  | exit
+  | run_program
+  | write(Slot)
+  | free(Slot)
+  | map(View)
+  | unmap(View)
+  | reset_peak
+  | exit_to_grandparent
+
 data Step { who: Who, action: Action }
 
 data PageTable {
@@ -45,6 +57,13 @@ fn Model.carry_out(edit self, step: Step) {
   number = @last_number
   match step.action {
     :exit => if @tasks.size > 1 { @tasks.remove(at) }
+    :exit_to_grandparent => if @tasks.size > 1 and not @tasks.any(each => each.is_borrowing) {
+      @tasks.remove(at)
+      for edit each in @tasks {
+        if each.entry.parent == task.entry.identity.pid { each.entry.parent = task.entry.parent }
+      }
+    }
+    :reset_peak => @tables[task.table].high_water = 0
     :run_program => {
       @tables[number] = @new_table()
       @tasks[at] = Task {
@@ -219,6 +238,22 @@ test "what earlier readings have found never makes a page count twice" (
 }
 
 fn step(who: Who, action: Action) -> Step { Step { who, action } }
+
+test "workers' inherited pages count once, whatever their parents and they do next" (
+  steps: List<Step>,
+) {
+  var model = model_after([step(0, :fork), step(1, :write(2)), step(1, :fork), step(1, :fork)])
+  for worker in [2, 3] {
+    model.carry_out(step(worker, :map(1)))
+    model.carry_out(step(worker, :unmap(1)))
+  }
+
+  for each in steps {
+    model.carry_out(each)
+    expect size(model.quick_reading()) <= model.true_size()
+    expect size(model.close_reading([])) == model.true_size()
+  }
+}
 
 test "no two things that a fork or its parent does in a reading make a page count twice" {
   actions: List<Action> = [:fork, :exit, :run_program, :write(0), :free(0), :free(1), :map(0)]
