@@ -83,14 +83,14 @@ A job's size is the resident memory that its processes hold between them, includ
 
 A job is killed at the first reading that finds it over its grant. All its processes are paused before any is killed, so none can act on another's death, as a pipeline's last stage would by saving half a result. One that hasn't paused after a second, as in a stuck disk call, is killed first, and the others follow.
 
-- **A quick reading** is taken of every job about four times a second. It counts what the job is sure to hold: all that separate programs have allocated, and what forks have taken beyond their parent's peak or were once found to have to themselves, or else all that one process has allocated or inherited. It leaves out mapped pages, since it can't tell how many of them are the same.
+- **A quick reading** is taken of every job about four times a second. It counts what the job is sure to hold: all that separate programs have allocated, and what forks were once found to have to themselves or have taken since, or else all that one process has allocated or inherited. It leaves out mapped pages, since it can't tell how many of them are the same.
 - **A close reading** follows if the job might be over its grant, or might have passed its peak by more than 4M and 1%, or doubled it. It finds out what's shared and what's mapped, and so catches rewritten and mapped pages. It takes about 5 ms for each gigabyte of each process, twice that for the one that has mapped most, and longer on a busy machine, so a 4G job with 48 workers takes a second. The job is then left alone for as long again. Such an overrun is thus seen within a quarter of a second and three readings' time, or about 3 seconds for that job.
 - Close readings hold up neither clients nor quick readings. Up to 8 run at once, and beyond that the jobs take turns, a process at a time.
 
 The readings have limits, so leave some of the machine's memory out of the budget.
 
 - A spike that falls between two readings isn't seen, so a job that's only over now and then can last longer.
-- A worker that starts or ends during a close reading may be left out of it, along with its part of what's shared. So if a job's workers keep being replaced before a close reading can finish, the pages that they've rewritten, or that they share, may never be counted in full. A lasting worker's rewritten pages count for good once it's read at a moment when it has no such forks of its own, which can take ten seconds or more on a busy machine. The job still counts for at least its quick reading.
+- A worker that starts or ends during a close reading may be left out of it, along with its part of what's shared. So if a job's workers keep being replaced before a close reading can finish, the pages that they've rewritten, or that they share, may never be counted in full. What a lasting worker takes after its first close reading counts at once. What it took before, or has rewritten, counts for good once it's read at a moment when it has no such forks of its own, which can take ten seconds or more on a busy machine. The job still counts for at least its quick reading.
 - While a process is mapping or unmapping pages, 16 times the change during a close reading is left out of its mapped pages, since others may just have had them. The process that has mapped most loses only the change itself, unless its views of a file overlap and hold different pages.
 - Mapped pages that are also shared with strangers or brief workers only count in full for the process that has mapped most. Those of a process that hides its mappings from a daemon that isn't root don't count at all.
 - A fork that has exactly as much of files mapped as its parent may be a child of `vfork`, which borrows its parent's memory. It's taken for one if it has had 8 page faults or fewer, or shares no written page, or for as long as a thread of its parent is blocked, as in a disk call. It then adds at most 4K for each of its page faults.

@@ -16,10 +16,9 @@ pub data FakeProcessFiles {
   threads: Int = 1,
   page_faults: Int = 0,
   image: Int = 0,
-  high_water: Int? = 99_999_999,  // With none, it has never been larger than it is.
-  mapped: Int = 0,                // This much of `kilobytes` is files.
-  views: Int = 1,                 // They're this many mappings of the same pages.
-  shared: Int = 0,                // This much of it is shared, by `sharers` processes.
+  mapped: Int = 0,  // This much of `kilobytes` is files.
+  views: Int = 1,   // They're this many mappings of the same pages.
+  shared: Int = 0,  // This much of it is shared, by `sharers` processes.
   sharers: Int = 2,
   swapped: Int = 0,
 }
@@ -33,7 +32,7 @@ pub fn FakeProcessFiles.status(self) -> Text {
   memory = if @state == "Z" {
     ""
   } else {
-    "VmHWM:\t{@high_water else @kilobytes} kB\nVmRSS:\t  {@kilobytes} kB\n"
+    "VmHWM:\t99999999 kB\nVmRSS:\t  {@kilobytes} kB\n"
       + "RssAnon:\t  {@kilobytes - @mapped} kB\nVmSwap:\t88888888 kB\n"
   }
 

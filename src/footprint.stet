@@ -142,7 +142,7 @@ fn Sample.holding(self, origin: Sample?) -> Holding {
   Holding {
     listed: @after.resident(),
     resident: @after.anonymous + distinct,
-    made: @made(origin),
+    made: @made(),
     mapped: distinct,
     private,
     share: (@sharing.share - unsettled).clamp(0, most),
@@ -167,15 +167,12 @@ fn Sample.lasting_mapped(self) -> Kilobytes {
   max(@after.mapped - change * turnover_per_change, 0)
 }
 
-fn Sample.made(self, origin: Sample?) -> Kilobytes {
+// Only a fork's own past shows what it may have inherited. Its parent may have adopted it, or have
+// freed those pages and reset its peak since.
+fn Sample.made(self) -> Kilobytes {
   if not @entry.is_bare_fork { return @after.anonymous }
 
-  known = max(@after.anonymous - (@most_inherited else @after.anonymous), 0)
-  parent = origin else return known
-
-  // A fork can't have inherited more than its parent has ever had. Its page faults are a second
-  // opinion, since its parent may only have adopted it.
-  max(known, (@after.anonymous - parent.after.high_water).clamp(0, @touched()))
+  max(@after.anonymous - (@most_inherited else @after.anonymous), 0)
 }
 
 // What its page faults come to, if none of them was for a huge page.

@@ -19,7 +19,6 @@ type Action =
   | free(Slot)
   | map(View)
   | unmap(View)
-  | reset_peak
   | exit_to_grandparent
 
 data Step { who: Who, action: Action }
@@ -28,7 +27,6 @@ data PageTable {
   anonymous: Map<Slot, Int> = Map(),  // Each page has a number from 100 up.
   files: Set<View> = Set(),
   own_file: Kilobytes = 1,  // It's under a page, and is normally another amount in each table.
-  high_water: Kilobytes = 0,
 }
 
 data Task { entry: Entry, table: Int, is_borrowing: Bool = false }
@@ -63,7 +61,6 @@ fn Model.carry_out(edit self, step: Step) {
         if each.entry.parent == task.entry.identity.pid { each.entry.parent = task.entry.parent }
       }
     }
-    :reset_peak => @tables[task.table].high_water = 0
     :run_program => {
       @tables[number] = @new_table()
       @tasks[at] = Task {
@@ -89,12 +86,6 @@ fn Model.carry_out(edit self, step: Step) {
       @tasks[at].entry.page_faults += if @are_alike { 1 } else { faults_per_page }
     }
     :unmap(view) => _ = @tables[task.table].files.swap_remove(view)
-  }
-
-  for each in copy @tasks {
-    resident = @usage(each).resident()
-    edit table = @tables[each.table]
-    table.high_water = max(table.high_water, resident)
   }
 }
 
@@ -135,11 +126,7 @@ fn Model.true_size(self) -> Kilobytes {
 
 fn Model.usage(self, task: Task) -> Usage {
   table = @tables[task.table]
-  Usage {
-    anonymous: table.anonymous.size * page,
-    mapped: table.files.size * page + table.own_file,
-    high_water: table.high_water,
-  }
+  Usage { anonymous: table.anonymous.size * page, mapped: table.files.size * page + table.own_file }
 }
 
 fn Model.sharing(self, task: Task) -> Sharing {
@@ -274,7 +261,7 @@ test "no two things that a fork or its parent does in a reading make a page coun
 
 // A process whose brief forks had nine tenths of the shares in its pages, and have gone.
 fn amid_brief_forks(pid: Pid, kilobytes: Kilobytes, private: Kilobytes = 0) -> Sample {
-  usage = Usage { anonymous: kilobytes, mapped: pid, high_water: kilobytes + pid }
+  usage = Usage { anonymous: kilobytes, mapped: pid }
   Sample {
     entry: Entry { identity: Identity { pid, start_time: 0 }, parent: 0, group: 0 },
     before: usage,
@@ -297,8 +284,13 @@ test "brief forks don't hide what separate programs have taken" {
   expect size([amid_brief_forks(1, 1000), amid_brief_forks(2, 5000)]) == 6002
 }
 
-test "brief forks don't hide what workers have taken beyond all that their parent has had" {
-  workers = [2, 3].map(pid => amid_brief_forks(pid, 5001).forked(1000))
+test "brief forks don't hide what workers have taken since an earlier reading" {
+  earlier = inheritances([2, 3].map(pid => amid_brief_forks(pid, 1001 - pid).forked(1)))
+  workers = [2, 3].map(pid => {
+    worker = amid_brief_forks(pid, 5001).forked(1000)
+    Sample { ..worker, most_inherited: earlier.get(worker.entry.identity) }
+  })
+
   expect size([amid_brief_forks(1, 1000)] + workers) == 9003
 }
 
@@ -316,10 +308,10 @@ test "a fork's swapped pages may still be inherited ones" {
 test "forks that are larger than their parent may still share it all" {
   var parent = amid_brief_forks(1, 1000), page_faults = 1000
   match each(0..4) {
-    0 => parent.after.high_water = 5000  // It has freed what they inherited.
-    1 => parent.entry.image = 7          // It has run another program.
-    2 => parent.after = Usage {}         // It has exited.
-    else => page_faults = 0              // It has only adopted them.
+    0 => {}                       // It has freed what they inherited.
+    1 => parent.entry.image = 7   // It has run another program.
+    2 => parent.after = Usage {}  // It has exited.
+    else => page_faults = 0       // It has only adopted them.
   }
 
   workers = [2, 3].map(pid => amid_brief_forks(pid, 5000).forked(page_faults))

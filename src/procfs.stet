@@ -25,9 +25,8 @@ pub data Entry {
 // A process's resident memory, whoever else has the same pages. It's quick to read, but a page
 // counts as often as the process has mapped it.
 pub data Usage {
-  anonymous: Kilobytes = 0,   // Only a fork can come to share these pages, and only as it's forked.
-  mapped: Kilobytes = 0,      // These are files and shared mappings, which any process may map.
-  high_water: Kilobytes = 0,  // The most that it has had of both together.
+  anonymous: Kilobytes = 0,  // Only a fork can come to share these pages, and only as it's forked.
+  mapped: Kilobytes = 0,     // These are files and shared mappings, which any process may map.
 }
 
 pub fn Usage.resident(self) -> Kilobytes { @anonymous + @mapped }
@@ -126,7 +125,7 @@ pub fn usage(pid: Pid) -> Usage {
   mapped = Kilobytes.of(size_in(pid, status, "VmRSS") - anonymous)
     else fail Malformed { pid, why: "its RssAnon is over its VmRSS" }
 
-  Usage { anonymous, mapped, high_water: size_in(pid, status, "VmHWM") }
+  Usage { anonymous, mapped }
 }
 
 // This takes some milliseconds for each gigabyte. It may fail if the process exits or runs another

@@ -29,7 +29,7 @@ test "a process's memory is told apart by its kind, and by who else has it" {
     swapped: 50,
   })
 
-  expect usage(7) == Usage { anonymous: 800, mapped: 100, high_water: 99_999_999 }
+  expect usage(7) == Usage { anonymous: 800, mapped: 100 }
   expect sharing(7)
     == Sharing { resident: 900, private: 300, share: 500, shared_written: 600, swapped: 50 }
 }
@@ -87,7 +87,7 @@ fn spoil(file: Str, name: Str) {
 }
 
 test "a size with a bad unit is rejected, and isn't taken for 0" {
-  spoil("status", each("VmRSS", "RssAnon", "VmHWM"))
+  spoil("status", each("VmRSS", "RssAnon"))
   expect usage(7) fails Malformed { pid: 7, .. }
 }
 

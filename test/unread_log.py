@@ -84,7 +84,8 @@ def a_log_that_is_read_slowly_loses_nothing():
         while chunk := os.read(reader, 1 << 16):
             chunks.append(chunk)
             time.sleep(0.03)
-        assert b"".join(chunks).count(b"x" * 100_000) == 20 * 7
+        log = b"".join(chunks).replace(b"x" * 100_000, b"@")
+        assert log.count(b"@") == 20 * 7, (daemon.wait(5), log.replace(b"xx", b"")[-3000:])
         assert daemon.wait(5) == 0
 
 
