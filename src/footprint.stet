@@ -76,11 +76,12 @@ pub fn size(samples: [Sample]) -> Kilobytes {
   prove holdings.sum(each => each.made)
     >= samples.sum(each => if each.entry.is_bare_fork { 0 } else { each.after.anonymous })
   largest = holdings.map(each => each.resident).max() else 0
-  max(max(largest, by_shares(holdings)), max(by_private_pages(holdings), by_makers(holdings)))
+  by_sharing = max(by_shares(holdings), by_private_pages(holdings))
+  max(max(largest, by_sharing), max(by_makers(holdings), by_kinds(holdings)))
 }
 
 // This is exact after a close reading of a job that kept still. But it misses the shares of forks
-// that came or went meanwhile, which the other two partly make up for.
+// that came or went meanwhile, which the others partly make up for.
 fn by_shares(holdings: [Holding]) -> Kilobytes {
   claim result <= holdings.sum(each => each.listed)
 
@@ -98,11 +99,15 @@ fn by_private_pages(holdings: [Holding]) -> Kilobytes {
 fn by_makers(holdings: [Holding]) -> Kilobytes {
   claim holdings.sum(each => each.made) <= result <= holdings.sum(each => each.listed)
 
-  max(
-    holdings.sum(each => each.made) + (holdings.map(each => each.mapped).max() else 0),
-    holdings.sum(each => max(each.made, each.private))
-      + (holdings.map(each => each.shared_mapped).max() else 0),
-  )
+  holdings.sum(each => max(each.made, each.private))
+    + (holdings.map(each => each.shared_mapped).max() else 0)
+}
+
+// Private pages may be of either kind, so this finds more when one process's files are all shared.
+fn by_kinds(holdings: [Holding]) -> Kilobytes {
+  claim result <= holdings.sum(each => each.listed)
+
+  holdings.sum(each => each.made) + (holdings.map(each => each.mapped).max() else 0)
 }
 
 // A page that a fork has once had to itself can never go back to an older process. So one glimpse
