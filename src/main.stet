@@ -24,6 +24,11 @@ claim never uses ProcessControl.signal_exact except [
   runner.Runner.advance_kills,
 ]
 
+claim never uses ProcessControl.signal_group except [
+  runner.Runner.kill,
+  runner.Runner.advance_kills,
+]
+
 claim never uses schedule.Schedule.observe except [runner.Runner.enforce]
 claim never uses runner.Runner.enforce except [runner.Runner.check_size, runner.Runner.take_reading]
 claim never uses schedule.Schedule.time_out except [runner.Runner.enforce_limit]
