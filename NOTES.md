@@ -1,7 +1,7 @@
 # Notes
 
 ## Open questions
-- **May a job that has passed the first in line be given time that delays it?** The ticket for `memq extend` lists no such refusal, but rule 10 forbids the delay, and anyone could otherwise pass on a short limit and then extend it. So rule 10 is kept, and just those extensions are refused. If they should be allowed, rule 10 has to be reworded.
+None.
 
 ## Rules that must always hold
 1. The grants of the running jobs never add up to more than the budget.
@@ -24,7 +24,7 @@
 ## Other rules
 - A time limit is optional. It's a whole number above 0 and then a lowercase s, m, h or d, up to 365d.
 - `memq extend` adds to the limit of a waiting or running job, as often as it's asked. The new limit counts from the attempt's start, sets when the job is due, and holds for any retry. A waiting job keeps its place. No limit can be shortened or removed.
-- An extension is refused as a cancel is, and then, in this order, if the job is stopping for any reason, has no limit, would have one of over 365d, or has passed the first in line and would make its reserved start later. Any other job's extension may put off that start.
+- An extension is refused as a cancel is, and then, in this order, if the job is stopping for any reason, has no limit, would have one of over 365d, or has passed the first in line and would make its reserved start later. That goes for root too. Any other job's extension may put off that start.
 - A running job has passed each older job that was waiting when its attempt started, and hasn't started since, whether or not that job was first in line then.
 - Each attempt gets the whole limit, which includes its leftovers' 5 seconds. At the limit it's stopped as by a cancel, and is then listed as `timeout`, whatever its exit code.
 - Whichever of an overrun and the limit the daemon sees first decides whether the job is retried. If it finds both at once, that's the limit. A cancel outranks both.
@@ -43,7 +43,7 @@
 - A job may use exactly its grant. Only a larger size is an overrun, and swapped-out memory doesn't count.
 - A job's size also includes its descendants that have left its process group, as under `timeout` or `setsid`. Once the job has outlived its group, a new group with the same ID isn't the job's.
 - A job's size is the resident memory that its processes hold between them, including mapped files. A page that several of them share counts once, and a page that a worker has rewritten is that worker's own. A page that's also shared outside the job may count in whole or in part.
-- Measuring one job doesn't hold up the watching of the others, or the answers to clients.
+- Measuring or killing one job doesn't hold up the watching of the others, or the answers to clients.
 - A process whose size is rejected, or can't be read, is left out of that reading, and that's logged once for each attempt.
 - An overrun gets SIGSTOP at once, and SIGKILL as soon as all of the job has paused, or after a second. A cancel, a time limit or the daemon's shutdown sends SIGTERM, and SIGKILL 5 seconds later. A job that overruns meanwhile is killed as any overrun is.
 - When a job's first process exits, or is killed by something other than the queue, its other processes get 5 seconds to end. Meanwhile the job is `running`, keeps its grant, and can overrun, run out of time or be canceled. If they all end in time, it ends as its first process did, whatever their exit codes. Otherwise they get SIGKILL, the log says so, and the job is listed as `error`, with no retry.

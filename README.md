@@ -76,7 +76,9 @@ A reserved start assumes that jobs go when they're due. The daemon takes about a
 - A running attempt carries on, and its new limit still counts from its start. Any retry gets the new limit too, and a waiting job keeps its place.
 - You can extend a job again, up to 365d in all, but can't shorten or remove its limit. Only its owner or root can extend it, and not if it has no limit or is already stopping.
 - A job that has passed the first in line only gets time that leaves the reserved start no later. In the list above, jobs 3 and 5 can have any amount, since there's room for both beside job 2. If job 4 had just passed with a limit of 30m, it could have 10m more, and beyond that would be refused with `that job passed job 2, and that much more time could delay it`.
-- Any other running job can put off a reserved start, as job 1 would.
+- That goes for root too. But while the first in line has no reserved start, such a job gets any extension.
+- Only the first in line is protected, so an extension can hold up the second in line, for as long as it lasts.
+- A running job that hasn't passed the first in line can put off its reserved start, as job 1 would.
 
 ## How a job is measured
 A job's size is the resident memory that its processes hold between them, including mapped files. A page counts once, however many of them share it and however often it's mapped, and a page that a worker has rewritten is that worker's own. A page that's also shared outside the job, such as a library's, may count in part.
@@ -91,10 +93,28 @@ The readings have limits, so leave some of the machine's memory out of the budge
 
 - A spike that falls between two readings isn't seen, so a job that's only over now and then can last longer.
 - A worker that starts or ends during a close reading may be left out of it, along with its part of what's shared. So if a job's workers keep being replaced before a close reading can finish, the pages that they've rewritten, or that they share, may never be counted in full. What a lasting worker takes after its first close reading counts at once. What it took before, or has rewritten, counts for good once it's read at a moment when it has no such forks of its own, which can take ten seconds or more on a busy machine. The job still counts for at least its quick reading.
+- Workers that take their memory within a quarter of a second of being forked, and are then never without brief forks of their own, may count as one. /proc shows them just as it would if they had all inherited it.
 - While a process is mapping or unmapping pages, 16 times the change during a close reading is left out of its mapped pages, since others may just have had them. The process that has mapped most loses only the change itself, unless its views of a file overlap and hold different pages.
 - Mapped pages that are also shared with strangers or brief workers only count in full for the process that has mapped most. Those of a process that hides its mappings from a daemon that isn't root don't count at all.
 - A fork that has exactly as much of files mapped as its parent may be a child of `vfork`, which borrows its parent's memory. It's taken for one if it has had 8 page faults or fewer, or shares no written page, or for as long as a thread of its parent is blocked, as in a disk call. It then adds at most 4K for each of its page faults.
 - In two rare cases /proc can't show that a page is being counted twice. One is when a process swaps some shared mapped pages for about as many others during a reading. The other is a process that's made by `clone(CLONE_VM)` without being a thread, and then takes memory, if its parent is a fork or has forks.
+- A job can also be counted twice while `posix_spawn` waits for long, if another of its threads keeps mapping and unmapping a file.
+- Pages that the kernel has merged (KSM), and a file that's mapped both through an overlay and from beneath it, can count twice too.
+- A page that's also mapped outside the job may count for only the job's share of it, so a job can be far over its grant in such pages.
+- Files in memory, as in /dev/shm or a memfd, don't count unless they're mapped. Nor do the reserved huge pages of hugetlbfs.
+- Shared memory doesn't count if only workers that have ended ever touched it, though their parent still has it mapped.
+- Memory that the kernel could take back does count, such as a mapped file that has been read once, or pages given up by `MADV_FREE`.
+
+## Other limits
+- Only an overrun pauses a job before killing it. After a cancel, a time limit, a shutdown or its leftovers' 5 seconds, one of its processes may see another end, and act on that.
+- A daemon that's stopped while it starts a crowd of jobs may log them all as admitted and then dropped, though some had finished and others never ran.
+- A daemon that's killed with SIGKILL logs no dropped jobs.
+- Killing the daemon together with its trackers leaves the jobs' work running, outside any budget.
+- If a job kills its tracker, `memq why` may say that its leftovers were killed, though one is still alive.
+- Removing the daemon's folder lets in a second daemon, with a second budget.
+- Jobs share the daemon's terminal, if it has one, and can write to it or take it over. `bash -i` fails under such a daemon.
+- Numbers start again at 1 after a restart, so a job's output may follow an older job's in memq-JOB.out.
+- If memq-JOB.out is a link, it's followed, so don't submit from a folder that others can write to.
 
 ## What's proved
 These rules are about what the daemon decides. That it passes on each request just as it was typed, and words its answers and its log correctly, is only tested. A rule about memory goes by the job's readings, which can be wrong, as **Sizes** says.
@@ -107,7 +127,7 @@ These rules are about what the daemon decides. That it passes on each request ju
 - **Retries.** A number names the same job for as long as the daemon runs. Each time that job is requeued, its grant is exactly doubled, and that happens at most twice. A job that overruns is requeued if it has a retry left and the doubled grant is within the budget, and otherwise fails. It does neither if it's canceled, or had already run out of time.
 - **No retry beside its last attempt.** A job keeps its grant, and can't start again, until its command has exited and a later listing of /proc shows none of its processes alive. Those are its process group, its known descendants, and the orphans that its tracker has adopted. Finding the group and the tracker is only tested.
 - **Overruns.** The daemon decides to kill a job for memory exactly when it acts on a reading that's over the job's grant. A close reading is only held against the attempt that it was ordered for. If the sizes that could be read for a job's processes add up to more than its grant, the job is killed or a close reading is ordered. That the daemon keeps measuring, takes those close readings and leaves out strangers' processes is only tested.
-- **Sizes.** It isn't proved that a reading is the job's true size, and REVIEWS.md has jobs that are read at about a third of it, or at nearly three times it. Only wide bounds are proved. A reading is at most the sum of the processes that it covers, with a shared page counted for each of them. It's at least any one's anonymous memory, along with the distinct mapped pages that were found for it if it kept them throughout, and at least the private memory that its separate programs have allocated, leaving out forks. That a close reading covers the right processes, that a page which is shared or mapped twice counts once, and that what forks hold adds up, are only tested.
+- **Sizes.** It isn't proved that a reading is the job's true size, and the limits above name jobs that are read at far less, or at twice it. Only wide bounds are proved. A reading is at most the sum of the processes that it covers, with a page counted for each of its mappings. It's at least any one's anonymous memory, plus the distinct mapped pages that were found for it, up to its mapped size at the start, if that size didn't shrink. And it's at least the private memory that its separate programs have allocated, leaving out forks. That a close reading covers the right processes, that a page which is shared or mapped twice counts once, and that what forks hold adds up, are only tested.
 - **Killed work.** A job is never listed as `done` if it was canceled, if its last attempt was seen to overrun, or if the daemon knows that the attempt's leftovers were killed. That leftovers get their 5 seconds, and that the daemon learns when the tracker has killed them, are only tested.
 - **The parser** accepts a line of /proc exactly when it's a name, a colon, a number and ` kB`, and returns that number.
 - **Users.** The daemon asks the system to run each attempt as the user who submitted the job. Only that user, or root, can cancel it, and a canceled job never starts again. Finding out who sent a request, what other groups they're in, and that a job from the daemon's own user is recorded as theirs, are only tested.
@@ -119,7 +139,7 @@ Everything that touches the system is tested with fakes, and by the scripts in t
 - That no process of an overrunning job sees another one stop or end is tested on drawn trees of real processes.
 - The scripts test the queue with its log in a full pipe, socket or terminal, and that each line arrives or is counted as dropped.
 - Passing and extending are also compared with a plain model, on random queues. The scripts check that a stream of short jobs doesn't starve a large one, and that 200 running and 5,000 waiting jobs hold up nothing. The times that `memq list` and `memq why` show are tested.
-- Sizes are compared with a model that knows each page, while its processes fork, exit and free memory during the reading. The scripts check real jobs that share or spread a known amount, and that a 4G job with 48 workers holds up nobody.
+- Sizes are compared with a model that knows each page, while its processes fork, exit, map and free memory during the reading. The scripts check real jobs that share or spread a known amount, and that a 4G job with 48 workers holds up nobody.
 - That the list cuts a command, that the log doesn't, and that an ended job's is let go, are tested.
 - A listing of /proc isn't taken in an instant, so it can miss a process whose parent forks it and exits meanwhile. The tracker covers that, by killing what a command leaves behind before it reports the exit, unless it has been killed itself.
 - The scripts test that a job gets its submitter's variables, and that the daemon doesn't run out of open files.

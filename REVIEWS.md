@@ -26,7 +26,7 @@ The first four are among the open questions in NOTES.md.
 Read the spec, the code and the claims, and ran the built program with real jobs. Tried extensions at each edge, 500 at once, in the instant of the limit, during leftovers and by jobs that had passed; SIGTERM's 5 seconds through shells, `setsid` and `timeout`; odd times, numbers, arguments and bytes; 3,000 jobs that start and time out together, and 45,000 that wait; a daemon on a terminal, behind a link, with its program replaced, or killed; and about 25 ways to hold or share memory. I found no fault in the budget, the order, the limits, the extensions or the retries. Both bugs are in a job's size.
 
 ### Bugs, worst first
-Neither is fixed yet. Each happened on every run.
+Both have since been fixed, and the commits have each one's tests. Each happened on every run.
 
 1. **A job that stays far over its grant is never stopped, if its workers fork workers.** With a budget of 700M, submit this with a grant of 700M. Its six processes each map their own 200M file, and keep still for 8 seconds.
 
@@ -62,7 +62,7 @@ Neither is fixed yet. Each happened on every run.
    It should be `done` with a peak of about 213M, by rules 5 and 8. That's what its `Pss` adds up to, and what's listed without the write or the `prctl`. Neither is one of README.md's two rare cases. It "failed with a peak of 593.7M". With a grant of 2G it finishes, and is listed with that same false peak.
 
 ### For the owner to decide
-- **A log that nobody reads stops the watching.** After Ctrl-S on the daemon's terminal, or about 1,270 submissions with its standard error in an unread pipe, it answered nobody. Meanwhile a job held 500M on a grant of 64M for 5 seconds, and was later listed as `done`.
+- **A log that nobody reads stops the watching.** After Ctrl-S on the daemon's terminal, or about 1,270 submissions with its standard error in an unread pipe, it answered nobody. Meanwhile a job held 500M on a grant of 64M for 5 seconds, and was later listed as `done`. This has since been fixed.
 - **Jobs share the daemon's terminal, if it has one.** A job wrote to it through /dev/tty. Another took it over, read a line that was typed there, and left Ctrl-C not working. `bash -ic 'echo hi'` ends as an error under such a daemon, and works under one with no terminal.
 - **Files in memory don't count unless they're mapped.** A job with a grant of 64M wrote 1,000M to /dev/shm, and was `done` with a peak of 14.3M. A memfd is the same.
 - **Pages that are also mapped outside the job.** Four workers mapped 200M each of files that another process had mapped three times. The job was `done` on a grant of 450M, with a peak of 214.6M.
@@ -71,10 +71,10 @@ Neither is fixed yet. Each happened on every run.
 - **Gaps from the first review that remain.** Eight spikes of 100M on a grant of 64M were listed with a peak of 37.9M. A job that killed its tracker left a process alive, though `memq why` said that its leftovers were killed. Running or extending a job as another user is still untried, since this review couldn't change user either.
 
 ## 2027-01-07: third review, where the second didn't look
-Read the spec, the code and the claims, and ran the built program with real jobs. Tried Java, SQLite, threads, `mremap` and 3,000 forks in one job; pipelines that are killed or canceled; paused jobs and trackers; jobs that submit, extend themselves or run a daemon; folders and output files that are removed, swapped or linked while a job waits; commands that look like options; 600 clients at once; 9,000 strangers' processes, and names that look like /proc's fields; and a daemon with closed streams, a full log or blocked signals, or that's signaled with its whole group or stopped in a crowd. I found no fault in the budget, the order, the limits, the extensions or the retries. The second review's two bugs are still open.
+Read the spec, the code and the claims, and ran the built program with real jobs. Tried Java, SQLite, threads, `mremap` and 3,000 forks in one job; pipelines that are killed or canceled; paused jobs and trackers; jobs that submit, extend themselves or run a daemon; folders and output files that are removed, swapped or linked while a job waits; commands that look like options; 600 clients at once; 9,000 strangers' processes, and names that look like /proc's fields; and a daemon with closed streams, a full log or blocked signals, or that's signaled with its whole group or stopped in a crowd. I found no fault in the budget, the order, the limits, the extensions or the retries. The second review's two bugs were still open.
 
 ### Bugs, worst first
-None is fixed yet.
+The first two have since been fixed. README.md gives the other two as limits.
 
 1. **A job that's within its grant is killed, if one process maps the same memory more than once.** With a budget of 300M, submit this with a grant of 300M.
 
