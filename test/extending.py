@@ -4,24 +4,23 @@ import sys
 import time
 
 sys.dont_write_bytecode = True
-from queue_harness import listed, memq, outcome, read, serving, submit, wait_until
+from queue_harness import case, cells, listed, log, memq, outcome, serve, submit, wait_until
 
 
-def cells(job, *names):
-    row = listed(job)
-    return [row[name] for name in names]
-
-
+@case()
 def a_job_carries_on_to_its_end():
+    serve("16G")
     job = submit("1G", "-t", "2s", "sleep", "4")
     assert memq("extend", job, "3s") == f"job {job} now has a limit of 0:00:05\n"
     assert outcome(job) == "exited with code 0"
     assert cells(job, "STATE", "RETRIES", "TIME", "LIMIT") == ["done", "0", "0:00:04", "0:00:05"]
-    [line] = [line for line in read("log").splitlines() if f"extended job={job} " in line]
+    [line] = [line for line in log().splitlines() if f"extended job={job} " in line]
     assert line.endswith(" limit_s=5")
 
 
+@case()
 def a_job_is_stopped_at_its_new_limit():
+    serve("16G")
     job = submit("1G", "-t", "2s", "sleep", "600")
     time.sleep(1)
     for _ in range(2):
@@ -31,7 +30,9 @@ def a_job_is_stopped_at_its_new_limit():
     assert memq("extend", job, "1m", code=1) == "memq: that job has already ended\n"
 
 
+@case()
 def a_retry_gets_the_new_limit():
+    serve("16G")
     script = "import time; time.sleep(3); x = b'x' * (100 << 20); time.sleep(1)"
     job = submit("64M", "-t", "2s", sys.executable, "-c", script)
     memq("extend", job, "4s")
@@ -39,16 +40,11 @@ def a_retry_gets_the_new_limit():
     assert cells(job, "STATE", "GRANT", "RETRIES", "LIMIT") == ["done", "128M", "1", "0:00:06"]
 
 
+@case()
 def a_job_that_is_stopping_gets_no_more():
+    serve("16G")
     job = submit("1G", "-t", "1s", "sh", "-c", "trap '' TERM; sleep 600")
     wait_until(lambda: listed(job)["STATE"] == "stopping", "the job is out of time")
     assert memq("extend", job, "1h", code=1) == "memq: that job is already stopping\n"
     assert outcome(job) == "ran out of its time limit of 0:00:01"
     assert listed(job)["TIME"] == "0:00:06"
-
-
-with serving("16G"):
-    a_job_carries_on_to_its_end()
-    a_job_is_stopped_at_its_new_limit()
-    a_retry_gets_the_new_limit()
-    a_job_that_is_stopping_gets_no_more()

@@ -5,7 +5,7 @@ import sys
 import time
 
 sys.dont_write_bytecode = True
-from queue_harness import is_alive, listed, memq, outcome, read, serving, submit_python, wait_until
+from queue_harness import case, is_alive, listed, log, memq, outcome, read, serve, submit_python, wait_until
 
 LARGE = """
 x = fill(4096)
@@ -24,7 +24,7 @@ OVERRUNS = [
 
 def expect_a_prompt_stop(script):
     job = submit_python("64M", script)
-    wait_until(lambda: f"overrun job={job} " in read("log"), "the small job overruns")
+    wait_until(lambda: f"overrun job={job} " in log(), "the small job overruns")
     # It may have been killed before it could write.
     for pid, taken in [line.split() for line in read(f"memq-{job}.out").splitlines()[:1]]:
         wait_until(lambda: not is_alive(pid), "the small job is stopped")
@@ -32,10 +32,12 @@ def expect_a_prompt_stop(script):
     memq("cancel", job)
 
 
-with serving("6G"):
+@case()
+def a_large_job_holds_up_nobody():
+    serve("6G")
     large = submit_python("5G", LARGE)
-    wait_until(lambda: os.path.exists("forked") or "overrun" in read("log"), "the workers have started", 120)
-    assert "overrun" not in read("log"), read("log")
+    wait_until(lambda: os.path.exists("forked") or "overrun" in log(), "the workers have started", 120)
+    assert "overrun" not in log(), log()
     for script in OVERRUNS * 4:
         expect_a_prompt_stop(script)
         for _ in range(10):

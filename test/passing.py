@@ -1,19 +1,20 @@
 #!/usr/bin/env python3
-"""Runs real jobs that pass a large one, each case with a daemon of its own."""
-import os
+"""Runs real jobs that pass a large one."""
 import re
 import sys
 import time
 
 sys.dont_write_bytecode = True
-from queue_harness import is_alive, listed, memq, outcome, read, serving, submit, wait_until
+from queue_harness import case, cells, is_alive, listed, log, memq, outcome, read, serve, submit, wait_until
 
 
 def admissions():
-    return re.findall(r"admitted job=(\d+)", read("log"))
+    return re.findall(r"admitted job=(\d+)", log())
 
 
+@case()
 def a_job_with_no_limit_leaves_no_reserved_start():
+    serve("16G")
     for options in [["2G"], ["8G", "-t", "60s"], ["15G"], ["1G", "-t", "10s"]]:
         submit(*options, "sleep", "600")
     assert memq("why", "3") == "job 3 is waiting: it needs 15G, and only 6G of 16G is free\n"
@@ -22,7 +23,9 @@ def a_job_with_no_limit_leaves_no_reserved_start():
     wait_until(lambda: admissions() == ["1", "2", "4"], "job 4 passes")
 
 
+@case()
 def a_stream_of_short_jobs_does_not_starve_a_large_one():
+    serve("16G")
     submit("10G", "-t", "10s", "sh", "-c", "date +%s.%N; trap '' TERM; sleep 600")
     start = time.monotonic()
     submit("16G", "sh", "-c", "date +%s.%N; exec sleep 600")
@@ -36,19 +39,23 @@ def a_stream_of_short_jobs_does_not_starve_a_large_one():
     assert 14.5 < float(read("memq-2.out")) - float(read("memq-1.out")) < 16
 
 
+@case()
 def a_retry_loses_its_pass_and_gets_its_whole_limit():
+    serve("256M")
     submit("160M", "-t", "60s", "sleep", "600")
     submit("256M", "sleep", "1")
     script = "import time; time.sleep(3); x = b'x' * (100 << 20); time.sleep(1)"
     submit("64M", "-t", "6s", sys.executable, "-c", script)
-    wait_until(lambda: "requeued job=3 " in read("log"), "job 3 overruns")
-    assert [listed("3")[name] for name in ["STATE", "GRANT", "TIME"]] == ["waiting", "128M", "-"]
+    wait_until(lambda: "requeued job=3 " in log(), "job 3 overruns")
+    assert cells("3", "STATE", "GRANT", "TIME") == ["waiting", "128M", "-"]
     memq("cancel", "1")
     assert outcome("3") == "exited with code 0" and listed("3")["RETRIES"] == "1"
     assert admissions() == ["1", "3", "2", "3"]
 
 
+@case()
 def a_long_queue_holds_up_nothing():
+    serve("16G")
     for count, options in [(200, ["64M", "-t", "1h"]), (1, ["16G"]), (5000, ["1G", "-t", "2h"])]:
         for _ in range(count):
             submit(*options, "sleep", "600")
@@ -64,7 +71,7 @@ def a_long_queue_holds_up_nothing():
     job = submit("64M", "-t", "1m", sys.executable, "-c", script)
     wait_until(lambda: job in admissions(), "the short job passes")
     assert time.monotonic() - start < 1
-    wait_until(lambda: f"overrun job={job} " in read("log"), "it overruns")
+    wait_until(lambda: f"overrun job={job} " in log(), "it overruns")
     pid, taken = read(f"memq-{job}.out").split()[:2]
     wait_until(lambda: not is_alive(pid), "it's stopped")
     assert time.monotonic() - float(taken) < 1
@@ -73,16 +80,3 @@ def a_long_queue_holds_up_nothing():
     start = time.monotonic()
     assert memq("extend", job, "2h", code=1) == "memq: that job passed job 201, and that much more time could delay it\n"
     assert time.monotonic() - start < 1
-
-
-for budget, case in [
-    ("16G", a_job_with_no_limit_leaves_no_reserved_start),
-    ("16G", a_stream_of_short_jobs_does_not_starve_a_large_one),
-    ("256M", a_retry_loses_its_pass_and_gets_its_whole_limit),
-    ("16G", a_long_queue_holds_up_nothing),
-]:
-    os.mkdir(case.__name__)
-    os.chdir(case.__name__)
-    with serving(budget):
-        case()
-    os.chdir("..")

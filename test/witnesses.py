@@ -1,10 +1,9 @@
 #!/usr/bin/env python3
 """Draws real jobs that overrun, in which every process tells if it sees another stop or end."""
-import os
 import sys
 
 sys.dont_write_bytecode = True
-from queue_harness import outcome, read, serving, submit_python
+from queue_harness import case, outcome, read, serve, submit_python
 
 WITNESSES = """
 import random, select, signal, threading
@@ -61,9 +60,11 @@ readers, writers = zip(*[os.pipe() for _ in range(count)])
 live(0)
 """
 
-with serving("500M"):
-    for seed in range(int(sys.argv[1]) if sys.argv[1:] else 16):
-        job = submit_python("500M", WITNESSES, str(seed))
-        assert outcome(job).startswith("failed "), (seed, outcome(job), read(f"memq-{job}.out"))
-        assert read("seen") + read(f"memq-{job}.out") == "", (seed, set(read("seen").splitlines()))
-        os.remove("seen")
+
+# Give a number to draw that many jobs.
+@case(seed=range(int(sys.argv[1]) if sys.argv[1:] else 16))
+def no_process_sees_another_stop_or_end(seed):
+    serve("500M")
+    job = submit_python("500M", WITNESSES, str(seed))
+    assert outcome(job).startswith("failed "), (outcome(job), read(f"memq-{job}.out"))
+    assert read("seen") + read(f"memq-{job}.out") == "", set(read("seen").splitlines())
