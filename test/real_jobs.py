@@ -7,7 +7,7 @@ import signal
 import sys
 
 sys.dont_write_bytecode = True
-from queue_harness import is_alive, memq, outcome, read, serving, submit, wait_until
+from queue_harness import case, is_alive, log, memq, outcome, read, serve, submit, wait_until
 
 # Writes down any process of an earlier attempt that's still there. Then it starts three workers of
 # 30M each: one in its group, one in a group of its own, and an orphan in a session of its own.
@@ -21,19 +21,22 @@ timeout 60 "$0" -c "$work" >> pids &
 wait
 """
 
-DEAF = "trap '' TERM; setsid sleep 60 & echo $$ $! > $0.new; mv $0.new $0; wait"
+DEAF = "trap '' TERM; setsid sleep 60 & echo $$ $! > pids.new; mv pids.new pids; wait"
 
 
-def start_deaf_job(name):
-    job = submit("64M", "sh", "-c", DEAF, name)
-    wait_until(lambda: os.path.exists(name), "the job starts")
-    return job, read(name).split()
+def start_deaf_job():
+    job = submit("64M", "sh", "-c", DEAF)
+    wait_until(lambda: os.path.exists("pids"), "the job starts")
+    return job, read("pids").split()
 
 
+@case()
 def a_job_runs_as_it_would_in_the_submitters_shell():
+    # The job mustn't get a variable that only the daemon has.
+    serve("256M", env={**os.environ, "ONLY_IN_DAEMON": "1"})
     os.mkdir("my data")
     variables = {**os.environ, "MEMQ_DIR": "../queue", "SAMPLE": "a b\n'c'"}
-    script = 'printf "%s|" "${PWD##*/}" "$SAMPLE" "${DAEMONS-unset}" "$(umask)" "$@"; echo e >&2; exit 3'
+    script = 'printf "%s|" "${PWD##*/}" "$SAMPLE" "${ONLY_IN_DAEMON-unset}" "$(umask)" "$@"; echo e >&2; exit 3'
     job = submit("64M", "sh", "-c", script, "sh", "", "-g", "$x *", b"\xff",
                  cwd="my data", env=variables, umask=0o027)
     assert outcome(job) == "exited with code 3"
@@ -41,14 +44,18 @@ def a_job_runs_as_it_would_in_the_submitters_shell():
         assert output.read() == b"my data|a b\n'c'|unset|0027||-g|$x *|\xff|e\n"
 
 
+@case()
 def a_job_can_call_an_exported_shell_function():
+    serve("256M")
     variables = {**os.environ, "BASH_FUNC_module%%": '() { echo "module $*"; }'}
     job = submit("64M", "bash", "-c", "module load samtools", env=variables)
     assert outcome(job) == "exited with code 0", read(f"memq-{job}.out")
     assert read(f"memq-{job}.out") == "module load samtools\n"
 
 
+@case()
 def a_job_gets_exactly_its_submitters_variables():
+    serve("256M")
     # No name or value may mean anything to what starts the job, and nor may the command's name.
     draw = random.Random(1)
     pieces = [b"a", b"V", b"0", b"_", b".", b"-", b"%%", b" ", b"\n", b"'", b'"', b"\\", b"#", b"${V0}", b"\xff"]
@@ -71,34 +78,41 @@ def a_job_gets_exactly_its_submitters_variables():
         assert got == wanted, list(got ^ wanted)[:10]
 
 
+@case()
 def a_job_that_cannot_start_says_why():
+    serve("256M")
     assert outcome(submit("64M", "no-such-program")) == "exited with code 127"
     variables = {**os.environ, "MEMQ_DIR": f"/proc/{os.getpid()}/cwd/queue"}
     job = submit("64M", "true", cwd="/proc", env=variables)
     assert outcome(job).startswith("couldn't start: ")
 
 
+@case()
 def an_overrun_is_retried_twice_and_leaves_nothing_behind():
+    serve("256M")
     # The last grant is 88M, which only all three workers together exceed.
     job = submit("22M", "sh", "-c", WORKERS, sys.executable)
     result = outcome(job)
     assert re.fullmatch(r"failed with a peak of [\d.]+M: it overran a grant of 88M, after 2 retries", result)
-    grants = re.findall(rf"admitted job={job} grant_kb=(\d+)", read("log"))
+    grants = re.findall(rf"admitted job={job} grant_kb=(\d+)", log())
     assert grants == ["22528", "45056", "90112"], grants
     assert read("starts").count("started") == 3 and not os.path.exists("survivors")
     assert not any(is_alive(pid) for pid in read("pids").split())
 
 
+@case()
 def a_retry_with_enough_memory_finishes():
+    serve("256M")
     # It waits to be killed on its first attempt.
-    script = "import os, time; x = b'x' * (60 << 20); time.sleep(1 if 'requeued job=%s' in open('log').read() else 60)"
-    next_job = str(len(memq("list", "--all").splitlines()) - 1)
-    job = submit("50M", sys.executable, "-c", script % f"{next_job} ")
-    assert job == next_job and outcome(job) == "exited with code 0"
-    assert f"finished: exited(0) job={job} grant_kb=102400" in read("log")
+    script = "import os, time; x = b'x' * (60 << 20); time.sleep(1 if 'requeued job=1 ' in open('log').read() else 60)"
+    job = submit("50M", sys.executable, "-c", script)
+    assert outcome(job) == "exited with code 0"
+    assert f"finished: exited(0) job={job} grant_kb=102400" in log()
 
 
+@case()
 def memory_is_seen_after_the_first_thread_exits():
+    serve("256M")
     script = """
 import ctypes, threading, time
 def balloon():
@@ -109,7 +123,9 @@ ctypes.CDLL(None).pthread_exit(None)
     assert outcome(submit("130M", sys.executable, "-c", script)).endswith("twice that is over the budget")
 
 
+@case()
 def running_small_commands_does_not_double_a_jobs_size():
+    serve("256M")
     script = """
 import subprocess, time
 x = b"x" * (100 << 20)
@@ -119,7 +135,9 @@ while time.time() < end: subprocess.run(["true"])
     assert outcome(submit("180M", sys.executable, "-c", script)) == "exited with code 0"
 
 
+@case()
 def short_lived_forks_are_counted():
+    serve("256M")
     # No worker lasts from one poll to the next.
     script = """
 import mmap, multiprocessing, sys, time
@@ -132,12 +150,14 @@ multiprocessing.get_context("fork").Pool(3, maxtasksperchild=1).map(work, range(
 """
     for pages in ["MADV_NOHUGEPAGE", "MADV_HUGEPAGE"]:
         job = submit("64M", sys.executable, "-c", script, pages)
-        wait_until(lambda: f"requeued job={job} " in read("log"), f"it overruns with {pages}", 8)
+        wait_until(lambda: f"requeued job={job} " in log(), f"it overruns with {pages}", 8)
         memq("cancel", job)
         assert outcome(job) == "was canceled"
 
 
+@case()
 def short_lived_forks_that_rewrite_their_parents_memory_are_counted():
+    serve("256M")
     # Each worker's size stays that of its parent, while its pages turn into copies.
     script = """
 import multiprocessing, time
@@ -150,8 +170,10 @@ multiprocessing.get_context("fork").Pool(3, maxtasksperchild=1).map(work, range(
     assert outcome(submit("150M", sys.executable, "-c", script)).endswith("twice that is over the budget")
 
 
+@case()
 def a_cancel_ends_a_job_that_ignores_sigterm():
-    job, pids = start_deaf_job("canceled")
+    serve("256M")
+    job, pids = start_deaf_job()
     waiting = submit("256M", "true")
     assert memq("why", waiting).endswith("it needs 256M, and only 192M of 256M is free\n")
     memq("cancel", job)
@@ -159,36 +181,20 @@ def a_cancel_ends_a_job_that_ignores_sigterm():
     assert outcome(waiting) == "exited with code 0"
 
 
+@case()
 def a_job_is_cleaned_up_even_if_its_tracker_is_killed():
-    job, pids = start_deaf_job("untracked")
+    serve("256M")
+    job, pids = start_deaf_job()
     outcome(submit("64M", "true"))  # This takes a poll, which finds both of the job's processes.
     os.kill(int(read(f"/proc/{pids[0]}/stat").split()[3]), signal.SIGKILL)
     outcome(job)
     assert not any(is_alive(pid) for pid in pids)
 
 
+@case(how=[signal.SIGKILL, signal.SIGTERM])
 def no_job_outlives_the_daemon(how):
-    with serving("256M") as daemon:
-        _, pids = start_deaf_job(how.name)
-        daemon.send_signal(how)
-        assert daemon.wait() == (0 if how == signal.SIGTERM else -how)
-        wait_until(lambda: not any(is_alive(pid) for pid in pids), "the job is gone", 10)
-
-
-with serving("256M"):
-    a_job_runs_as_it_would_in_the_submitters_shell()
-    a_job_gets_exactly_its_submitters_variables()
-    a_job_can_call_an_exported_shell_function()
-    a_job_that_cannot_start_says_why()
-    an_overrun_is_retried_twice_and_leaves_nothing_behind()
-    a_retry_with_enough_memory_finishes()
-    memory_is_seen_after_the_first_thread_exits()
-    running_small_commands_does_not_double_a_jobs_size()
-    short_lived_forks_are_counted()
-    short_lived_forks_that_rewrite_their_parents_memory_are_counted()
-    a_cancel_ends_a_job_that_ignores_sigterm()
-    a_job_is_cleaned_up_even_if_its_tracker_is_killed()
-    assert "error: can't" not in read("log"), read("log")
-
-no_job_outlives_the_daemon(signal.SIGKILL)
-no_job_outlives_the_daemon(signal.SIGTERM)
+    daemon = serve("256M")
+    _, pids = start_deaf_job()
+    daemon.send_signal(how)
+    assert daemon.wait() == (0 if how == signal.SIGTERM else -how)
+    wait_until(lambda: not any(is_alive(pid) for pid in pids), "the job is gone", 10)

@@ -10,9 +10,7 @@ import sys
 import time
 
 sys.dont_write_bytecode = True
-from queue_harness import PROGRAM, is_alive, listed, memq, outcome, read, submit, submit_python, wait_until
-
-open("log", "w").close()
+from queue_harness import PROGRAM, case, cells, is_alive, listed, memq, outcome, read, serve, submit, submit_python, wait_until
 
 
 def read_until(reader, wanted):
@@ -27,66 +25,65 @@ def read_until(reader, wanted):
     return text.decode()
 
 
-@contextlib.contextmanager
-def logging_to(reader, writer, budget):
-    daemon = subprocess.Popen([PROGRAM, "serve", "--budget", budget], stderr=writer)
+def serve_logging_to(reader, writer, budget):
+    """Hands `writer` over to the daemon, and reads the log's first line."""
+    daemon = serve(budget, stderr=writer)
     os.close(writer)
-    try:
-        read_until(reader, b"\n")
-        yield daemon
-    finally:
-        daemon.kill()
-        daemon.wait()
+    read_until(reader, b"\n")
+    return daemon
 
 
+@case()
 def a_paused_terminal_holds_up_nothing():
     keyboard, terminal = pty.openpty()
-    with logging_to(keyboard, terminal, "128M"):
-        job = submit_python("64M", "while not os.path.exists('sign'): time.sleep(0.02)\nx = fill(500); time.sleep(5)")
-        read_until(keyboard, b"admitted")
-        os.write(keyboard, b"\x13")
-        time.sleep(0.2)
-        submit("16M", "true", timeout=1)
-        memq("list", timeout=1)
-        open("sign", "w").close()
-        wait_until(lambda: listed(job)["STATE"] == "failed", "the job fails", 4)
-        assert (listed(job)["GRANT"], listed(job)["RETRIES"]) == ("128M", "1")
+    serve_logging_to(keyboard, terminal, "128M")
+    job = submit_python("64M", "while not os.path.exists('sign'): time.sleep(0.02)\nx = fill(500); time.sleep(5)")
+    read_until(keyboard, b"admitted")
+    os.write(keyboard, b"\x13")
+    time.sleep(0.2)
+    submit("16M", "true", timeout=1)
+    memq("list", timeout=1)
+    open("sign", "w").close()
+    wait_until(lambda: listed(job)["STATE"] == "failed", "the job fails", 4)
+    assert cells(job, "GRANT", "RETRIES") == ["128M", "1"]
 
-        os.write(keyboard, b"\x11")
-        submit("16M", "true")
-        log = read_until(keyboard, b"finished: exited(0) job=3 ")
-        assert "failed: double_is_over_budget job=1 " in log and "submitted job=3 " in log, log
+    os.write(keyboard, b"\x11")
+    submit("16M", "true")
+    log = read_until(keyboard, b"finished: exited(0) job=3 ")
+    assert "failed: double_is_over_budget job=1 " in log and "submitted job=3 " in log, log
 
 
+@case()
 def an_unread_pipe_holds_up_nothing():
     reader, writer = os.pipe()
-    with logging_to(reader, writer, "100G") as daemon:
-        submit("16M", "sh", "-c", "echo $$; exec sleep 100")
-        for _ in range(2000):
-            submit("16M", "true", timeout=10)
-        wait_until(lambda: memq("list", "--all").count(" done ") == 2000, "all the jobs are done")
-        daemon.terminate()
-        wait_until(lambda: not is_alive(int(read("memq-1.out"))), "job 1 is gone", 2)
-        log = read_until(reader, None)
-        assert [log.count(word) for word in ["submitted", "admitted", "finished", "dropped"]] == [2001, 2001, 2000, 1]
-        assert daemon.wait(5) == 0
+    daemon = serve_logging_to(reader, writer, "100G")
+    submit("16M", "sh", "-c", "echo $$; exec sleep 100")
+    for _ in range(2000):
+        submit("16M", "true", timeout=10)
+    wait_until(lambda: memq("list", "--all").count(" done ") == 2000, "all the jobs are done")
+    daemon.terminate()
+    wait_until(lambda: not is_alive(int(read("memq-1.out"))), "job 1 is gone", 2)
+    log = read_until(reader, None)
+    assert [log.count(word) for word in ["submitted", "admitted", "finished", "dropped"]] == [2001, 2001, 2000, 1]
+    assert daemon.wait(5) == 0
 
 
+@case()
 def a_log_that_is_read_slowly_loses_nothing():
     # The commands add up to 14M, and take the reader longer than a stalled one is waited for.
     reader, writer = os.pipe()
-    with logging_to(reader, writer, "1G") as daemon:
-        submit("1G", "sleep", "100")
-        for _ in range(20):
-            submit("1G", "true", *["x" * 100_000] * 7)
-        daemon.terminate()
-        chunks = []
-        while chunk := os.read(reader, 1 << 16):
-            chunks.append(chunk)
-            time.sleep(0.03)
-        log = b"".join(chunks).replace(b"x" * 100_000, b"@")
-        assert log.count(b"@") == 20 * 7, (daemon.wait(5), log.replace(b"xx", b"")[-3000:])
-        assert daemon.wait(5) == 0
+    daemon = serve_logging_to(reader, writer, "1G")
+    submit("1G", "sleep", "100")
+    for _ in range(20):
+        submit("1G", "true", *["x" * 100_000] * 7)
+    daemon.terminate()
+    chunks = []
+    while chunk := os.read(reader, 1 << 16):
+        chunks.append(chunk)
+        time.sleep(0.03)
+    log = b"".join(chunks).replace(b"x" * 100_000, b"@")
+    assert log.count(b"@") == 20 * 7, (daemon.wait(5), log.replace(b"xx", b"")[-3000:])
+    assert daemon.wait(5) == 0
 
 
 def request_of(*arguments):
@@ -102,22 +99,23 @@ def request_of(*arguments):
     return request
 
 
+@case()
 def lines_beyond_the_limit_are_dropped_and_counted():
     reader, writer = os.pipe()
-    with logging_to(reader, writer, "1T"):
-        memq("submit", "-g", "1T", "-t", "1h", "sleep", "600")
-        request, count = request_of("extend", "1", "1s"), 120_000
-        for _ in range(count):
-            with socket.socket(socket.AF_UNIX) as client:
-                client.connect("queue/socket")
-                client.sendall(request)
-                client.shutdown(socket.SHUT_WR)
-                assert b"now has a limit" in client.recv(1000)
-        log = read_until(reader, b"were dropped")
-        assert 8 << 20 <= len(log) <= 9 << 20
-        assert log.count("extended") + int(log.rpartition("count=")[2]) == count
-        memq("cancel", "1")
-        read_until(reader, b"canceled")
+    serve_logging_to(reader, writer, "1T")
+    memq("submit", "-g", "1T", "-t", "1h", "sleep", "600")
+    request, count = request_of("extend", "1", "1s"), 120_000
+    for _ in range(count):
+        with socket.socket(socket.AF_UNIX) as client:
+            client.connect("queue/socket")
+            client.sendall(request)
+            client.shutdown(socket.SHUT_WR)
+            assert b"now has a limit" in client.recv(1000)
+    log = read_until(reader, b"were dropped")
+    assert 8 << 20 <= len(log) <= 9 << 20
+    assert log.count("extended") + int(log.rpartition("count=")[2]) == count
+    memq("cancel", "1")
+    read_until(reader, b"canceled")
 
 
 def socket_pair():
@@ -134,38 +132,30 @@ def fill_up(writer):
     os.set_blocking(writer, True)
 
 
+@case(make_ends=[os.pipe, socket_pair, pty.openpty], fate=["read late", "never read", "closed"])
 def the_queue_does_all_its_work_whatever_its_log_does(make_ends, fate):
     reader, writer = make_ends()
     spare = os.dup(writer)
-    with logging_to(reader, writer, "1G") as daemon:
-        fill_up(spare)
-        os.close(spare)
-        if fate == "closed":
-            os.close(reader)
+    daemon = serve_logging_to(reader, writer, "1G")
+    fill_up(spare)
+    os.close(spare)
+    if fate == "closed":
+        os.close(reader)
 
-        submit("16M", "true", timeout=5)
-        submit_python("50M", "x = fill(300); time.sleep(60)")
-        memq("submit", "-g", "16M", "-t", "1s", "sleep", "60")
-        for _ in range(2):
-            memq("submit", "-g", "16M", "-t", "1h", "sleep", "60")
-        memq("extend", "5", "1h")
-        memq("cancel", "4")
-        for job in "1234":
-            outcome(job)
-        assert [listed(job)["STATE"] for job in "12345"] == ["done", "failed", "timeout", "canceled", "running"]
+    submit("16M", "true", timeout=5)
+    submit_python("50M", "x = fill(300); time.sleep(60)")
+    memq("submit", "-g", "16M", "-t", "1s", "sleep", "60")
+    for _ in range(2):
+        memq("submit", "-g", "16M", "-t", "1h", "sleep", "60")
+    memq("extend", "5", "1h")
+    memq("cancel", "4")
+    for job in "1234":
+        outcome(job)
+    assert [listed(job)["STATE"] for job in "12345"] == ["done", "failed", "timeout", "canceled", "running"]
 
-        daemon.terminate()
-        if fate == "read late":
-            time.sleep(1)
-            log = read_until(reader, b'"sleep 60" job=5 user=0')
-            assert [log.count(word) for word in ["submitted", "overrun", "extended", "dropped"]] == [5, 3, 1, 1], log
-        assert daemon.wait(10) == 0
-
-
-a_paused_terminal_holds_up_nothing()
-an_unread_pipe_holds_up_nothing()
-a_log_that_is_read_slowly_loses_nothing()
-lines_beyond_the_limit_are_dropped_and_counted()
-for make_ends in [os.pipe, socket_pair, pty.openpty]:
-    for fate in ["read late", "never read", "closed"]:
-        the_queue_does_all_its_work_whatever_its_log_does(make_ends, fate)
+    daemon.terminate()
+    if fate == "read late":
+        time.sleep(1)
+        log = read_until(reader, b'"sleep 60" job=5 user=0')
+        assert [log.count(word) for word in ["submitted", "overrun", "extended", "dropped"]] == [5, 3, 1, 1], log
+    assert daemon.wait(10) == 0
