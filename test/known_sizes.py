@@ -6,12 +6,7 @@ import sys
 sys.dont_write_bytecode = True
 from queue_harness import listed, outcome, peak_megabytes, read, serving, submit_python
 
-SIX_VIEWS = """
-import tempfile
-file = tempfile.TemporaryFile(dir="."); file.truncate(100 << 20)
-views = [mmap.mmap(file.fileno(), 0, prot=mmap.PROT_READ) for _ in range(6)]
-for view in views: read_all(view)
-"""
+SIX_VIEWS = "views = read_views(temporary_file(100), 6, READ_ONLY); "
 
 # It says how many megabytes it has filled.
 GROWING_FILE = """
@@ -25,13 +20,8 @@ for done in range(2000):
 
 # Six processes, each a fork of the one before, take 200M each.
 CHAIN = """
-import tempfile
-def files():
-    file = tempfile.TemporaryFile(dir="."); file.truncate(200 << 20)
-    memory = mmap.mmap(file.fileno(), 0); read_all(memory); return memory
-def huge_pages():
-    memory = mmap.mmap(-1, 200 << 20, mmap.MAP_PRIVATE); memory.madvise(mmap.MADV_HUGEPAGE)
-    return rewrite(memory)
+def files(): return map_file(200, WRITABLE)
+def huge_pages(): return fill_huge_pages(200)
 def still(): time.sleep(8)
 def busy(): repeat_for(8, lambda: None)
 take, hold = [globals()[name] for name in sys.argv[1:]]
@@ -45,15 +35,15 @@ work(1)
 # The workers share 200M, and have as many page faults as if each had made it.
 BUSY_WORKERS = """
 import ctypes
-def start_workers():
+def leave_busy_workers():
     data = fill(200)
     for _ in range(3):
         if os.fork() == 0:
             for _ in range(300): fill(1).close()
             time.sleep(3); os._exit(0)
 """
-RESETS_ITS_PEAK = 'start_workers(); open("/proc/self/clear_refs", "w").write("5"); time.sleep(5)'
-ADOPTS_ORPHANS = "ctypes.CDLL(None).prctl(36, 1); time.sleep(5) if os.fork() else start_workers()"
+RESETS_ITS_PEAK = 'leave_busy_workers(); open("/proc/self/clear_refs", "w").write("5"); time.sleep(5)'
+ADOPTS_ORPHANS = "ctypes.CDLL(None).prctl(36, 1); time.sleep(5) if os.fork() else leave_busy_workers()"
 
 
 def run(grant, script, *arguments):

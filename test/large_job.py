@@ -9,7 +9,7 @@ from queue_harness import case, is_alive, listed, log, memq, outcome, read, serv
 
 LARGE = """
 x = fill(4096)
-workers = [fork(lambda: time.sleep(30)) for _ in range(48)]
+workers = start_workers(48, lambda: time.sleep(30))
 open("forked", "w").close()
 for pid in workers: os.waitpid(pid, 0)
 """

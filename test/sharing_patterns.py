@@ -6,40 +6,6 @@ import sys
 sys.dont_write_bytecode = True
 from queue_harness import outcome, peak_megabytes, read, serving, submit_python
 
-TOOLS = """
-import tempfile
-
-def map_file(megabytes):
-    file = tempfile.TemporaryFile(dir=".")
-    file.truncate(megabytes << 20)
-    memory = mmap.mmap(file.fileno(), 0, prot=mmap.PROT_READ)
-    read_all(memory)
-    return memory
-
-def map_thrice(megabytes):
-    file = os.memfd_create("data")
-    os.ftruncate(file, megabytes << 20)
-    views = [rewrite(mmap.mmap(file, 0)) for _ in range(3)]
-    kept.extend(views[1:])
-    return views[0]
-
-kept = []
-
-def start(count, work):
-    for _ in range(count): fork(work)
-
-def rest(): time.sleep(1.5)
-def run_sleep(): os.execvp("sleep", ["sleep", "1.5"])
-def churn(work, seconds=1.5): repeat_for(seconds, lambda: run_workers(3, work))
-
-# The child borrows this process's memory until the pipe that it opens has a writer.
-def spawn_slowly():
-    pipe = f"pipe-{os.getpid()}"
-    os.mkfifo(pipe)
-    os.system(f"(sleep 1.5; : > {pipe}) &")
-    os.posix_spawn("/bin/true", ["true"], {}, file_actions=[(os.POSIX_SPAWN_OPEN, 0, pipe, os.O_RDONLY, 0)])
-"""
-
 KINDS = ["fill({})", "fill({}, mmap.MAP_SHARED)", "map_file({})", "map_thrice({})"]
 
 # Each of these shares x, and takes next to nothing else.
@@ -54,18 +20,18 @@ SHARING = [
     "run_workers(1, lambda: (read_all(x), spawn_slowly()))",
     # The parent lets go of x, and the workers have as many page faults as if they had made it.
     *(
-        f"start(3, lambda: (read_all(x), [fill(1).close() for _ in range(150)], rest())); time.sleep(0.3); {then}"
-        for then in ["x.close(); rest()", "run_sleep()", "os._exit(0)"]
+        f"start_workers(3, lambda: (read_all(x), [fill(1).close() for _ in range(150)], rest())); time.sleep(0.3); {then}"
+        for then in ["x.close(); rest()", "os.execvp('sleep', ['sleep', '1.5'])", "os._exit(0)"]
     ),
 ]
 
 # Each of these has three holders, which take 60M each and then call `hold`.
 SPREADING = [
     *(f"run_workers(3, lambda: ({kind.format(60)}, hold()))" for kind in KINDS),
-    "x = fill(60); start(2, lambda: (rewrite(x), hold())); hold()",
-    "x = fill(60); start(1, hold); rewrite(x); start(1, hold); rewrite(x); hold()",
+    "x = fill(60); start_workers(2, lambda: (rewrite(x), hold())); hold()",
+    "x = fill(60); start_workers(1, hold); rewrite(x); start_workers(1, hold); rewrite(x); hold()",
     "x = fill(60); n = len(sys.argv)\n"
-    "if n < 3: start(1, lambda: os.execv(sys.executable, sys.orig_argv + ['again']))\nhold()",
+    "if n < 3: start_workers(1, lambda: os.execv(sys.executable, sys.orig_argv + ['again']))\nhold()",
 ]
 # On a busy machine it can take many readings to find each holder between its forks.
 HOLDING = ["time.sleep(20)", "churn(lambda: time.sleep(0.02), 90)"]
@@ -73,7 +39,7 @@ HOLDING = ["time.sleep(20)", "churn(lambda: time.sleep(0.02), 90)"]
 
 def shared_memory_counts_once():
     scripts = [f"x = {kind.format(100)}; {sharing}" for kind, sharing in itertools.product(KINDS, SHARING)]
-    jobs = {submit_python("150M", TOOLS + script): script for script in scripts}
+    jobs = {submit_python("150M", script): script for script in scripts}
     for job, script in jobs.items():
         assert outcome(job) == "exited with code 0", (script, outcome(job), read(f"memq-{job}.out"))
         assert 100 <= peak_megabytes(job) <= 150, (script, peak_megabytes(job))
@@ -81,43 +47,38 @@ def shared_memory_counts_once():
 
 def a_file_that_workers_keep_mapping_counts_once():
     script = """
-file = tempfile.TemporaryFile(dir=".")
-file.truncate(200 << 20)
-run_workers(3, lambda: repeat_for(5, lambda: read_all(mmap.mmap(file.fileno(), 0))))
+file = temporary_file(200)
+run_workers(3, lambda: repeat_for(5, lambda: read_all(view_of(file))))
 """
-    job = submit_python("250M", TOOLS + script)
+    job = submit_python("250M", script)
     assert outcome(job) == "exited with code 0", outcome(job)
 
 
 def views_that_come_and_go_count_once():
     script = """
-file = tempfile.TemporaryFile(dir=".")
-file.truncate(100 << 20)
+file = temporary_file(100)
 def work():
-    views = [mmap.mmap(file.fileno(), 0) for _ in range(4)]
-    for view in views: read_all(view)
+    views = read_views(file, 4)
     time.sleep(0.01)
 repeat_for(5, work)
 """
-    job = submit_python("150M", TOOLS + script)
+    job = submit_python("150M", script)
     assert outcome(job) == "exited with code 0", outcome(job)
 
 
 def files_that_workers_are_still_reading_add_up():
     script = """
 def work():
-    file = tempfile.TemporaryFile(dir=".")
-    file.truncate(100 << 20)
-    memory = mmap.mmap(file.fileno(), 0)
+    memory = view_of(temporary_file(100))
     for at in range(0, len(memory), 64 << 10): memory[at]; time.sleep(0.002)
 run_workers(4, work)
 """
-    assert outcome(submit_python("170M", TOOLS + script)).startswith("failed ")
+    assert outcome(submit_python("170M", script)).startswith("failed ")
 
 
 def memory_that_is_spread_out_adds_up():
     for spreading, holding in itertools.product(SPREADING, HOLDING):
-        job = submit_python("170M", f"{TOOLS}def hold(): {holding}\n{spreading}")
+        job = submit_python("170M", f"def hold(): {holding}\n{spreading}")
         assert outcome(job, 100).startswith("failed "), (spreading, holding, outcome(job), read(f"memq-{job}.out"))
         assert peak_megabytes(job) <= 240, (spreading, holding, peak_megabytes(job))
 
