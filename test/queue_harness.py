@@ -2,7 +2,6 @@
 
 Each case is a function that's marked with `@case()`, and starts its own daemon with `serve`.
 """
-import contextlib
 import itertools
 import os
 import subprocess
@@ -112,28 +111,8 @@ def cells(job, *columns):
     return [row[column] for column in columns]
 
 
-def peak_megabytes(job):
-    peak = listed(job)["PEAK"]
-    return float(peak[:-1]) * {"M": 1, "G": 1024}[peak[-1]]
-
-
 def is_alive(pid):
     try:
         return read(f"/proc/{pid}/stat").rpartition(")")[2].split()[0] != "Z"
     except (FileNotFoundError, ProcessLookupError):
         return False
-
-
-@contextlib.contextmanager
-def serving(budget, **options):
-    with open("log", "w") as log:
-        daemon = subprocess.Popen(
-            [PROGRAM, "serve", "--budget", budget],
-            stderr=log, env={**os.environ, "DAEMONS": "1"}, **options
-        )
-    try:
-        wait_until(lambda: "serving" in read("log"), "the daemon is serving")
-        yield daemon
-    finally:
-        daemon.terminate()
-        daemon.wait()

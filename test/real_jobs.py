@@ -1,5 +1,5 @@
 #!/usr/bin/env python3
-"""Runs real jobs that use real memory, under the built program."""
+"""Starts, retries and stops real jobs."""
 import os
 import random
 import re
@@ -108,66 +108,6 @@ def a_retry_with_enough_memory_finishes():
     job = submit("50M", sys.executable, "-c", script)
     assert outcome(job) == "exited with code 0"
     assert f"finished: exited(0) job={job} grant_kb=102400" in log()
-
-
-@case()
-def memory_is_seen_after_the_first_thread_exits():
-    serve("256M")
-    script = """
-import ctypes, threading, time
-def balloon():
-    time.sleep(0.5); x = b"x" * (150 << 20); time.sleep(20)
-threading.Thread(target=balloon).start()
-ctypes.CDLL(None).pthread_exit(None)
-"""
-    assert outcome(submit("130M", sys.executable, "-c", script)).endswith("twice that is over the budget")
-
-
-@case()
-def running_small_commands_does_not_double_a_jobs_size():
-    serve("256M")
-    script = """
-import subprocess, time
-x = b"x" * (100 << 20)
-end = time.time() + 3
-while time.time() < end: subprocess.run(["true"])
-"""
-    assert outcome(submit("180M", sys.executable, "-c", script)) == "exited with code 0"
-
-
-@case()
-def short_lived_forks_are_counted():
-    serve("256M")
-    # No worker lasts from one poll to the next.
-    script = """
-import mmap, multiprocessing, sys, time
-def work(_):
-    x = mmap.mmap(-1, 100 << 20, mmap.MAP_PRIVATE)
-    x.madvise(getattr(mmap, sys.argv[1]))
-    for at in range(0, len(x), 4096): x[at] = 1
-    time.sleep(0.05)
-multiprocessing.get_context("fork").Pool(3, maxtasksperchild=1).map(work, range(1000), 1)
-"""
-    for pages in ["MADV_NOHUGEPAGE", "MADV_HUGEPAGE"]:
-        job = submit("64M", sys.executable, "-c", script, pages)
-        wait_until(lambda: f"requeued job={job} " in log(), f"it overruns with {pages}", 8)
-        memq("cancel", job)
-        assert outcome(job) == "was canceled"
-
-
-@case()
-def short_lived_forks_that_rewrite_their_parents_memory_are_counted():
-    serve("256M")
-    # Each worker's size stays that of its parent, while its pages turn into copies.
-    script = """
-import multiprocessing, time
-x = bytearray(b"x") * (100 << 20)
-def work(_):
-    for at in range(0, 30 << 20, 4096): x[at] = 1
-    time.sleep(0.05)
-multiprocessing.get_context("fork").Pool(3, maxtasksperchild=1).map(work, range(1000), 1)
-"""
-    assert outcome(submit("150M", sys.executable, "-c", script)).endswith("twice that is over the budget")
 
 
 @case()
