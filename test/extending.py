@@ -48,3 +48,15 @@ def a_job_that_is_stopping_gets_no_more():
     assert memq("extend", job, "1h", code=1) == "memq: that job is already stopping\n"
     assert outcome(job) == "ran out of its time limit of 0:00:01"
     assert listed(job)["TIME"] == "0:00:06"
+
+
+@case()
+def a_job_that_has_passed_gets_more_once_the_first_in_line_has_no_reserved_start():
+    serve("16G")
+    for options in [["2G"], ["8G", "-t", "60s"], ["12G"], ["16G"], ["4G", "-t", "30s"]]:
+        submit(*options, "sleep", "600")
+    assert [job for job in "12345" if listed(job)["STATE"] == "running"] == ["1", "2", "5"]
+    assert memq("extend", "5", "1h", code=1) == "memq: that job passed job 3, and that much more time could delay it\n"
+    memq("cancel", "3")
+    assert memq("why", "4") == "job 4 is waiting: it needs 16G, and only 2G of 16G is free\n"
+    assert memq("extend", "5", "1h") == "job 5 now has a limit of 1:00:30\n"

@@ -1,14 +1,16 @@
 #!/usr/bin/env python3
-"""Starts the built daemon with the settings that a machine may hand down to it."""
+"""Starts the built daemon with the settings and streams that a machine may hand down to it."""
 import contextlib
 import os
+import re
 import resource
 import socket
 import stat
+import subprocess
 import sys
 
 sys.dont_write_bytecode = True
-from queue_harness import case, log, memq, serve, submit, submit_python, wait_until
+from queue_harness import case, listed, log, memq, outcome, read, serve, stop, submit, submit_python, wait_until
 
 
 def mode(path):
@@ -78,3 +80,35 @@ def close_readings_have_files_to_spare():
             clients.enter_context(socket.socket(socket.AF_UNIX)).connect("queue/socket")
         wait_until(lambda: log().count("finished: exited(0)") == 16, "all the jobs end", 60)
         assert "error: " not in log() and "overrun" not in log(), log()
+
+
+@case()
+def a_job_reads_neither_the_daemons_input_nor_its_submitters():
+    daemon = serve(stdin=subprocess.PIPE)
+    daemon.stdin.write(b"for the daemon\n")
+    daemon.stdin.flush()
+    job = submit("64M", "cat", input="for the submitter\n")
+    assert outcome(job, 3) == "exited with code 0" and read("memq-1.out") == ""
+
+
+@case()
+def a_log_on_a_full_disk_delays_neither_jobs_nor_the_exit():
+    with open("/dev/full", "w") as full:
+        daemon = serve(stderr=full)
+    job = submit("64M", "true")
+    assert outcome(job) == "exited with code 0" and listed(job)["STATE"] == "done"
+    daemon.terminate()
+    assert daemon.wait(2) == 0
+
+
+@case()
+def the_log_takes_turns_with_a_parent_that_writes_to_the_same_file():
+    with open("shared", "wb", buffering=0) as file:
+        file.write(b"before\n")
+        daemon = serve(stderr=file)
+        file.write(b"between\n")
+        assert outcome(submit("64M", "true")) == "exited with code 0"
+        stop(daemon)
+        file.write(b"after\n")
+    lines = ["before", "info: serving .*", "between", "info: submitted .*", "info: admitted .*", "info: finished: .*", "after"]
+    assert re.fullmatch("".join(line + "\n" for line in lines), read("shared")), read("shared")

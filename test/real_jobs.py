@@ -5,9 +5,10 @@ import random
 import re
 import signal
 import sys
+import time
 
 sys.dont_write_bytecode = True
-from queue_harness import case, is_alive, log, memq, outcome, read, serve, submit, wait_until
+from queue_harness import case, cells, is_alive, listed, log, memq, outcome, read, serve, stop, submit, submit_python, wait_until
 
 # Writes down any process of an earlier attempt that's still there. Then it starts three workers of
 # 30M each: one in its group, one in a group of its own, and an orphan in a session of its own.
@@ -79,6 +80,24 @@ def a_job_gets_exactly_its_submitters_variables():
 
 
 @case()
+def a_variable_with_a_slash_in_its_name_is_not_passed_on():
+    serve()
+    job = submit("64M", "env", env={**os.environ, "a/b": "1", "a.b": "2"})
+    assert outcome(job) == "exited with code 0"
+    lines = read("memq-1.out").splitlines()
+    assert "a.b=2" in lines and "a/b=1" not in lines
+
+
+@case()
+def a_job_with_too_many_variables_cannot_start_and_frees_its_grant():
+    serve()
+    submit("1G", "true", env={**os.environ, **{f"v{number}": "1" for number in range(20_000)}})
+    submit("1G", "true")
+    assert outcome("1").startswith("couldn't start") and cells("1", "STATE", "RETRIES") == ["error", "0"]
+    assert outcome("2") == "exited with code 0" and listed("2")["STATE"] == "done"
+
+
+@case()
 def a_job_that_cannot_start_says_why():
     serve("256M")
     assert outcome(submit("64M", "no-such-program")) == "exited with code 127"
@@ -108,6 +127,31 @@ def a_retry_with_enough_memory_finishes():
     job = submit("50M", sys.executable, "-c", script)
     assert outcome(job) == "exited with code 0"
     assert f"finished: exited(0) job={job} grant_kb=102400" in log()
+
+
+@case()
+def output_is_added_to_by_a_retry_and_after_a_restart():
+    daemon = serve()
+    job = submit_python("64M", "print('attempt', flush=True); x = fill(100); time.sleep(2)")
+    assert outcome(job) == "exited with code 0" and cells(job, "STATE", "RETRIES") == ["done", "1"]
+    assert read("memq-1.out") == "attempt\nattempt\n"
+
+    stop(daemon)
+    serve()
+    assert submit("64M", "echo", "again") == "1" and outcome("1") == "exited with code 0"
+    assert read("memq-1.out") == "attempt\nattempt\nagain\n"
+
+
+@case()
+def a_job_that_has_paused_itself_keeps_its_grant_until_it_is_canceled():
+    serve()
+    submit("1G", "sh", "-c", "kill -STOP $$; sleep 600")
+    submit("1G", "true")
+    time.sleep(2)
+    assert [listed(job)["STATE"] for job in "12"] == ["running", "waiting"]
+    memq("cancel", "1")
+    assert outcome("1", 7) == "was canceled"
+    assert outcome("2") == "exited with code 0" and listed("2")["STATE"] == "done"
 
 
 @case()
