@@ -20,19 +20,95 @@ const machine_files: [(Str, [u8])] = [
   ("/etc/passwd", "root:x:0:0::/root:/bin/sh\n"),
 ]
 
-// Runs a scene beside a daemon that has a budget of 1G.
-fn with_queue(scene: fn(HostProcess)) { with_budget("1G", scene) }
+// A job's fake program goes by a word of its command. Any other command takes 10 seconds.
+fn register_programs() {
+  programs: List<(List<Text>, Script)> = [
+    ([], Script { steps: [:sleep(10s)] }),
+    (["long"], Script { steps: [:sleep(1h)] }),
+    (["deaf"], Script { steps: [:sleep(1h)], ignores_signals: true }),
+    (["sleep", "990ms"], Script { steps: [:sleep(990ms)] }),
+    (["sleep", "1990ms"], Script { steps: [:sleep(1990ms)] }),
+    (["sleep", "4s"], Script { steps: [:sleep(4s)] }),
+  ]
+  for (words, script) in programs { Exec.register("/bin/sh", script, words) }
+}
+
+// Runs a scene on a machine that has no daemon yet.
+fn with_machine(scene: fn()) {
+  scenarios.run(main, autostart: false, files: machine_files, () => {
+    register_programs()
+    scene()
+  })
+}
 
 fn with_budget(budget: Str, scene: fn(HostProcess)) {
-  scenarios.run(main, autostart: false, files: machine_files, () => {
-    Exec.register("/bin/sh", Script { steps: [:sleep(10s)] })
+  with_machine(() => {
     queue = start_command("serve --budget {budget}")
     wait(1s)
     scene(queue)
   })
 }
 
+// Runs a scene beside a daemon that has a budget of 1G.
+fn with_queue(scene: fn(HostProcess)) { with_budget("1G", scene) }
+
+// Runs a scene beside a daemon that has a budget of 16G, and a long job for each set of options.
+fn with_long_jobs(jobs: [Str], scene: fn(HostProcess)) {
+  with_budget("16G", queue => {
+    for options in jobs { _ = run_command("submit -g {options} long") }
+    scene(queue)
+  })
+}
+
+// Starts job 1, which has a grant of 1M and ignores SIGTERM.
+fn start_deaf_job(limit: Str? = none) {
+  option = limit.map(each => "-t {each} ") else ""
+  _ = run_command("submit -g 1M {option}deaf")
+}
+
 fn refusal(why: Str) -> CommandResult { CommandResult { exit_code: 1, stderr: "memq: {why}\n" } }
+
+// A job's row in the list.
+data Row {
+  job: Text,
+  user: Text,
+  state: Text,
+  grant: Text,
+  peak: Text,
+  retries: Text,
+  time: Text,
+  limit: Text,
+  command: Text,
+}
+
+fn parse_row(line: Str) -> Row {
+  words = line.words().list()
+  [job, user, state, grant, peak, retries, time, limit, ..] = words else panic("a cell is missing")
+  Row { job, user, state, grant, peak, retries, time, limit, command: words[8..].join(" ") }
+}
+
+fn rows() -> List<Row> { run_command("list --all").stdout.lines()[2..].map(parse_row) }
+
+fn listed(id: Int) -> Row { rows()[id - 1] }
+
+fn running_jobs() -> List<Text> {
+  rows().filter(row => row.state == "running").map(row => row.job)
+}
+
+fn first_leader() -> Int { Exec.pid.calls[0].result else panic("job 1 has started") }
+
+// Job 1, which has a grant of 1M, goes over it now.
+fn show_an_overrun() {
+  pid = first_leader()
+  show(FakeProcessFiles { pid, group: pid, kilobytes: 1025 })
+}
+
+fn expect_an_overrun_is_killed() {
+  expect not Exec.signals.has(:kill)
+  show_an_overrun()
+  wait(260ms)
+  expect Exec.signals.has(:kill)
+}
 
 test "a submitted command is run with its own options" {
   with_queue(_ => {
@@ -74,8 +150,8 @@ test "a time limit has to be one whole number and a unit, and is listed" {
 
     expect run_command("submit -g 1M --time 90m align").stdout == "1\n"
     expect run_command("submit -t 365d -g 1M align -t 7").stdout == "2\n"
-    rows = run_command("list").stdout.lines()
-    expect rows[2].ends_with(" 1:30:00  align") and rows[3].ends_with(" 8760:00:00  align -t 7")
+    expect listed(1) is Row { limit: "1:30:00", command: "align", .. }
+    expect listed(2) is Row { limit: "8760:00:00", command: "align -t 7", .. }
   })
 }
 
@@ -87,7 +163,7 @@ test "a second daemon refuses to start, since it would have a second budget" {
 }
 
 test "a client says so if there's no queue" {
-  scenarios.run(main, autostart: false, () => {
+  with_machine(() => {
     result = run_command("submit -g 1M align")
     expect result.exit_code == 1 and result.stderr.contains("can't reach a queue in /run/memq")
   })
@@ -95,7 +171,7 @@ test "a client says so if there's no queue" {
 
 // Submits a job to a queue that has taken the request, and then does this in place of answering.
 fn expect_a_warning_after(misbehave: fn(net.Conn)) {
-  scenarios.run(main, autostart: false, () => {
+  with_machine(() => {
     io.make_folders("/run/memq")
     listener = net.listen_at(protocol.socket_in("/run/memq"))
     submitter = start_command("submit -g 1M align")
@@ -146,9 +222,8 @@ test "anyone can list the queue and see why a job is waiting" {
 
 test "a job's time ends when it exits, and not at the next poll" {
   with_queue(_ => {
-    Exec.register("/bin/sh", Script { steps: [:sleep(1990ms)] }, ["brief"])
     wait(each(0..5) * 55ms)
-    _ = run_command("submit -g 1M brief")
+    _ = run_command("submit -g 1M sleep 1990ms")
     wait(1m)
     expect run_command("list --all").stdout.contains(" 0:00:01 ")
   })
@@ -157,9 +232,8 @@ test "a job's time ends when it exits, and not at the next poll" {
 test "a command of over 200 characters is cut in the list, and is run whole" {
   with_queue(_ => {
     for count in [195, 196] { _ = run_command("submit -g 1M true {"x".repeat(count)}") }
-    rows = run_command("list").stdout.lines()
-    expect rows[2].ends_with("  true {"x".repeat(195)}")
-    expect rows[3].ends_with("  true {"x".repeat(192)}...")
+    expect listed(1).command == "true {"x".repeat(195)}"
+    expect listed(2).command == "true {"x".repeat(192)}..."
     expect Exec.calls[1].last_items(2) == ["true", "x".repeat(196)]
   })
 }
@@ -233,16 +307,11 @@ test "clients that are connected at once are each answered as their own user" {
   })
 }
 
-fn first_leader() -> Int { Exec.pid.calls[0].result else panic("job 1 has started") }
-
 test "a job that goes over its grant is killed within a quarter of a second" {
   with_queue(_ => {
     _ = run_command("submit -g 1M align")
     wait(1s + each(0..5) * 55ms)
-    pid = first_leader()
-    show(FakeProcessFiles { pid, group: pid, kilobytes: 1025 })
-    wait(260ms)
-    expect Exec.signals.has(:kill)
+    expect_an_overrun_is_killed()
   })
 }
 
@@ -282,7 +351,7 @@ test "mapped pages count once, and a job that has too many is killed within a th
     })
 
     wait(2s)
-    expect not Exec.signals.has(:kill) and listed(1)[4] == "1.0M"
+    expect not Exec.signals.has(:kill) and listed(1).peak == "1.0M"
     show(FakeProcessFiles {
       ..process,
       kilobytes: 24 + 2025 * views,
@@ -295,25 +364,10 @@ test "mapped pages count once, and a job that has too many is killed within a th
   })
 }
 
-// Starts job 1, which has a grant of 1M and ignores SIGTERM.
-fn start_deaf_job() {
-  Exec.register("/bin/sh", Script { steps: [:sleep(1h)], ignores_signals: true }, ["deaf"])
-  _ = run_command("submit -g 1M deaf")
-  wait(1s)
-}
-
-// Job 1 goes over its grant now.
-fn expect_an_overrun_is_killed() {
-  expect not Exec.signals.has(:kill)
-  pid = first_leader()
-  show(FakeProcessFiles { pid, group: pid, kilobytes: 1025 })
-  wait(260ms)
-  expect Exec.signals.has(:kill)
-}
-
 test "a job that overruns while the daemon is stopping is killed, and isn't requeued" {
   with_queue(queue => {
     start_deaf_job()
+    wait(1s)
     queue.signal(:term)
     wait(1s)
     expect_an_overrun_is_killed()
@@ -325,6 +379,7 @@ test "a job that overruns while the daemon is stopping is killed, and isn't requ
 test "an overrun is killed at any point of a grace period, whatever began it" {
   with_queue(queue => {
     start_deaf_job()
+    wait(1s)
     is_canceled = each(false, true)
     if is_canceled { _ = run_command("cancel 1") }
     signals: List<unix.SignalKind> = [:term, :int, :hup]
@@ -337,6 +392,7 @@ test "an overrun is killed at any point of a grace period, whatever began it" {
 test "close readings go on while the daemon is stopping" {
   with_queue(queue => {
     start_deaf_job()
+    wait(1s)
     show_a_fork(shared: 600)
     wait(1s + each(0..5) * 55ms)
     queue.signal(:term)
@@ -348,13 +404,6 @@ test "close readings go on while the daemon is stopping" {
   })
 }
 
-// The cells of a job's row in the list.
-fn listed(id: Int) -> List<Text> {
-  run_command("list --all").stdout.lines()[id + 1].words().map(word => copy word)
-}
-
-fn state_of(id: Int) -> Text { listed(id)[2] }
-
 test "a job is stopped just as it reaches its limit, and is listed as a timeout" {
   with_queue(queue => {
     wait(each(0..5) * 55ms)
@@ -364,7 +413,18 @@ test "a job is stopped just as it reaches its limit, and is listed as a timeout"
     wait(20ms)
     expect Exec.signals.has(:term)
     wait(1m)
-    expect listed(1) == ["1", "root", "timeout", "1M", "-", "0", "0:00:02", "0:00:02", "align"]
+    expect listed(1) == Row {
+      job: "1",
+      user: "root",
+      state: "timeout",
+      grant: "1M",
+      peak: "-",
+      retries: "0",
+      time: "0:00:02",
+      limit: "0:00:02",
+      command: "align",
+    }
+
     expect run_command("why 1").stdout == "job 1 ran out of its time limit of 0:00:02\n"
     expect queue.stderr().lines().last_items(2) == [
       "warn: ran out of time job=1 grant_kb=1024 peak_kb=0 retries=0 limit_s=2",
@@ -375,23 +435,16 @@ test "a job is stopped just as it reaches its limit, and is listed as a timeout"
 
 test "a job that exits just before its limit is done" {
   with_queue(_ => {
-    Exec.register("/bin/sh", Script { steps: [:sleep(1990ms)] }, ["brief"])
     wait(each(0..5) * 55ms)
-    _ = run_command("submit -g 1M -t 2s brief")
+    _ = run_command("submit -g 1M -t 2s sleep 1990ms")
     wait(1m)
-    expect state_of(1) == "done" and Exec.signals.is_empty()
+    expect listed(1).state == "done" and Exec.signals.is_empty()
   })
-}
-
-// Starts job 1, which has a grant of 1M and a limit of 2s, and ignores SIGTERM.
-fn start_deaf_job_with_limit() {
-  Exec.register("/bin/sh", Script { steps: [:sleep(1h)], ignores_signals: true }, ["deaf"])
-  _ = run_command("submit -g 1M -t 2s deaf")
 }
 
 test "a job that's out of time keeps its grant for 5 seconds more, which a cancel doesn't extend" {
   with_queue(_ => {
-    start_deaf_job_with_limit()
+    start_deaf_job(limit: "2s")
     wait(4s)
     expect run_command("why 1").stdout
       == "job 1 is stopping: it ran out of time, and its processes haven't all exited\n"
@@ -400,58 +453,49 @@ test "a job that's out of time keeps its grant for 5 seconds more, which a cance
     wait(2900ms)
     expect not Exec.signals.has(:kill) and run_command("list").stdout.starts_with("1023M free")
     wait(400ms)
-    expect state_of(1) == if is_canceled { "canceled" } else { "timeout" }
+    expect listed(1).state == if is_canceled { "canceled" } else { "timeout" }
   })
 }
 
 test "a job that's canceled just before its limit is listed as canceled" {
   with_queue(queue => {
-    start_deaf_job_with_limit()
+    start_deaf_job(limit: "2s")
     wait(1900ms)
     _ = run_command("cancel 1")
     wait(1m)
-    expect state_of(1) == "canceled" and not queue.stderr().contains("out of time")
+    expect listed(1).state == "canceled" and not queue.stderr().contains("out of time")
   })
 }
 
 test "a job that overruns after its limit is killed at once, and isn't retried" {
   with_queue(_ => {
-    start_deaf_job_with_limit()
+    start_deaf_job(limit: "2s")
     wait(2010ms + each(0..5) * 930ms)
     expect_an_overrun_is_killed()
     hide(first_leader())
     wait(1m)
-    expect state_of(1) == "timeout" and Exec.calls.size == 1
+    expect listed(1).state == "timeout" and Exec.calls.size == 1
   })
 }
 
 test "a job that overruns first is retried, however slowly it dies, and gets its whole limit again" {
   with_queue(_ => {
-    start_deaf_job_with_limit()
+    start_deaf_job(limit: "2s")
     wait(1s)
     expect_an_overrun_is_killed()
     wait(1m)
     hide(first_leader())
     while Exec.calls.size < 2 { wait(10ms) }
     wait(1980ms)
-    expect state_of(1) == "running" and not Exec.signals.has(:term)
+    expect listed(1).state == "running" and not Exec.signals.has(:term)
     wait(1m)
-    expect listed(1)[2..7] == ["timeout", "2M", "1.1M", "1", "0:00:07"]
+    expect listed(1)
+      is Row { state: "timeout", grant: "2M", peak: "1.1M", retries: "1", time: "0:00:07", .. }
   })
 }
 
-fn running_jobs() -> List<Text> {
-  rows = run_command("list").stdout.lines().filter(row => row.contains(" running "))
-  rows.map(row => copy row.words().list()[0])
-}
-
 test "short jobs pass a large one that's waiting, and each of the others is told why it can't" {
-  with_budget("16G", queue => {
-    Exec.register("/bin/sh", Script { steps: [:sleep(10m)] }, ["long"])
-    for options in ["10G -t 60s", "16G", "4G -t 2m", "4G", "4G -t 30s", "4G -t 30s"] {
-      _ = run_command("submit -g {options} long")
-    }
-
+  with_long_jobs(["10G -t 60s", "16G", "4G -t 2m", "4G", "4G -t 30s", "4G -t 30s"], queue => {
     expect running_jobs() == ["1", "5"]
     expect [2, 4, 6].map(id => run_command("why {id}").stdout) == [
       "job 2 is waiting: it needs 16G, and only 2G of 16G is free, so it's due to start within 0:01:05\n",
@@ -472,29 +516,26 @@ test "short jobs pass a large one that's waiting, and each of the others is told
   })
 }
 
-// Runs a scene beside a daemon that has a budget of 16G, and a long job for each set of options.
-fn with_long_jobs(jobs: [Str], scene: fn(HostProcess)) {
-  with_budget("16G", queue => {
-    Exec.register("/bin/sh", Script { steps: [:sleep(10m)] }, ["long"])
-    for options in jobs { _ = run_command("submit -g {options} long") }
-    scene(queue)
-  })
-}
-
 fn new_limit(id: Int, limit: Str) -> CommandResult {
   CommandResult { stdout: "job {id} now has a limit of {limit}\n" }
 }
 
-fn limit_of(id: Int) -> Text { listed(id)[7] }
-
 test "a job that's extended carries on to its end, however late that's asked, and it's logged" {
   with_queue(queue => {
-    Exec.register("/bin/sh", Script { steps: [:sleep(4s)] }, ["brief"])
-    _ = run_command("submit -g 1G -t 2s brief")
+    _ = run_command("submit -g 1G -t 2s sleep 4s")
     wait(each(0s, 1990ms))
     expect run_command("extend 1 3s") == new_limit(1, "0:00:05")
     wait(1m)
-    expect listed(1)[2..8] == ["done", "1G", "-", "0", "0:00:04", "0:00:05"]
+    expect listed(1) is Row {
+      state: "done",
+      grant: "1G",
+      peak: "-",
+      retries: "0",
+      time: "0:00:04",
+      limit: "0:00:05",
+      ..,
+    }
+
     expect Exec.signals.is_empty() and Exec.calls.size == 1
     expect queue.stderr()
       .lines()
@@ -548,15 +589,15 @@ test "a waiting job keeps its place when it's extended" {
     expect run_command("extend 2 30m") == new_limit(2, "1:30:00")
     _ = run_command("cancel 1")
     wait(1s)
-    expect running_jobs() == ["2"] and limit_of(2) == "1:30:00"
-    expect state_of(3) == "waiting" and limit_of(3) == "1:00:00"
+    expect running_jobs() == ["2"] and listed(2).limit == "1:30:00"
+    expect listed(3).state == "waiting" and listed(3).limit == "1:00:00"
   })
 }
 
 test "a limit can be extended up to 365 days, by a time that's written as for --time" {
   with_long_jobs(["1G -t 364d"], _ => {
     expect run_command("extend 1 2d") == refusal("a limit can't be over 365d")
-    expect limit_of(1) == "8736:00:00"
+    expect listed(1).limit == "8736:00:00"
     expect run_command("extend 1 1d") == new_limit(1, "8760:00:00")
     for time in ["0s", "30", "1.5h", "366d", "-1s", "1s 1s", ""] {
       expect run_command("extend 1 {time}".trim()).exit_code == 2
@@ -568,15 +609,22 @@ test "a limit can be extended up to 365 days, by a time that's written as for --
 
 test "a job can't be extended if it has no limit, is stopping or doesn't exist" {
   with_long_jobs(["1G"], _ => {
-    Exec.register("/bin/sh", Script { steps: [:sleep(10m)], ignores_signals: true }, ["deaf"])
     _ = run_command("submit -g 1G -t 1s deaf")
     wait(2s)
     expect run_command("extend 1 1h") == refusal("that job has no time limit")
     expect run_command("extend 2 1h") == refusal("that job is already stopping")
     expect run_command("extend 3 1h") == refusal("there's no such job")
     wait(4300ms)
-    expect state_of(1) == "running" and limit_of(1) == "-"
-    expect listed(2)[2..8] == ["timeout", "1G", "-", "0", "0:00:06", "0:00:01"]
+    expect listed(1).state == "running" and listed(1).limit == "-"
+    expect listed(2) is Row {
+      state: "timeout",
+      grant: "1G",
+      peak: "-",
+      retries: "0",
+      time: "0:00:06",
+      limit: "0:00:01",
+      ..,
+    }
   })
 }
 
@@ -594,12 +642,11 @@ SlowLog is Log {
 
 // Runs a scene beside a slow daemon, whose job 1 has a grant of 1M and whose job 2 has the rest.
 fn with_slow_queue(scene: fn()) {
-  scenarios.run(main, autostart: false, files: machine_files, () => {
-    Exec.register("/bin/sh", Script { steps: [:sleep(1h)] })
+  with_machine(() => {
     tasks.cancel_when(
       () => {
         wait(1s)
-        for grant in ["1M", "1023M"] { _ = run_command("submit -g {grant} align") }
+        for grant in ["1M", "1023M"] { _ = run_command("submit -g {grant} long") }
         scene()
       },
       () => with Log = SlowLog {} {
@@ -612,8 +659,7 @@ fn with_slow_queue(scene: fn()) {
 // Job 1 overruns just as a crowd arrives. The test can't read the clock while the daemon is busy,
 // so it counts the slow lines that come before the kill.
 fn expect_a_prompt_kill(release_crowd: fn()) {
-  pid = first_leader()
-  show(FakeProcessFiles { pid, group: pid, kilobytes: 1025 })
+  show_an_overrun()
   earlier = Log.line.calls.size
   release_crowd()
   wait(5s)
@@ -624,7 +670,7 @@ fn expect_a_prompt_kill(release_crowd: fn()) {
 
 test "an overrun doesn't wait for a crowd of jobs to start" {
   with_slow_queue(() => {
-    for _ in 0..30 { _ = run_command("submit -g 1M align") }
+    for _ in 0..30 { _ = run_command("submit -g 1M long") }
     _ = run_command("cancel 2")
     while Exec.calls.size < 3 { wait(10ms) }
     expect_a_prompt_kill(() => {})
@@ -633,7 +679,7 @@ test "an overrun doesn't wait for a crowd of jobs to start" {
 
 test "an overrun doesn't wait for a crowd of clients to be answered" {
   with_slow_queue(() => {
-    request = bytes.encode(Request.submit(1024, Launch { words: ["align"], folder: "/work" }))
+    request = bytes.encode(Request.submit(1024, Launch { words: ["long"], folder: "/work" }))
     clients = List.filled_by(20, _ => net.connect_at(protocol.socket_in("/run/memq")))
     for each in clients { each.add(request) }
     wait(1s)
@@ -644,15 +690,15 @@ test "an overrun doesn't wait for a crowd of clients to be answered" {
 // Cancels job 2, which lets in a job with a limit of 1s, and then a crowd that takes 3s to start.
 fn start_ahead_of_a_crowd(command: Str) {
   _ = run_command("submit -g 1M -t 1s {command}")
-  for _ in 0..30 { _ = run_command("submit -g 1M align") }
+  for _ in 0..30 { _ = run_command("submit -g 1M long") }
   _ = run_command("cancel 2")
   wait(10s)
 }
 
 test "a limit doesn't wait for a crowd of jobs to start" {
   with_slow_queue(() => {
-    start_ahead_of_a_crowd("align")
-    expect listed(3)[2] == "timeout" and Exec.calls.size == 33
+    start_ahead_of_a_crowd("long")
+    expect listed(3).state == "timeout" and Exec.calls.size == 33
     stop = Exec.signal.calls.filter(call => call.args.kind == :term)[1]
     expect Exec.spawn.calls.count(start => start.start_index < stop.start_index) <= 3 + 11
   })
@@ -660,8 +706,7 @@ test "a limit doesn't wait for a crowd of jobs to start" {
 
 test "a job that exits in time is done, however slow the daemon is to start it and to notice" {
   with_slow_queue(() => {
-    Exec.register("/bin/sh", Script { steps: [:sleep(990ms)] }, ["brief"])
-    start_ahead_of_a_crowd("brief")
-    expect state_of(3) == "done"
+    start_ahead_of_a_crowd("sleep 990ms")
+    expect listed(3).state == "done"
   })
 }

@@ -4,10 +4,14 @@ const ann = 1000
 const bob = 1001
 const noon = MonotonicTime.distant_past() + 12h
 
-fn with_jobs(budget: Allowance, grants: [Allowance]) -> Schedule {
+fn with_timed_jobs(budget: Allowance, jobs: [(Allowance, Limit?)]) -> Schedule {
   var schedule = Schedule.new(budget)
-  for grant in grants { _ = schedule.submit(ann, "job", grant) }
+  for (grant, limit) in jobs { _ = schedule.submit(ann, "job", grant, limit) }
   schedule
+}
+
+fn with_jobs(budget: Allowance, grants: [Allowance]) -> Schedule {
+  with_timed_jobs(budget, grants.map(grant => (grant, none)))
 }
 
 fn Schedule.start_all(edit self, now: MonotonicTime = noon) -> List<JobId> {
@@ -126,12 +130,6 @@ test "a grant of any size is doubled twice and no more" {
 
   expect schedule.job(1).state == :ended(:failed(:no_retries_left))
   expect schedule.job(1).peak == 4 * declared + 1 and schedule.start_all() == []
-}
-
-fn with_timed_jobs(budget: Allowance, jobs: [(Allowance, Limit?)]) -> Schedule {
-  var schedule = Schedule.new(budget)
-  for (grant, limit) in jobs { _ = schedule.submit(ann, "job", grant, limit) }
-  schedule
 }
 
 test "the reserved start is when just enough jobs are due, with all that are due at that moment" {
