@@ -1,13 +1,12 @@
 // Runs the jobs that the schedule admits, and tells it when they're gone.
 import children
 import exec
-import logging
-import system { LogField, LogRecord }
 import unix
 import ./accounts { Account }
 import ./family { Family, Snapshot }
 import ./footprint { Inheritances, Sample }
 import ./job { Exit, Outcome, UserId, grace }
+import ./job_log
 import ./kill { Kill }
 import ./launch { Launch }
 import ./meter { Meter, Order, Subject }
@@ -147,10 +146,9 @@ pub fn Runner.submit(
   claim if succeeds and old account is :other(user) { @schedule.job(result).owner == user.id }
   claim if succeeds { @schedule.job(result).limit == limit }
 
-  owner = account.user()
-  id = @schedule.submit(owner, command.command_line(), grant, limit)
+  id = @schedule.submit(account.user(), command.command_line(), grant, limit)
   @submissions[id] = Submission { command, account }
-  logging.log(:info, "submitted", numbers: [("job", id), ("user", owner), ("grant_kb", grant)])
+  job_log.submitted(@schedule, id)
   id
 }
 
@@ -179,21 +177,13 @@ pub fn Runner.extend(edit self, id: JobId, user: UserId, more: Limit) {
   claim if fails { identical(self, old self) } else { identical(@attempts, old @attempts) }
 
   @schedule.extend(id, user, more)
-  @log(:info, "extended", id)
+  job_log.extended(@schedule, id)
 }
 
 // The queue isn't saved, so the log names each job that will have to be submitted again.
 pub fn Runner.begin_shutdown(edit self) {
   for id in @submissions.keys().sorted() {
-    command = @submissions[id].command.command_line()
-    fields = [
-      LogField.text("command", command),
-      LogField.number("job", id),
-      LogField.number("user", @schedule.job(id).owner),
-    ]
-
-    // `logging.log` would cut a long command short.
-    Log.record(LogRecord.new("dropped", :warn, fields, :event, max_text_bytes: system.no_limit))
+    job_log.dropped(@schedule, id, @submissions[id].command.command_line())
   }
 
   // All of them are told first, so that their grace periods overlap. One that's paused stays so.
@@ -236,7 +226,7 @@ pub fn Runner.start_next(edit self) -> Bool {
   now = Clock.monotonic()
   id = @schedule.start_next(now) else return false
   @attempts[id] = Attempt { launched_at: now, last_seen: now }
-  @log_admission(id)
+  job_log.admitted(@schedule, id)
   started = @submissions[id].command.start(id, @submissions[id].account)
   @attempts[id].launched_at = Clock.monotonic()
   if not @commands.add(id, started, stop: exec.StopOptions { grace }) {
@@ -245,15 +235,6 @@ pub fn Runner.start_next(edit self) -> Bool {
 
   @attempts[id].family = @new_family(id)
   true
-}
-
-fn Runner.log_admission(self, id: JobId) {
-  var numbers: List<(LogLine, Int)> = [("free_kb", @schedule.free())]
-  if @schedule.first_waiting() is some(first) and first < id {
-    numbers.push(("first_in_line", first))
-  }
-
-  @log(:info, "admitted", id, numbers)
 }
 
 fn Runner.new_family(self, id: JobId) -> Family? {
@@ -327,7 +308,7 @@ fn Runner.enforce_limit(edit self, id: JobId) {
   if @commands.child(id) is some(child) and not Exec.has_ended(child) {
     @schedule.time_out(id)
     @commands.stop(id)
-    @log(:warn, "ran out of time", id)
+    job_log.ran_out_of_time(@schedule, id)
   } else {
     @attempts[id].ended_in_time = true
   }
@@ -353,7 +334,7 @@ pub fn Runner.poll(edit self) {
   if @attempts.is_empty() { return }
 
   snapshot = Snapshot.new(procfs.processes()) catch e {
-    logging.error("can't list the processes", [("reason", "{e}")])
+    job_log.could_not_list_processes("{e}")
     return
   }
 
@@ -495,10 +476,7 @@ fn Runner.measure(edit self, id: JobId, snapshot: Snapshot) -> List<Sample> {
 }
 
 fn Attempt.warn_once(edit self, id: JobId, why: Str) {
-  if not @has_warned {
-    logging.log(:error, "can't measure a process", [("reason", "{why}")], [("job", id)])
-  }
-
+  if not @has_warned { job_log.could_not_measure(id, why) }
   @has_warned = true
 }
 
@@ -537,7 +515,7 @@ fn Runner.enforce(edit self, id: JobId, size: Kilobytes) {
 
   // There's no grace period, since a job that's ballooning would use it to take more.
   @kill(id)
-  if was_running { @log(:warn, "overrun", id, [("size_kb", size)]) }
+  if was_running { job_log.overran(@schedule, id, size) }
 }
 
 // A command is reported as exited even if some of its processes couldn't be killed in time, as when
@@ -570,7 +548,7 @@ fn Runner.finish_if_gone(edit self, id: JobId, exit: Exit) {
   @kills.swap_remove(id)
   @schedule.finish(id, exit, ended_at, killed_leftovers)
   match @schedule.job(id).state {
-    :waiting => @log(:info, "requeued", id)
+    :waiting => job_log.requeued(@schedule, id)
     :ended(outcome) => @record_end(id, outcome)
     :running | :stopping(_) => panic("the attempt has finished")
   }
@@ -580,14 +558,7 @@ fn Runner.record_end(edit self, id: JobId, outcome: Outcome) {
   require @schedule.has(id) and @schedule.job(id).state is :ended(_)
 
   @submissions.swap_remove(id)
-  match outcome {
-    :finished(exit) => @log(:info, "finished: {exit}", id)
-    :cut_short(exit) =>
-      @log(:warn, "finished: {exit}, and left processes running, which were killed", id)
-    :failed(why) => @log(:error, "failed: {why}", id)
-    :timed_out => @log(:error, "timeout", id)
-    :canceled => @log(:info, "canceled", id)
-  }
+  job_log.ended(@schedule, id, outcome)
 }
 
 // A process that can't be signaled is found again by the next poll.
@@ -612,23 +583,4 @@ pub fn Runner.advance_kills(edit self) {
   for id in kill.advance(edit @kills) {
     if @commands.child(id) is some(child) { _ = Exec.signal(child, :kill, true) }
   }
-}
-
-fn Runner.log(
-  self,
-  level: logging.Level,
-  message: LogLine,
-  id: JobId,
-  more: [(LogLine, Int)] = [],
-) {
-  current = @schedule.job(id)
-  var numbers: List<(LogLine, Int)> = [
-    ("job", id),
-    ("grant_kb", current.grant),
-    ("peak_kb", current.peak),
-    ("retries", current.retries),
-  ]
-  if current.limit is some(limit) { numbers.push(("limit_s", limit.seconds())) }
-  numbers.extend(more)
-  logging.log(level, message, numbers: numbers)
 }
