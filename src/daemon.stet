@@ -123,12 +123,12 @@ fn Daemon.shut_down(edit self) {
 // limit. The limits go first, so that a job isn't retried for an overrun that comes after its
 // limit.
 fn Daemon.watch_jobs(edit self) {
-  @runner.enforce_limits()
+  @runner.enforce_time_limits()
   @poll_if_due()
 }
 
 fn Daemon.poll_if_due(edit self) {
-  while @runner.take_reading() {}
+  while @runner.collect_close_reading() {}
   if Clock.monotonic() >= @next_poll {
     @runner.poll()
     @next_poll = Clock.monotonic() + runner.poll_interval

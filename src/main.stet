@@ -29,9 +29,14 @@ claim never uses ProcessControl.signal_group except [
   runner.Runner.advance_kills,
 ]
 
-claim never uses schedule.Schedule.observe except [runner.Runner.enforce]
-claim never uses runner.Runner.enforce except [runner.Runner.check_size, runner.Runner.take_reading]
-claim never uses schedule.Schedule.time_out except [runner.Runner.enforce_limit]
+claim never uses schedule.Schedule.observe except [runner.Runner.kill_if_over_grant]
+
+claim never uses runner.Runner.kill_if_over_grant except [
+  runner.Runner.take_quick_reading,
+  runner.Runner.collect_close_reading,
+]
+
+claim never uses schedule.Schedule.time_out except [runner.Runner.stop_if_out_of_time]
 claim never uses schedule.Schedule.cancel except [daemon.Daemon.carry_out]
 claim never uses schedule.Schedule.extend except [daemon.Daemon.carry_out]
 claim never uses schedule.Schedule.submit except [daemon.Daemon.carry_out]

@@ -92,7 +92,7 @@ pub type Runner {
       and (@schedule.job(id).state is :stopping(_) or @attempts[id].killed_leftovers)
   }
   // Only a poll ends an attempt, or changes which processes are known to be its own.
-  claim every method except [poll, check, finish_if_gone] {
+  claim every method except [poll, poll_attempt, finish_if_gone] {
     every id, attempt in old @attempts {
       @attempts.has(id) and identical(@attempts[id].family, attempt.family)
     }
@@ -279,11 +279,11 @@ pub fn Runner.next_deadline(self) -> MonotonicTime? {
 }
 
 // Begins to stop each job that has had its whole limit.
-pub fn Runner.enforce_limits(edit self) {
-  for id in @attempts.keys() { @enforce_limit(id) }
+pub fn Runner.enforce_time_limits(edit self) {
+  for id in @attempts.keys() { @stop_if_out_of_time(id) }
 }
 
-fn Runner.enforce_limit(edit self, id: JobId) {
+fn Runner.stop_if_out_of_time(edit self, id: JobId) {
   require @attempts.has(id)
 
   // No job is stopped for time before its attempt has had its whole limit.
@@ -364,11 +364,12 @@ pub fn Runner.poll(edit self) {
 
     invariant keeps_submissions(old @submissions, @submissions, old @schedule.jobs.size)
 
-    @check(id, snapshot)
+    @poll_attempt(id, snapshot)
   }
 }
 
-fn Runner.check(edit self, id: JobId, snapshot: Snapshot) {
+// Finds the attempt's processes, and then measures them, or ends it if its command has exited.
+fn Runner.poll_attempt(edit self, id: JobId, snapshot: Snapshot) {
   require @attempts.has(id)
 
   claim @attempts.has(id) or (old @attempts)[id].is_over(snapshot)
@@ -380,7 +381,7 @@ fn Runner.check(edit self, id: JobId, snapshot: Snapshot) {
   }
 
   // Until then, it's measured each time.
-  claim if (old @attempts)[id].exit is none { Runner.check_size called }
+  claim if (old @attempts)[id].exit is none { Runner.take_quick_reading called }
 
   claim changes_only(id, old @schedule.jobs, @schedule.jobs)
   claim keeps_others(id, old @attempts, @attempts)
@@ -389,49 +390,55 @@ fn Runner.check(edit self, id: JobId, snapshot: Snapshot) {
   if @attempts[id].exit is some(exit) {
     @finish_if_gone(id, exit)
   } else {
-    @check_size(id, snapshot)
+    @take_quick_reading(id, snapshot)
   }
 }
 
 // Takes a quick reading, and orders a close one if that leaves the job's size in doubt.
-fn Runner.check_size(edit self, id: JobId, snapshot: Snapshot) {
+fn Runner.take_quick_reading(edit self, id: JobId, snapshot: Snapshot) {
   require @attempts.has(id)
 
   claim before footprint.size(samples) {
-    last Runner.measure(_, id) returned taken and taken == samples
+    last Runner.sample_processes(_, id) returned taken and taken == samples
   }
 
-  claim before Runner.enforce(_, enforced, size) {
+  claim before Runner.kill_if_over_grant(_, enforced, size) {
     enforced == id and last footprint.size returned measured and measured == size
   }
 
-  claim Runner.enforce called
+  claim Runner.kill_if_over_grant called
   claim changes_only(id, old @schedule.jobs, @schedule.jobs)
   claim keeps_others(id, old @attempts, @attempts)
 
   // If its processes add up to more than its grant, it's either killed or looked at closely.
-  claim last Runner.measure returned samples
+  claim last Runner.sample_processes returned samples
     and if samples.sum(each => each.after.resident()) > @schedule.job(id).grant {
       Runner.kill called or Meter.order called
     }
 
-  samples = @measure(id, snapshot)
+  samples = @sample_processes(id, snapshot)
   size = footprint.size(samples)
-  @enforce(id, size)
+  @kill_if_over_grant(id, size)
 
-  subject = @schedule.job(id)
-  most = samples.sum(each => each.after.resident())
-  is_in_doubt = most > subject.grant
-    or most - subject.peak > peak_tolerance + most / 100
-    // A small program is mostly its libraries, which a quick reading leaves out.
-    or samples.any(each => each.after.resident() / 2 > subject.peak)
-  if size <= subject.grant and is_in_doubt {
-    Meter.order(Order { subject: Subject { job: id, attempt: subject.starts }, samples })
+  current = @schedule.job(id)
+  if size <= current.grant and needs_close_reading(samples, current.grant, current.peak) {
+    Meter.order(Order { subject: Subject { job: id, attempt: current.starts }, samples })
   }
 }
 
+// Whether a quick reading leaves a doubt that's worth the cost of a close one.
+fn needs_close_reading(samples: [Sample], grant: Allowance, peak: Kilobytes) -> Bool {
+  most = samples.sum(each => each.after.resident())
+  may_be_over_grant = most > grant
+  may_have_passed_peak = most - peak > peak_tolerance + most / 100
+
+  // A small program is mostly its libraries, which a quick reading leaves out.
+  may_have_doubled_peak = samples.any(each => each.after.resident() / 2 > peak)
+  may_be_over_grant or may_have_passed_peak or may_have_doubled_peak
+}
+
 // A process whose size can't be read is left out, so the total is never more than was really seen.
-fn Runner.measure(edit self, id: JobId, snapshot: Snapshot) -> List<Sample> {
+fn Runner.sample_processes(edit self, id: JobId, snapshot: Snapshot) -> List<Sample> {
   require @attempts.has(id)
 
   claim identical(@schedule, old @schedule)
@@ -481,9 +488,9 @@ fn Attempt.warn_once(edit self, id: JobId, why: Str) {
 }
 
 // Acts on the next close reading, and returns false if none is ready.
-pub fn Runner.take_reading(edit self) -> Bool {
+pub fn Runner.collect_close_reading(edit self) -> Bool {
   // A reading is only held against the attempt that it was taken of.
-  claim before Runner.enforce(_, id, size) {
+  claim before Runner.kill_if_over_grant(_, id, size) {
     last Meter.next_reading returned some(reading)
       and reading.subject == Subject { job: id, attempt: (old @schedule).job(id).starts }
       and reading.size == size
@@ -496,11 +503,12 @@ pub fn Runner.take_reading(edit self) -> Bool {
 
   if reading.problem is some(why) { attempt.warn_once(id, why) }
   attempt.inheritances = reading.inheritances
-  @enforce(id, reading.size)
+  @kill_if_over_grant(id, reading.size)
   true
 }
 
-fn Runner.enforce(edit self, id: JobId, size: Kilobytes) {
+// Records a reading of either kind, which may raise the job's peak, and acts on an overrun.
+fn Runner.kill_if_over_grant(edit self, id: JobId, size: Kilobytes) {
   require @attempts.has(id)
 
   // A job is killed exactly when the size that has been measured is over its grant.

@@ -38,7 +38,7 @@ fn Runner.run_for(edit self, time: Duration, size: Int = 1) {
     while @start_next() {}
     leaders = @attempts.keys().filter_map(id => @leader(id))
     meter.run_beside(() => tasks.limit_waits(poll_interval, () => @wait()))
-    while @take_reading() {}
+    while @collect_close_reading() {}
     for pid in leaders {
       if Children.is_running(pid) {
         show(FakeProcessFiles { pid, group: pid, kilobytes: size })
@@ -270,6 +270,24 @@ test "workers add up even if each is only once seen without forks of its own" {
   expect logged("overrun job=1 grant_kb=25").size == 1
 }
 
+// A quick reading of processes that have this much mapped.
+fn samples_of(sizes: [Kilobytes]) -> List<Sample> {
+  entry = procfs.Entry { identity: procfs.Identity { pid: 7, start_time: 0 }, parent: 1, group: 7 }
+  sizes.map(mapped => Sample.quick(entry, procfs.Usage { mapped }))
+}
+
+test "a close reading is needed if a job may be over its grant, or well past its peak" {
+  expect not needs_close_reading(samples_of([50, 50]), grant: 100, peak: 100)
+  expect needs_close_reading(samples_of([50, 51]), grant: 100, peak: 100)
+
+  // 4M and 1% of 100,000K are 5,096K.
+  expect not needs_close_reading(samples_of([100_000]), grant: 1 << 20, peak: 94_904)
+  expect needs_close_reading(samples_of([100_000]), grant: 1 << 20, peak: 94_903)
+
+  expect not needs_close_reading(samples_of([201, 201]), grant: 1 << 20, peak: 100)
+  expect needs_close_reading(samples_of([202]), grant: 1 << 20, peak: 100)
+}
+
 test "a close reading of an earlier attempt isn't held against a retry" {
   var runner = Runner.new(100)
   _ = runner.add("long", 10)
@@ -278,7 +296,7 @@ test "a close reading of an earlier attempt isn't held against a retry" {
   expect runner.state(1) == :running and Exec.calls.size == 2
   for attempt in [1, 2] {
     Meter.deliver(meter.Reading { subject: Subject { job: 1, attempt }, size: 21, problem: none })
-    expect runner.take_reading()
+    expect runner.collect_close_reading()
     expect runner.state(1) == if attempt == 1 { :running } else { :stopping(:overrun) }
   }
 }
@@ -350,7 +368,7 @@ test "a job isn't stopped for time if it has exited, though the daemon hasn't ye
   for program in ["short", "long"] { _ = runner.add(program, 10, 3s) }
   while runner.start_next() {}
   _ = tasks.sleep(1m)
-  runner.enforce_limits()
+  runner.enforce_time_limits()
   runner.run_for(1s)
   expect runner.state(1) == :ended(:finished(:exited(0))) and runner.state(2) == :ended(:timed_out)
 }
