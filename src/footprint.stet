@@ -1,6 +1,9 @@
 // Works out a job's size: the resident memory that its processes hold between them, with each page
 // counted once. /proc shows one process at a time, while they all run on. So this finds several
 // amounts that the job is sure to hold, and takes the largest.
+//
+// As in /proc, a `resident` or `mapped` size counts a page again for each mapping that it's in. A
+// `distinct` one counts it once.
 import ./procfs { Entry, Identity, Pid, Sharing, Usage }
 import ./sizes { Kilobytes }
 
@@ -38,19 +41,22 @@ pub type Inheritances = Map<Identity, Kilobytes>
 
 // What a process is sure to have held at the end of a reading.
 type Holding {
-  listed: Kilobytes,  // This may count a page several times, and none of the others does.
-  resident: Kilobytes,
+  resident: Kilobytes,  // This may count a page several times, and none of the others does.
+  // All of its pages, and two kinds among them.
+  distinct: Kilobytes,
+  distinct_mapped: Kilobytes,
   made: Kilobytes,  // the anonymous pages that no older process has
-  mapped: Kilobytes,
+  // These are as in its Sharing, less what may have changed since that was read.
   private: Kilobytes,
   share: Kilobytes,
-  // Its other pages, and the mapped ones among them. No other process has these as private ones.
-  shared: Kilobytes,
-  shared_mapped: Kilobytes,
+  // The pages beyond its private ones, and the mapped ones among them. No other process has these
+  // as private ones.
+  not_private: Kilobytes,
+  not_private_mapped: Kilobytes,
 }
-  claim @made + @mapped <= @resident <= @listed
-  claim @share <= @listed and @private + @shared <= @listed
-  claim max(@made, @private) + @shared_mapped <= @listed
+  claim @made + @distinct_mapped <= @distinct <= @resident
+  claim @share <= @resident and @private + @not_private <= @resident
+  claim max(@made, @private) + @not_private_mapped <= @resident
 
 pub fn size(samples: [Sample]) -> Kilobytes {
   // It's never more than was seen, and never less than any one process is known to have held.
@@ -69,13 +75,13 @@ pub fn size(samples: [Sample]) -> Kilobytes {
   by_pid = Map.of(samples, each => (each.entry.identity.pid, each))
   holdings = samples.map(each => each.holding(each.origin(by_pid)))
   prove every at in 0..samples.size {
-    holdings[at].listed <= samples[at].after.anonymous + samples[at].after.mapped
+    holdings[at].resident <= samples[at].after.anonymous + samples[at].after.mapped
       and if not samples[at].entry.is_bare_fork { holdings[at].made == samples[at].after.anonymous }
   }
 
   prove holdings.sum(each => each.made)
     >= samples.sum(each => if each.entry.is_bare_fork { 0 } else { each.after.anonymous })
-  largest = holdings.map(each => each.resident).max() else 0
+  largest = holdings.map(each => each.distinct).max() else 0
   by_sharing = max(by_shares(holdings), by_private_pages(holdings))
   max(max(largest, by_sharing), max(by_makers(holdings), by_kinds(holdings)))
 }
@@ -83,31 +89,33 @@ pub fn size(samples: [Sample]) -> Kilobytes {
 // This is exact after a close reading of a job that kept still. But it misses the shares of forks
 // that came or went meanwhile, which the others partly make up for.
 fn by_shares(holdings: [Holding]) -> Kilobytes {
-  claim result <= holdings.sum(each => each.listed)
+  claim result <= holdings.sum(each => each.resident)
 
   holdings.sum(each => each.share)
 }
 
 // Any of the processes may have the same shared pages, so only one's are added.
 fn by_private_pages(holdings: [Holding]) -> Kilobytes {
-  claim result <= holdings.sum(each => each.listed)
+  claim result <= holdings.sum(each => each.resident)
 
-  holdings.sum(each => each.private) + (holdings.map(each => each.shared).max() else 0)
+  holdings.sum(each => each.private) + (holdings.map(each => each.not_private).max() else 0)
 }
 
 // Each anonymous page counts for the oldest process that has it, whoever has inherited it since.
 fn by_makers(holdings: [Holding]) -> Kilobytes {
-  claim holdings.sum(each => each.made) <= result <= holdings.sum(each => each.listed)
+  claim holdings.sum(each => each.made) <= result <= holdings.sum(each => each.resident)
 
   holdings.sum(each => max(each.made, each.private))
-    + (holdings.map(each => each.shared_mapped).max() else 0)
+    + (holdings.map(each => each.not_private_mapped).max() else 0)
 }
 
-// Private pages may be of either kind, so this finds more when one process's files are all shared.
+// Adds up the two kinds of page, which can't overlap: the anonymous ones that each process has
+// made, and the mapped ones of the process that has most. `by_makers` has to allow that private
+// pages may be of either kind, so this finds more when one process's files are all shared.
 fn by_kinds(holdings: [Holding]) -> Kilobytes {
-  claim result <= holdings.sum(each => each.listed)
+  claim result <= holdings.sum(each => each.resident)
 
-  holdings.sum(each => each.made) + (holdings.map(each => each.mapped).max() else 0)
+  holdings.sum(each => each.made) + (holdings.map(each => each.distinct_mapped).max() else 0)
 }
 
 // A page that a fork has once had to itself can never go back to an older process. So one glimpse
@@ -119,8 +127,8 @@ pub fn inheritances(samples: [Sample]) -> Inheritances {
     if each.most_inherited is some(known) { found[each.entry.identity] = known }
     if each.sharing.resident == 0 or each.is_borrowed(each.origin(by_pid)) { continue }
 
-    not_private = max(each.sharing.resident - each.sharing.private, 0) + each.sharing.swapped
-    found[each.entry.identity] = min(not_private, each.most_inherited else not_private)
+    in_common = max(each.sharing.resident - each.sharing.private, 0) + each.sharing.swapped
+    found[each.entry.identity] = min(in_common, each.most_inherited else in_common)
   }
 
   found
@@ -134,34 +142,47 @@ fn Sample.origin(self, by_pid: Map<Pid, Sample>) -> Sample? {
 }
 
 fn Sample.holding(self, origin: Sample?) -> Holding {
-  mapped = @lasting_mapped()
-  lasting = @after.anonymous + mapped
-  is_borrowed = @is_borrowed(origin)
-  most = if is_borrowed { min(lasting, @touched()) } else { lasting }
+  shown = @holding_as_shown()
+  if @is_borrowed(origin) { shown.of_borrower(@touched()) } else { shown }
+}
+
+// What it holds, if the page tables that /proc shows for it are its own.
+fn Sample.holding_as_shown(self) -> Holding {
+  lasting_mapped = @lasting_mapped()
+  lasting = @after.anonymous + lasting_mapped
+  distinct_mapped = @distinct_mapped_at_end()
+  lasting_distinct_mapped = min(lasting_mapped, distinct_mapped)
 
   // A page that it has given up since its sharing was read, or that it mapped after the reading
   // began, may have been counted in full for the others.
-  unsettled = max(@sharing.resident - @after.resident(), 0) + (@after.mapped - mapped)
-  private = (@sharing.private - unsettled).clamp(0, most)
-  distinct = @distinct_at_end()
+  unsettled = max(@sharing.resident - @after.resident(), 0) + (@after.mapped - lasting_mapped)
+  private = (@sharing.private - unsettled).clamp(0, lasting)
   Holding {
-    listed: @after.resident(),
-    resident: @after.anonymous + distinct,
+    resident: @after.resident(),
+    distinct: @after.anonymous + distinct_mapped,
+    distinct_mapped,
     made: @made(),
-    mapped: distinct,
     private,
-    share: (@sharing.share - unsettled).clamp(0, most),
-    shared: if is_borrowed {
-      0
-    } else {
-      max(@after.anonymous + min(mapped, distinct) - private, 0)
-    },
-    shared_mapped: if is_borrowed { 0 } else { max(min(mapped, distinct) - private, 0) },
+    share: (@sharing.share - unsettled).clamp(0, lasting),
+    not_private: max(@after.anonymous + lasting_distinct_mapped - private, 0),
+    not_private_mapped: max(lasting_distinct_mapped - private, 0),
+  }
+}
+
+// A process that borrows its parent's memory shows pages that are already counted for the parent.
+// So it adds no more than it has touched.
+fn Holding.of_borrower(self, touched: Kilobytes) -> Holding {
+  Holding {
+    ..self,
+    private: min(@private, touched),
+    share: min(@share, touched),
+    not_private: 0,
+    not_private_mapped: 0,
   }
 }
 
 // Whatever it has unmapped in the reading may have been its only mapping of those pages.
-fn Sample.distinct_at_end(self) -> Kilobytes {
+fn Sample.distinct_mapped_at_end(self) -> Kilobytes {
   unmapped = max(@before.mapped - @after.mapped, 0)
   (@distinct_mapped - unmapped).clamp(0, min(@before.mapped, @after.mapped))
 }
