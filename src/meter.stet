@@ -90,44 +90,73 @@ fn carry_out(order: Order) {
 // long reading. So the youngest go first, and there's an interim reading each time the count has
 // doubled.
 fn read_closely(order: Order) {
-  var samples = order.samples.sorted_by(each => -each.entry.identity.start_time)
-  var failures = Map<Pid, Text>(), blocked = Map<Pid, Bool>(), next_interim = first_interim
+  var survey = Survey { samples: order.samples.sorted_by(each => -each.entry.identity.start_time) }
+  var next_interim = first_interim
+  survey.read_distinct_mapped()
+  for count in 1..=order.samples.size {
+    survey.read_sharing(count - 1)
+    survey.read_parent_state(count - 1)
+    if count < min(next_interim, order.samples.size) { continue }
 
-  // The processes may all have mapped the same pages, so one count is enough beside their shares.
-  if samples.find_max_by(each => (each.before.mapped, -each.entry.identity.start_time))
-      is some(at) {
-    pid = samples[at].entry.identity.pid
-    samples[at].distinct_mapped = read_distinct_mapped(pid) catch e {
-      failures[pid] = "{e}"
-      0
-    }
-  }
-
-  for count in 1..=samples.size {
-    pid = samples[count - 1].entry.identity.pid
-    samples[count - 1].sharing = read_sharing(pid) catch e {
-      failures[pid] = "{e}"
-      Sharing {}
-    }
-
-    entry = samples[count - 1].entry
-    if entry.is_bare_fork {
-      samples[count - 1].is_parent_blocked =
-        blocked.get_or_insert_by(entry.parent, () => may_be_blocked(entry.parent))
-    }
-
-    if count < min(next_interim, samples.size) { continue }
-    reading = settle(order.subject, samples, failures)
+    reading = survey.settle(order.subject)
     if tasks.is_canceled() { return }
     Meter.deliver(reading)
     next_interim *= 2
   }
 }
 
-// `failures` says why some processes' sharing couldn't be read.
-fn settle(subject: Subject, samples: [Sample], failures: Map<Pid, Text>) -> Reading {
+// What a close reading has found so far.
+type Survey {
+  samples: List<Sample>,
+  failures: Map<Pid, Text> = Map(),  // why some of the processes couldn't be read
+  blocked: Map<Pid, Bool> = Map(),   // Each parent is only read once, for all of its forks.
+}
+
+// The processes may all have mapped the same pages, so one count is enough beside their shares.
+// It's taken of the process that has mapped most.
+fn Survey.read_distinct_mapped(edit self) {
+  at = @samples.find_max_by(each => (each.before.mapped, -each.entry.identity.start_time))
+    else return
+  pid = @samples[at].entry.identity.pid
+  found = read_in_turn(() => procfs.file_mappings(pid)) catch e {
+    @failures[pid] = "{e}"
+    return
+  }
+
+  @samples[at].distinct_mapped = mappings.distinct_size(found)
+}
+
+fn Survey.read_sharing(edit self, at: Size) {
+  pid = @samples[at].entry.identity.pid
+  @samples[at].sharing = read_in_turn(() => procfs.sharing(pid)) catch e {
+    @failures[pid] = "{e}"
+    return
+  }
+}
+
+fn Survey.read_parent_state(edit self, at: Size) {
+  entry = @samples[at].entry
+  if not entry.is_bare_fork { return }
+
+  @samples[at].is_parent_blocked =
+    @blocked.get_or_insert_by(entry.parent, () => may_be_blocked(entry.parent))
+}
+
+// Any of its threads may be the one that has called vfork.
+fn may_be_blocked(pid: Pid) -> Bool {
+  states = read_in_turn(() => procfs.thread_states(pid)) catch _ { return true }
+  states.has(:blocked)
+}
+
+// Waits for one of the `max_reads` turns, and then reads on a thread that holds up no other task.
+fn read_in_turn<R: Owned, E>(read_proc: fn() -> R fails E) -> R {
+  semaphore.with_permit(Reads, () => cores.without_blocking(read_proc))
+}
+
+// Reads each process's usage again, and works out a size from those that are still there.
+fn Survey.settle(self, subject: Subject) -> Reading {
   var lasting = List<Sample>(), problem: Text? = none
-  for sample in samples {
+  for sample in @samples {
     after = usage_now(sample.entry) catch e {
       problem = "{e}"
       continue
@@ -135,7 +164,7 @@ fn settle(subject: Subject, samples: [Sample], failures: Map<Pid, Text>) -> Read
 
     // It's no surprise if a process that has gone couldn't be read.
     if after.resident() == 0 { continue }
-    match failures.get(sample.entry.identity.pid) {
+    match @failures.get(sample.entry.identity.pid) {
       some(why) => problem = why
       none => lasting.push(Sample { ..sample, after })
     }
@@ -147,28 +176,6 @@ fn settle(subject: Subject, samples: [Sample], failures: Map<Pid, Text>) -> Read
     problem,
     inheritances: footprint.inheritances(lasting),
   }
-}
-
-fn read_sharing(pid: Pid) -> Sharing {
-  semaphore.with_permit(Reads, () => cores.without_blocking(() => procfs.sharing(pid)))
-}
-
-fn read_distinct_mapped(pid: Pid) -> Kilobytes {
-  mappings.distinct_size(
-    semaphore.with_permit(Reads, () => cores.without_blocking(() => procfs.file_mappings(pid)))
-  )
-}
-
-// Any of its threads may be the one that has called vfork.
-fn may_be_blocked(pid: Pid) -> Bool {
-  states = semaphore.with_permit(
-    Reads,
-    () => cores.without_blocking(() => procfs.thread_states(pid)),
-  ) catch _ {
-    return true
-  }
-
-  states.has(:blocked)
 }
 
 // It's all 0 if the process has exited, or has run another program, since `entry` was read.
