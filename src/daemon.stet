@@ -39,6 +39,7 @@ type Daemon {
   clients: Map<Int, Client> = Map(),
   accepted: Int = 0,
   next_poll: MonotonicTime,
+  is_stopping: Bool = false,  // It has told every job to stop, so their limits no longer matter.
 }
 
 fn Daemon.new(budget: Allowance, capacity: Capacity = any_number) -> Daemon {
@@ -91,7 +92,7 @@ fn Daemon.run(edit self, listener: net.Conn) {
     @watch_jobs()
     @start_jobs()
     tasks.limit_waits(
-      min(@next_look(), @runner.next_deadline() else @next_poll) - Clock.monotonic(),
+      @next_wake() - Clock.monotonic(),
       () => tasks.cancel_when_with(
         edit @runner,
         () => @connections.wait_and_accept([listener.id()]),
@@ -107,12 +108,13 @@ fn Daemon.run(edit self, listener: net.Conn) {
 
 // The polls go on, since a job can still overrun while it cleans up.
 fn Daemon.shut_down(edit self) {
+  @is_stopping = true
   log_writer.keep_all_lines()
   @runner.begin_shutdown()
   tasks.uncanceled(job.grace, () => meter.run_beside(() => {
     while @runner.has_commands() and not tasks.is_canceled() {
-      tasks.limit_waits(@next_look() - Clock.monotonic(), () => @runner.wait_in_shutdown())
-      @poll_if_due()
+      tasks.limit_waits(@next_wake() - Clock.monotonic(), () => @runner.wait_in_shutdown())
+      @watch_jobs()
     }
   }))
 
@@ -123,23 +125,22 @@ fn Daemon.shut_down(edit self) {
 // limit. The limits go first, so that a job isn't retried for an overrun that comes after its
 // limit.
 fn Daemon.watch_jobs(edit self) {
-  @runner.enforce_time_limits()
-  @poll_if_due()
-}
-
-fn Daemon.poll_if_due(edit self) {
+  if not @is_stopping { @runner.enforce_time_limits() }
   while @runner.collect_close_reading() {}
-  if Clock.monotonic() >= @next_poll {
-    @runner.poll()
-    @next_poll = Clock.monotonic() + runner.poll_interval
-  }
-
+  @poll_if_due()
   @runner.advance_kills()
 }
 
-// When `poll_if_due` next has work, unless a reading comes first.
-fn Daemon.next_look(self) -> MonotonicTime {
-  min(@next_poll, @runner.next_kill_step() else @next_poll)
+fn Daemon.poll_if_due(edit self) {
+  if Clock.monotonic() < @next_poll { return }
+  @runner.poll()
+  @next_poll = Clock.monotonic() + runner.poll_interval
+}
+
+// When `watch_jobs` next has work, unless a close reading comes first.
+fn Daemon.next_wake(self) -> MonotonicTime {
+  deadline: MonotonicTime? = if @is_stopping { none } else { @runner.next_deadline() }
+  min(@next_poll, min(deadline else @next_poll, @runner.next_kill_step() else @next_poll))
 }
 
 fn Daemon.start_jobs(edit self) {

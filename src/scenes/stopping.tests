@@ -39,6 +39,17 @@ test "the log gives all of a dropped job's command, however long it is" {
   })
 }
 
+test "a job whose limit passes while the daemon is stopping keeps its 5 seconds, and isn't a timeout" {
+  with_queue(queue => {
+    start_deaf_job(limit: "2s")
+    wait(1s)
+    queue.signal(:term)
+    wait(4900ms)
+    expect not Exec.signals.has(:kill)
+    expect queue.wait_for_exit(1s) == 0 and not queue.stderr().contains("out of time")
+  })
+}
+
 test "a job that overruns while the daemon is stopping is killed, and isn't requeued" {
   with_queue(queue => {
     start_deaf_job()
