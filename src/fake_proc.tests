@@ -28,6 +28,7 @@ pub fn FakeProcessFiles.stat(self) -> Text {
     + "0 0 0 0 20 0 {@threads} 0 {@start_time} 3133440 387 18446744073709551615 1 2 {@image} 0 0\n"
 }
 
+// Nothing reads VmHWM or VmSwap. They're huge, so that a test fails if one is taken for the size.
 pub fn FakeProcessFiles.status(self) -> Text {
   memory = if @state == "Z" {
     ""

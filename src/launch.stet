@@ -100,6 +100,7 @@ pub fn exit_of(status: exec.ExitStatus, complaint: [u8]) -> Exit {
     :needs_terminal => :needed_terminal
     :not_runnable => :not_started("the system can't run this command line")
     :failed(reason) => :not_started("{reason}")
-    :timed_out | :too_large => panic("a job has no limit on its time or its output")
+    // The runner keeps a job's time limit itself, and a command that it stops is `:canceled`.
+    :timed_out | :too_large => panic("exec is given no timeout and no limit on output")
   }
 }

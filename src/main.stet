@@ -91,8 +91,14 @@ TimeOption is FromText {
   fn read(text: Str) -> TimeOption? { TimeOption { limit: try times.parse(text) } }
 }
 
+// If the daemon is still stopping its jobs this long after a signal, the signal kills it. That's
+// for a shutdown that has hung, so it's well beyond what an ordinary one takes: the jobs' grace
+// period, and then up to 10 seconds for a process that's slow to die. The log catches up
+// afterwards.
+const max_shutdown = job.grace * 6
+
 fn serve_until_signal(folder: Path, budget: Allowance) {
-  _ = sockets.until_signal([:int, :term, :hup], job.grace * 6, () => daemon.serve(folder, budget))
+  _ = sockets.until_signal([:int, :term, :hup], max_shutdown, () => daemon.serve(folder, budget))
 }
 
 fn serve(folder: Path, budget: Allowance) -> u8 {

@@ -326,7 +326,7 @@ test "a size with a bad unit stops no job, and doesn't hide the other processes'
   _ = runner.add("long", 10)
   runner.run_for(1s)
   show(FakeProcessFiles { pid: 77, group: runner.leader(1) else panic("it's running") })
-  io.save("/proc/77/status", "VmRSS:\t 9999999 MB\nRssAnon:\t 9 kB\nVmHWM:\t 9 kB\n")
+  io.save("/proc/77/status", "VmRSS:\t 9999999 MB\nRssAnon:\t 9 kB\n")
   runner.run_for(1m)
   expect Exec.signal never called
   expect logged("its unit isn't kB").size == 1

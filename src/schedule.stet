@@ -265,14 +265,12 @@ fn Schedule.next_to_start(self, now: MonotonicTime) -> JobId? {
 
 // Marks the oldest job that has nothing in its way as running, and returns it.
 pub fn Schedule.start_next(edit self, now: MonotonicTime) -> JobId? {
-  // It now counts as running, and it only passes an older job if it has a limit.
+  // It now counts as running.
   claim if result is some(id) {
     @has(id)
       and (old self).job(id).state is :waiting
       and @job(id).state is :running
       and @job(id).started_at == now
-      and (@job(id).limit is not none
-        or every earlier in @jobs[..id - 1] { earlier.state is not :waiting })
   }
 
   claim if result is some(id) { changes_only(id, old @jobs, @jobs) } else { @jobs == old @jobs }
@@ -281,6 +279,19 @@ pub fn Schedule.start_next(edit self, now: MonotonicTime) -> JobId? {
   claim if result is some(id) { (old self).may_start(id, now) }
   claim every id in 1..(result else @jobs.size + 1) { not (old self).may_start(id, now) }
 
+  // The next two follow from `may_start` as it's written today, but they don't rely on it. So they
+  // would still catch a mistake that was made in both that rule and the code.
+
+  // A job only passes an older one if it has a limit.
+  claim if result is some(id) {
+    @job(id).limit is not none or every earlier in @jobs[..id - 1] { earlier.state is not :waiting }
+  }
+
+  // The oldest waiting job is only held back if its grant doesn't fit, or no more can be watched.
+  claim if result is none and @jobs.first_where(each => each.state is :waiting) is some(next) {
+    granted(@jobs) + next.grant > @budget or @jobs.count(each => each.is_active()) == @capacity
+  }
+
   // A job that's still first in line would fit at every moment that it would have before.
   claim every id in 1..=@jobs.size {
     if (old self).is_first(id) and result != id {
@@ -288,11 +299,6 @@ pub fn Schedule.start_next(edit self, now: MonotonicTime) -> JobId? {
         if (old self).has_room_at(@job(id).grant, moment) { @has_room_at(@job(id).grant, moment) }
       }
     }
-  }
-
-  // The oldest waiting job is only held back if its grant doesn't fit, or no more can be watched.
-  claim if result is none and @jobs.first_where(each => each.state is :waiting) is some(next) {
-    granted(@jobs) + next.grant > @budget or @jobs.count(each => each.is_active()) == @capacity
   }
 
   // The queue is never stuck: nothing waits on an idle machine.
