@@ -27,21 +27,22 @@ fn can_run_my_jobs(connection: net.Conn) -> Bool {
   daemon.user == job.root or daemon.user == Process.user()
 }
 
-pub fn ask(folder: Path, request: Request) -> Reply {
+pub fn ask(folder: Path, take request: Request) -> Reply {
   connection = net.connect_at(protocol.socket_in(folder)) catch e {
     fail error.other("can't reach a queue in {folder.display()}: {e}")
   }
 
   // A job's variables may hold secrets, which a stranger's socket mustn't get.
-  if request is :submit(_, _) | :submit_timed(_, _, _) and not can_run_my_jobs(connection) {
+  if request is :submit(_, _, _) and not can_run_my_jobs(connection) {
     fail error.other(
       "the queue in {folder.display()} is neither yours nor root's, so it can't run your jobs"
     )
   }
 
+  encoded = protocol.encode_request(request)
   var received = List<u8>()
   tasks.limit_waits(patience, () => {
-    connection.add(bytes.encode(request))
+    connection.add(encoded)
     _ = Net.shutdown(connection)
     while connection.next() is some(chunk) { received.extend(chunk) }
   }) catch e {

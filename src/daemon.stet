@@ -179,7 +179,7 @@ fn Daemon.reply(edit self, key: Int, reply: Reply) {
 }
 
 fn Daemon.answer(edit self, client: Client) -> Reply {
-  request = bytes.try_decode<Request>(client.received)
+  request = protocol.decode_request(client.received)
     else return :refused("the request isn't one that this version of memq understands")
 
   :done(@carry_out(request, client.peer)) catch e {
@@ -203,8 +203,7 @@ fn Daemon.carry_out(edit self, request: Request, peer: sockets.Credentials) -> T
   }
 
   match request {
-    :submit(grant, command) => "{@runner.submit(accounts.of_peer(peer), grant, command, none)}\n"
-    :submit_timed(grant, command, limit) =>
+    :submit(grant, command, limit) =>
       "{@runner.submit(accounts.of_peer(peer), grant, command, limit)}\n"
     :list(includes_ended) =>
       report.list(@runner.schedule, includes_ended, accounts.names(), Clock.monotonic())

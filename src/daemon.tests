@@ -27,12 +27,14 @@ fn new_daemon() -> Daemon {
 }
 
 fn Daemon.ask(edit self, peer: sockets.Credentials, request: Request) -> Reply {
-  reply = @answer(Client { peer, received: bytes.encode(request) })
+  reply = @answer(Client { peer, received: protocol.encode_request(request) })
   @start_jobs()
   reply
 }
 
-fn submission() -> Request { :submit(10, Launch { words: ["align"], folder: "/work" }) }
+fn submission() -> Request {
+  :submit(10, Launch { words: ["align"], folder: "/work" }, none)
+}
 
 test "each job runs as the user who submitted it, with that user's groups" {
   var daemon = new_daemon()
@@ -67,7 +69,7 @@ test "only its owner or root can cancel a job" {
 
 test "only its owner or root can extend a job" {
   var daemon = new_daemon()
-  _ = daemon.ask(ann, :submit_timed(10, Launch { words: ["align"], folder: "/work" }, 8h))
+  _ = daemon.ask(ann, :submit(10, Launch { words: ["align"], folder: "/work" }, 8h))
   expect daemon.ask(bob, :extend(1, 1h)) == :refused("that job is another user's")
   expect not Log.lines.any(line => line.contains("extended"))
   expect daemon.ask(each(ann, admin), :extend(1, 30m))
@@ -83,7 +85,7 @@ test "the limit on open files has to leave room for a job" {
 
 test "a request that's cut short starts nothing" {
   var daemon = new_daemon()
-  whole = bytes.encode(submission())
+  whole = protocol.encode_request(submission())
   expect daemon.answer(Client { peer: ann, received: whole[..each(0..whole.size)] }) is :refused(_)
 }
 

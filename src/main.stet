@@ -113,7 +113,7 @@ fn serve(folder: Path, budget: Allowance) -> u8 {
   0
 }
 
-fn ask(folder: Path, request: Request) -> u8 {
+fn ask(folder: Path, take request: Request) -> u8 {
   match client.ask(folder, request) {
     :done(output) => io.write_stdout(output)
     :refused(why) => return io.report(1, "memq: {system.unquoted_line(why)}")
@@ -132,11 +132,7 @@ fn run(action: Action) -> u8 {
     :extend(id, time) => ask(folder, :extend(id, time.limit))
     :submit(command, arguments, options) => {
       launch = client.launch_here([command] + arguments.texts())
-      grant = options.grant.kilobytes
-      match options.time {
-        some(time) => ask(folder, :submit_timed(grant, launch, time.limit))
-        none => ask(folder, :submit(grant, launch))
-      }
+      ask(folder, :submit(options.grant.kilobytes, launch, options.time?.limit))
     }
   }
 }

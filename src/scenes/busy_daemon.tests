@@ -1,5 +1,4 @@
 // A daemon that has a crowd of jobs or clients still watches the others.
-import bytes
 import exec
 import net
 import sim
@@ -9,7 +8,7 @@ import server/scenarios { run_command, wait }
 import ../daemon
 import ../launch { Launch }
 import ../main { listed, show_an_overrun, with_machine }
-import ../protocol { Request }
+import ../protocol
 
 with scenarios
 
@@ -72,7 +71,8 @@ test "an overrun doesn't wait for a crowd of jobs to start" {
 
 test "an overrun doesn't wait for a crowd of clients to be answered" {
   with_slow_queue(() => {
-    request = bytes.encode(Request.submit(1024, Launch { words: ["long"], folder: "/work" }))
+    request =
+      protocol.encode_request(:submit(1024, Launch { words: ["long"], folder: "/work" }, none))
     clients = List.filled_by(20, _ => net.connect_at(protocol.socket_in("/run/memq")))
     for each in clients { each.add(request) }
     wait(1s)

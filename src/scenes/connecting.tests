@@ -5,7 +5,7 @@ import net
 import sockets
 import server/scenarios { run_command, start_command, wait }
 import ../main { refusal, with_machine, with_queue }
-import ../protocol { Request }
+import ../protocol
 
 with scenarios
 
@@ -81,7 +81,7 @@ test "clients that are connected at once are each answered as their own user" {
     })
 
     replies = clients.map(connection => {
-      connection.add(bytes.encode(Request.cancel(1)))
+      connection.add(protocol.encode_request(:cancel(1)))
       _ = Net.shutdown(connection)
       bytes.try_decode<protocol.Reply>(connection.next() else [])
     })
