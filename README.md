@@ -30,7 +30,7 @@ This example needs Python, but not root. It starts a daemon of your own, and sub
 The first attempt was killed, and the second finished with 128M. A retry runs the command again from its start, which is why the output has `started` twice. The last line stops the daemon.
 
 ## Everyday use
-`memq submit` queues a command and prints its job's number, and `memq list` shows the queue. `memq why 1` says why job 1 is waiting or how it ended, and `memq cancel 1` cancels it.
+`memq submit` queues a command and prints its job's number, and `memq list` shows the queue, or with `--all` the ended jobs too. `memq why 1` says why job 1 is waiting or how it ended, and `memq cancel 1` cancels it.
 
 - A size is a whole number and then K, M, G or T, which are powers of 1,024.
 - A job runs as you, in the folder that you submitted it from, with the same variables and umask. Its output and errors are added to memq-JOB.out there.
